@@ -1,0 +1,52 @@
+// Timetables for the other tests, written as they'd be printed.
+import ./clock { Minute }
+import ./timetable { Delay, Service, Stop, Timetable, Train, station_count }
+
+// Reads a time such as 7_42. Hours go on past 23, so 24_06 is six minutes past midnight.
+pub fn at(time: Int) -> Minute { time / 100 * 60 + time % 100 }
+
+// A time of 0 means that the train doesn't stop.
+pub fn train(service: Service, times: [Int; station_count], delay: Delay? = none) -> Train {
+  var printed: [Minute?; station_count] = [none; station_count]
+  for station, time in times {
+    if time != 0 { printed[station] = at(time) }
+  }
+
+  Train { service, printed, delay }
+}
+
+pub fn timetable_of(take trains: List<Train>) -> Timetable {
+  Timetable {
+    stops: [
+      Stop { name: "Ash", minutes_to_change: 3 },
+      Stop { name: "Birch", minutes_to_change: 2 },
+      Stop { name: "Cedar", minutes_to_change: 5 },
+      Stop { name: "Damson", minutes_to_change: 4 },
+      Stop { name: "Elm", minutes_to_change: 3 },
+      Stop { name: "Fir", minutes_to_change: 6 },
+    ],
+    trains,
+  }
+}
+
+// The express reaches Cedar at 08:06. That's too late for C, a minute short for D, and just enough
+// for E.
+pub fn morning() -> Timetable {
+  timetable_of([
+    train(:stopper, [7_35, 7_48, 8_08, 8_20, 8_32, 8_50]),
+    train(:express, [7_40, 0, 7_55, 0, 0, 8_20], Delay { minutes: 11, from: 2 }),
+    train(:local, [0, 0, 8_02, 8_09, 8_16, 0]),
+    train(:local, [0, 0, 8_10, 8_17, 8_24, 0]),
+    train(:local, [0, 0, 8_11, 8_19, 8_27, 0]),
+  ])
+}
+
+// The express reaches Cedar at 00:03, after B has left at 23:59.
+pub fn night() -> Timetable {
+  timetable_of([
+    train(:express, [23_40, 0, 23_56, 0, 0, 24_20], Delay { minutes: 7, from: 0 }),
+    train(:local, [0, 0, 23_59, 24_06, 24_13, 0]),
+    train(:local, [0, 0, 24_08, 24_15, 24_22, 0]),
+    train(:local, [23_42, 23_55, 0, 0, 0, 0], Delay { minutes: 9, from: 1 }),
+  ])
+}

@@ -1,0 +1,61 @@
+// One page of a timetable, with its delays. Every train on the page runs the same way along the
+// line, so stations are numbered in the order that trains reach them.
+import ./clock { Minute }
+
+pub const station_count = 6
+
+// A row of the page.
+pub type Station = Int where 0 <= it < station_count
+
+// A column of the page.
+pub type TrainId = Size
+
+pub data Stop { name: Text, minutes_to_change: Size }
+
+// The train is late by `minutes` at the station `from`, and at every one after it.
+pub data Delay { minutes: Size, from: Station }
+
+pub table Service | title: Str | short_title: Str {
+  express         | "express"  | "Expr"
+  stopper         | "stopper"  | "Stop"
+  local           | "local"    | "Local"
+}
+
+// A train arrives and leaves in the same minute. `printed` is none where it doesn't stop.
+pub data Train { service: Service, printed: [Minute?; station_count], delay: Delay? = none }
+
+pub data Timetable { stops: [Stop; station_count], trains: List<Train> }
+
+// Whether the train really calls at this station at this minute.
+pub spec fn calls_at(train: Train, station: Station, at: Int) -> Bool {
+  printed = train.printed[station] else return false
+  if train.delay is some(delay) and delay.from <= station {
+    at == printed + delay.minutes
+  } else {
+    at == printed
+  }
+}
+
+pub fn Train.minutes_late(self, station: Station) -> Size {
+  if @delay is some(delay) and station >= delay.from { delay.minutes } else { 0 }
+}
+
+// When the train really calls at this station, or none if it doesn't stop there.
+pub fn Train.time_at(self, station: Station) -> Minute? {
+  claim every at: Int { calls_at(self, station, at) == (result == at) }
+
+  (try @printed[station]) + @minutes_late(station)
+}
+
+// Trains are known by letters, from A.
+pub fn letter(train: TrainId) -> Char { Char(u8(Int('A') + train)) }
+
+pub fn Timetable.train_with_letter(self, typed: Char) -> TrainId? {
+  for train in 0..@trains.size {
+    if letter(train).lower_ascii() == typed.lower_ascii() { return train }
+  }
+
+  none
+}
+
+pub fn Timetable.name(self, station: Station) -> Str { @stops[station].name }
