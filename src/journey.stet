@@ -1,0 +1,155 @@
+// What counts as a journey, and how to find one that arrives first.
+import ./clock { Minute }
+import ./timetable { Station, Timetable, TrainId, calls_at, station_count }
+
+// What a traveler wants. She can board any train that leaves at `ready` or later.
+pub data Trip { from: Station, ready: Minute, to: Station }
+
+// A ride on one train, with the times at which it really runs.
+pub data Leg { train: TrainId, from: Station, departs: Minute, to: Station, arrives: Minute }
+
+pub data Journey { legs: List<Leg> } where legs.size > 0
+
+pub fn Journey.last_leg(self) -> Leg { @legs[@legs.size - 1] }
+
+pub fn Journey.arrival(self) -> Minute { @last_leg().arrives }
+
+pub spec fn is_ride(timetable: Timetable, leg: Leg) -> Bool {
+  leg.train < timetable.trains.size
+    and leg.from < leg.to
+    and calls_at(timetable.trains[leg.train], leg.from, leg.departs)
+    and calls_at(timetable.trains[leg.train], leg.to, leg.arrives)
+}
+
+// A connection counts only if the full changing time is available.
+pub spec fn connects(timetable: Timetable, before: Leg, after: Leg) -> Bool {
+  before.to == after.from
+    and after.departs - before.arrives >= timetable.stops[before.to].minutes_to_change
+}
+
+// Whether a traveler could really make this trip by these legs.
+pub spec fn is_journey(timetable: Timetable, trip: Trip, legs: [Leg]) -> Bool {
+  legs.size > 0
+    and legs[0].from == trip.from
+    and legs[0].departs >= trip.ready
+    and legs[legs.size - 1].to == trip.to
+    and (every leg in legs { is_ride(timetable, leg) })
+    and (every i in 1..legs.size { connects(timetable, legs[i - 1], legs[i]) })
+}
+
+// Whether a journey was found, and it arrives no later than these legs do.
+pub spec fn is_as_early(found: Journey?, legs: [Leg]) -> Bool {
+  found is some(journey)
+    and legs.size > 0
+    and journey.legs[journey.legs.size - 1].arrives <= legs[legs.size - 1].arrives
+}
+
+// The ride on this train between two stations, if it stops at both.
+pub fn ride(timetable: Timetable, train: TrainId, from: Station, to: Station) -> Leg? {
+  require train < timetable.trains.size, from < to
+
+  departs = try timetable.trains[train].time_at(from)
+  arrives = try timetable.trains[train].time_at(to)
+  Leg { train, from, departs, to, arrives }
+}
+
+// What's left of a trip after this leg, and after changing platforms.
+pub fn Trip.after(self, timetable: Timetable, leg: Leg) -> Trip {
+  Trip { from: leg.to, ready: leg.arrives + timetable.stops[leg.to].minutes_to_change, to: @to }
+}
+
+// Returns a journey that arrives first, or none if the trip can't be made. It tries every journey,
+// and a page only has a few hundred.
+pub fn fastest(timetable: Timetable, trip: Trip) -> Journey? {
+  claim if result is some(found) { is_journey(timetable, trip, found.legs) }
+  claim every legs: List<Leg> {
+    if is_journey(timetable, trip, legs) { is_as_early(result, legs) }
+  }
+
+  var best: Journey? = none
+  for train in 0..timetable.trains.size {
+    invariant if best is some(found) { is_journey(timetable, trip, found.legs) }
+    invariant every legs: List<Leg> {
+      if is_journey(timetable, trip, legs) and legs[0].train < train { is_as_early(best, legs) }
+    }
+
+    best = better(best, fastest_on(timetable, trip, train))
+  }
+
+  best
+}
+
+// The same, of the journeys that start on this train.
+pub fn fastest_on(timetable: Timetable, trip: Trip, train: TrainId) -> Journey? {
+  require train < timetable.trains.size
+  claim if result is some(found) {
+    is_journey(timetable, trip, found.legs) and found.legs[0].train == train
+  }
+
+  claim every legs: List<Leg> {
+    if is_journey(timetable, trip, legs) and legs[0].train == train { is_as_early(result, legs) }
+  }
+
+  var best: Journey? = none
+  for stop in trip.from + 1..station_count {
+    invariant if best is some(found) {
+      is_journey(timetable, trip, found.legs) and found.legs[0].train == train
+    }
+
+    invariant every legs: List<Leg> {
+      if is_journey(timetable, trip, legs) and legs[0].train == train and legs[0].to < stop {
+        is_as_early(best, legs)
+      }
+    }
+
+    if ride(timetable, train, trip.from, stop) is some(leg) and leg.departs >= trip.ready {
+      best = better(best, fastest_starting(timetable, trip, leg))
+    }
+  }
+
+  best
+}
+
+// The same, of the journeys that start with this leg.
+fn fastest_starting(timetable: Timetable, trip: Trip, first: Leg) -> Journey? {
+  proved require is_ride(timetable, first), first.from == trip.from, first.departs >= trip.ready
+  claim if result is some(found) {
+    is_journey(timetable, trip, found.legs) and found.legs[0] == first
+  }
+
+  claim every legs: List<Leg> {
+    if is_journey(timetable, trip, legs) and legs[0] == first { is_as_early(result, legs) }
+  }
+
+  prove every legs: List<Leg> {
+    if is_journey(timetable, trip, legs) and legs[0] == first and legs.size > 1 {
+      first.to < trip.to and is_journey(timetable, trip.after(timetable, first), legs[1..])
+    }
+  } by {
+    rest_is_a_journey(timetable, trip, legs)
+  }
+
+  if first.to == trip.to { return Journey { legs: [first] } }
+  rest = try fastest(timetable, trip.after(timetable, first))
+  Journey { legs: [first] + rest.legs }
+}
+
+// After its first leg, a journey is either over or goes on as a journey further down the page.
+proof fn rest_is_a_journey(timetable: Timetable, trip: Trip, legs: [Leg]) {
+  claim if is_journey(timetable, trip, legs) and legs.size > 1 {
+    legs[0].to < trip.to and is_journey(timetable, trip.after(timetable, legs[0]), legs[1..])
+  }
+
+  if is_journey(timetable, trip, legs) and legs.size > 1 {
+    rest_is_a_journey(timetable, trip.after(timetable, legs[0]), legs[1..])
+  }
+}
+
+// Of two that arrive together, the one with fewer changes is better. So nobody is told to get off
+// a train and back on.
+fn better(take best: Journey?, take other: Journey?) -> Journey? {
+  rival = other else return best
+  holder = best else return rival
+  is_better = (rival.arrival(), rival.legs.size) < (holder.arrival(), holder.legs.size)
+  if is_better { rival } else { holder }
+}
