@@ -1,6 +1,8 @@
 // Timetables for the other tests, written as they'd be printed.
-import ./clock { Minute }
-import ./timetable { Delay, Service, Stop, Timetable, Train, station_count }
+import ./clock { Minute, clock_time }
+import ./journey { Trip }
+import ./question { Answer, Question }
+import ./timetable { Delay, Service, Station, Stop, Timetable, Train, station_count }
 
 // Reads a time such as 7_42. Hours go on past 23, so 24_06 is six minutes past midnight.
 pub fn at(time: Int) -> Minute { time / 100 * 60 + time % 100 }
@@ -49,4 +51,12 @@ pub fn night() -> Timetable {
     train(:local, [0, 0, 24_08, 24_15, 24_22, 0]),
     train(:local, [23_42, 23_55, 0, 0, 0, 0], Delay { minutes: 9, from: 1 }),
   ])
+}
+
+pub fn ask(page: Timetable, from: Station, ready: Int, to: Station) -> Question {
+  Question.of(page, Trip { from, ready: at(ready), to }) else panic("the trip can't be made")
+}
+
+pub fn answer(letter: Char, time: Int) -> Answer {
+  Answer { train: Int(letter) - Int('A'), time: clock_time(at(time)) }
 }

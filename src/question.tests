@@ -1,0 +1,91 @@
+import random
+import ./clock { Minute }
+import ./samples { answer, ask, at, morning, night, timetable_of, train }
+import ./timetable { Delay, Train, station_count }
+
+test "only the earliest arrival is accepted, to the minute" {
+  asked = ask(morning(), 0, 7_30, 3)
+  expect asked.accept(answer('B', 8_19)) is not none
+  expect asked.accept(answer('B', 8_17)) is none  // The change to D is a minute short.
+  expect asked.accept(answer('B', 8_18)) is none
+  expect asked.accept(answer('A', 8_20)) is none  // That's a real journey, but a later one.
+  expect asked.accept(answer('A', 8_19)) is none
+  expect asked.accept(answer('E', 8_19)) is none  // E is the last train, and not the first.
+}
+
+test "either of two trains that make the same connection is accepted" {
+  var page = morning()
+  page.trains[0].printed[2] = at(8_01)
+  expect ask(page, 0, 7_30, 3).accept(answer('A', 8_17)) is not none
+  page.trains[0].printed[2] = at(8_06)
+  expect ask(page, 0, 7_30, 3).accept(answer(each('A', 'B'), 8_19)) is not none
+}
+
+test "an arrival after midnight is given as the clock shows it" {
+  asked = ask(night(), 0, 23_30, 1)
+  expect asked.accept(answer('D', 24_04)) is not none
+  expect asked.accept(answer('D', each(23_04, 12_04, 23_55))) is none
+}
+
+// A crowded page around midnight, full of ties and of connections that barely work.
+fn crowded_page(seed: u32) -> Timetable {
+  var rng = random.new(seed), trains = List<Train>()
+  for _ in 0..5 {
+    var printed: [Minute?; station_count] = [none; station_count]
+    var time = rng.between(1420, 1440)
+    for station in 0..station_count {
+      time += rng.between(1, 5)
+      if rng.chance(0.6) { printed[station] = time }
+    }
+
+    delay = Delay { minutes: rng.below(8), from: rng.below(station_count) }
+    trains.push(Train { service: :local, printed, delay })
+  }
+
+  timetable_of(trains)
+}
+
+// A model that shares nothing with the planner. It lets the minutes go by, and keeps track of every
+// train and platform that a traveler who starts on `first` could have reached.
+fn first_arrival(page: Timetable, trip: Trip, first: Int) -> Int? {
+  var aboard = Set<Int>(), platforms = Map<Int, Int>()
+  for minute in trip.ready..1500 {
+    for id, running in page.trains {
+      for station, printed in running.printed {
+        late = if running.delay is some(delay) and station >= delay.from {
+          delay.minutes
+        } else {
+          0
+        }
+
+        if printed != minute - late { continue }
+        if aboard.has(id) {
+          if station == trip.to { return minute }
+          _ = platforms.get_or_insert(station, minute + page.stops[station].minutes_to_change)
+        }
+
+        if station == trip.from and id == first { aboard.add(id) }
+        if platforms.get(station) is some(free) and free <= minute { aboard.add(id) }
+      }
+    }
+  }
+
+  none
+}
+
+test "marking agrees with a minute-by-minute model" (seed: u32) {
+  page = crowded_page(seed)
+  trip = Trip { from: seed % 2, ready: 1425, to: 3 + seed % 3 }
+  arrivals = List.filled_by(page.trains.size, first => first_arrival(page, trip, first))
+  earliest = arrivals.filter_map(arrival => arrival).min()
+  expect Question.of(page, trip).map(made => made.best.arrival()) == earliest
+
+  asked = Question.of(page, trip) else return
+  for first, arrival in arrivals {
+    for minute in 1425..1480 {
+      time = ClockTime { hour: minute / 60 % 24, minute: minute % 60 }
+      is_accepted = asked.accept(Answer { train: first, time }) is not none
+      expect is_accepted == (arrival == minute and earliest == minute)
+    }
+  }
+}
