@@ -1,0 +1,52 @@
+import ./samples { answer, ask, at, morning, night }
+import ./timetable { letter }
+
+fn trains(route: Journey) -> Text { route.legs.map(leg => "{letter(leg.train)}").join("") }
+
+fn attempt(question: Question, train: Char, time: Int) -> Attempt {
+  :attempted(found) = trace_answer(question, answer(train, time)) else panic("it has no route")
+  found
+}
+
+test "her time shows which connection she counted on" {
+  found = attempt(ask(morning(), 0, 7_30, 3), 'B', 8_17)
+  expect trains(found.route) == "BD" and found.miss == Miss { leg: 1, ready: at(8_11) }
+  expect found.recovery is some(rest) and trains(rest) == "E" and rest.arrival() == at(8_19)
+}
+
+test "a connection is missed across midnight" {
+  found = attempt(ask(night(), 0, 23_30, 3), 'A', 24_06)
+  expect trains(found.route) == "AB" and found.miss == Miss { leg: 1, ready: at(24_08) }
+}
+
+test "a journey that works has no miss, even if it's slow" {
+  found = attempt(ask(morning(), 0, 7_30, 3), 'A', 8_20)
+  expect trains(found.route) == "A" and found.miss is none
+}
+
+test "a time that matches nothing is traced along the best journey on her train" {
+  found = attempt(ask(morning(), 0, 7_30, 3), 'B', 12_00)
+  expect trains(found.route) == "BE" and found.miss is none
+}
+
+test "a printed time finds its train" {
+  found = attempt(ask(morning(), 0, 7_30, 5), 'B', 8_20)
+  expect trains(found.route) == "B" and found.route.arrival() == at(8_31)
+}
+
+test "the first train can be missed too" {
+  expect attempt(ask(morning(), 0, 7_36, 3), 'A', 8_20).miss == Miss { leg: 0, ready: at(7_36) }
+}
+
+test "a traveler can be stranded" {
+  var page = night()
+  page.trains.remove(2)
+  page.trains.push(samples.train(:stopper, [23_50, 24_00, 24_01, 24_30, 0, 0]))
+  found = attempt(ask(page, 0, 23_30, 3), 'A', 24_06)
+  expect found.miss is not none and found.recovery is none
+}
+
+test "some trains are no use at all" {
+  expect trace_answer(ask(morning(), 0, 7_30, 3), answer('C', 8_09)) is :not_from_here
+  expect trace_answer(ask(night(), 0, 23_30, 3), answer('D', 24_06)) is :dead_end
+}
