@@ -1,0 +1,121 @@
+// The sorts of slip: which one explains a wrong answer, and which questions invite each of them.
+import ./clock { ClockTime, Minute, clock_time, is_same_day }
+import ./journey { Journey, Trip, fastest, fastest_on }
+import ./question { Answer, Question }
+import ./timetable { Timetable, TrainId, station_count }
+import ./tracing { Attempt, Miss, Trace, printed_arrival, printed_departure }
+
+pub table Slip | topic: Str              | advice: Str {
+  delay        | "delays"                | "Add the delay to every time that has a *."
+  short_change | "changing time"         | "A change needs the station's full minutes."
+  departed     | "trains that have gone" | "Check when the traveler can board."
+  close_call   | "tight connections"     | "Exactly enough time is enough."
+  slower       | "the fastest way"       | "Look for a later train, or a change."
+  midnight     | "midnight"              | "After 23:59 comes 00:00, which is later."
+  misreading   | "reading the table"     | "Follow each column down to the right row."
+}
+
+// A train that left within this many minutes of the traveler being ready still looks tempting.
+const just_gone = 5
+
+// Names the likeliest reason for a wrong answer.
+pub fn diagnose(question: Question, answer: Answer, trace: Trace) -> Slip {
+  :attempted(attempt) = trace else return :misreading
+  route = attempt.route
+  is_her_time = clock_time(route.arrival()) == answer.time
+  is_printed_time = clock_time(printed_arrival(question.timetable, route.last_leg())) == answer.time
+
+  if is_printed_time and not is_her_time { return :delay }
+  if attempt.miss is some(miss) { return reason_for_miss(question, attempt, miss) }
+  if is_her_time {
+    reason_for_slowness(question, route)
+  } else {
+    reason_for_time(question, route, answer.time)
+  }
+}
+
+fn reason_for_miss(question: Question, attempt: Attempt, miss: Miss) -> Slip {
+  missed = attempt.route.legs[miss.leg]
+  if not is_same_day(missed.departs, miss.ready) { return :midnight }
+  if miss.leg == 0 { return :departed }
+
+  // If the two trains don't even meet, but would on time, she can't have added the delay.
+  before = attempt.route.legs[miss.leg - 1]
+  meets_on_time = printed_arrival(question.timetable, before) <= missed.departs
+  if before.arrives > missed.departs and meets_on_time { :delay } else { :short_change }
+}
+
+// Her journey works and her time is right for it, but there's an earlier one.
+fn reason_for_slowness(question: Question, route: Journey) -> Slip {
+  if arrival_if_cautious(question) == route.arrival() { return :close_call }
+  if needs_a_late_train(question) { return :delay }
+  if is_same_day(question.best.arrival(), route.arrival()) { :slower } else { :midnight }
+}
+
+// Her journey works, but doesn't arrive when she says.
+fn reason_for_time(question: Question, route: Journey, typed: ClockTime) -> Slip {
+  has_wrong_hour = typed.hour != clock_time(route.arrival()).hour
+  if has_wrong_hour and not is_same_day(question.trip.ready, route.arrival()) { return :midnight }
+  if printed_arrival(question.timetable, route.last_leg()) != route.arrival() { return :delay }
+  :misreading
+}
+
+// Whether the best journey boards a train that would have gone, had it been on time.
+fn needs_a_late_train(question: Question) -> Bool {
+  var rest = question.trip
+  for leg in question.best.legs {
+    if printed_departure(question.timetable, leg) < rest.ready { return true }
+    rest = rest.after(question.timetable, leg)
+  }
+
+  false
+}
+
+// Whether a trainee who is prone to this slip could be caught out by this question.
+pub fn invites(question: Question, slip: Slip) -> Bool {
+  (timetable, trip, earliest) = (question.timetable, question.trip, question.best.arrival())
+  match slip {
+    :delay => arrival(without_delays(timetable), trip) != earliest
+    :short_change => arrival(with_changes(timetable, _ => 0), trip) != earliest
+    :departed => arrival(timetable, Trip { ..trip, ready: trip.ready - just_gone }) != earliest
+    :close_call => arrival_if_cautious(question) != earliest
+    :slower => {
+      next_train(question) is some(train)
+        and fastest_on(timetable, trip, train) is some(obvious)
+        and obvious.arrival() > earliest
+    }
+    :midnight => not is_same_day(trip.ready, earliest)
+    :misreading => {
+      next_train(question) is some(train) and timetable.trains[train].time_at(trip.to) is none
+    }
+  }
+}
+
+fn arrival(timetable: Timetable, trip: Trip) -> Minute? { (try fastest(timetable, trip)).arrival() }
+
+// The best arrival for someone who wants a minute to spare at every change.
+fn arrival_if_cautious(question: Question) -> Minute? {
+  arrival(with_changes(question.timetable, minutes => minutes + 1), question.trip)
+}
+
+// The first train that the traveler could board, wherever it goes.
+fn next_train(question: Question) -> TrainId? {
+  var next: (Minute, TrainId)? = none
+  for id, train in question.timetable.trains {
+    departs = train.time_at(question.trip.from) else continue
+    is_first = if next is some((earlier, _)) { departs < earlier } else { true }
+    if departs >= question.trip.ready and is_first { next = (departs, id) }
+  }
+
+  (try next).1
+}
+
+fn without_delays(take timetable: Timetable) -> Timetable {
+  for edit train in timetable.trains { train.delay = none }
+  timetable
+}
+
+fn with_changes(take timetable: Timetable, minutes: fn(Size) -> Size) -> Timetable {
+  for edit stop in timetable.stops { stop.minutes_to_change = minutes(stop.minutes_to_change) }
+  timetable
+}

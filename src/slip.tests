@@ -1,0 +1,69 @@
+import ./samples { answer, ask, at, morning, night, timetable_of, train }
+import ./timetable { Delay }
+import ./tracing { trace_answer }
+
+fn slip_in(question: Question, letter: Char, time: Int) -> Slip {
+  given = answer(letter, time)
+  expect question.accept(given) is none
+  diagnose(question, given, trace_answer(question, given))
+}
+
+fn invited(question: Question) -> List<Slip> { Slip.all.filter(slip => invites(question, slip)) }
+
+// The stopper leaves first, and the express overtakes it.
+fn race(delay: Delay?) -> Timetable {
+  timetable_of([
+    train(:stopper, [9_00, 9_10, 9_20, 9_30, 9_40, 9_50]),
+    train(:express, [9_05, 0, 0, 0, 0, 9_30], delay),
+  ])
+}
+
+test "a delay that's left out, or added wrongly" {
+  expect slip_in(ask(morning(), 0, 7_30, 5), 'B', each(8_20, 8_30)) == :delay
+  expect slip_in(ask(morning(), 0, 7_30, 3), 'B', 8_09) == :delay
+}
+
+test "a late train that was given up for gone" {
+  page = timetable_of([
+    train(:express, [9_00, 0, 0, 0, 0, 9_30], Delay { minutes: 9, from: 0 }),
+    train(:stopper, [9_10, 9_20, 9_30, 9_40, 9_50, 10_00]),
+  ])
+  expect slip_in(ask(page, 0, 9_05, 5), 'B', 10_00) == :delay
+}
+
+test "a change that's too short" {
+  expect slip_in(ask(morning(), 0, 7_30, 3), 'B', 8_17) == :short_change
+}
+
+test "a train that has gone" {
+  expect slip_in(ask(morning(), 0, 7_36, 3), 'A', 8_20) == :departed
+}
+
+test "a connection with no time to spare that's passed up" {
+  expect slip_in(ask(morning(), 0, 7_30, 3), 'A', 8_20) == :close_call
+}
+
+test "a slow train" {
+  expect slip_in(ask(race(none), 0, 9_00, 5), 'A', 9_50) == :slower
+}
+
+test "midnight, in a connection or in a sum" {
+  expect slip_in(ask(night(), 0, 23_30, 3), 'A', 24_06) == :midnight
+  expect slip_in(ask(night(), 0, 23_30, 1), 'D', each(23_04, 12_04)) == :midnight
+}
+
+test "the wrong row or column" {
+  expect slip_in(ask(morning(), 0, 7_30, 3), 'C', 8_09) == :misreading
+  expect slip_in(ask(race(none), 0, 9_00, 4), 'A', 9_30) == :misreading
+}
+
+test "a question invites just the slips that would matter in it" {
+  expect invited(ask(race(none), 0, 8_50, 4)) == []
+  expect invited(ask(race(none), 0, 8_50, 5)) == [:slower]
+  expect invited(ask(race(Delay { minutes: 3, from: 5 }), 0, 9_01, 5)) == [:delay]
+  expect invited(ask(morning(), 0, 7_30, 3)) == [:delay, :short_change, :close_call, :slower]
+
+  // C has just gone, and the next train is the express, which doesn't stop at Damson.
+  expect invited(ask(morning(), 2, 8_03, 3)) == [:departed, :misreading]
+  expect invited(ask(night(), 0, 23_30, 3)) == [:close_call, :midnight, :misreading]
+}
