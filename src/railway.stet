@@ -1,0 +1,87 @@
+// Invents timetables for the valley line.
+import arrays
+import random { Rng }
+import ./clock { Minute }
+import ./timetable { Service, Station, Stop, Timetable, Train, station_count }
+
+const station_names: [Str; station_count] = [
+  "Pimlow",
+  "Marl Cross",
+  "Thistle Jn",
+  "Oxcombe",
+  "Nether Sop",
+  "Wend Quay",
+]
+
+const every_station: List<Station> = [0, 1, 2, 3, 4, 5]
+
+// How many minutes slower than a local it is between two neighboring stations.
+table slowness(service: Service) -> Int {
+  :express => -2
+  :local   => 0
+  :stopper => 3
+}
+
+// `hops` has a local's minutes from each station to the next.
+type Line { stops: [Stop; station_count], hops: List<Int> }
+
+// Returns eight trains, all on time, of which the first leaves soon after `opens`. The last calls
+// everywhere, so a traveler who comes in the first half hour can get anywhere.
+pub fn invent(edit rng: Rng, opens: Minute) -> Timetable {
+  line = Line {
+    stops: arrays.map(station_names, name => Stop { name, minutes_to_change: rng.between(2, 7) }),
+    hops: List.filled_by(station_count - 1, _ => rng.between(6, 10)),
+  }
+
+  junction = rng.between(2, 3)
+  stopper = line.train(:stopper, every_station, opens + rng.between(6, 16))
+  express = line.train(:express, [0, junction, 5], opens + rng.between(12, 22))
+  feeder = line.train(:local, every_station[..rng.between(3, 4)], opens + rng.between(8, 28))
+  last = line.train(:local, every_station, opens + rng.between(36, 42))
+
+  var trains: List<Train> = [stopper, express, feeder, last]
+  trains.push(line.connection(:local, every_station[junction..5], express, rng.between(0, 4)))
+  trains.push(line.connection(:local, every_station[junction..], express, rng.between(8, 14)))
+  trains.push(line.connection(:express, [rng.between(1, 2), 4, 5], feeder, rng.between(-2, 3)))
+  trains.push(line.connection(:local, [1, 3, rng.between(4, 5)], stopper, rng.between(-2, 3)))
+
+  // The columns go in the order that the trains pass the middle of the line.
+  trains.sort_by(train => line.passes(train, 2))
+  Timetable { stops: line.stops, trains }
+}
+
+// The minutes from the top of the line to this station.
+fn Line.running_time(self, service: Service, station: Station) -> Int {
+  @hops[..station].sum(hop => hop + slowness(service))
+}
+
+fn Line.train(self, service: Service, calls: [Station], leaves: Minute) -> Train {
+  var printed: [Minute?; station_count] = [none; station_count]
+  for station in calls {
+    printed[station] = leaves + @running_time(service, station) - @running_time(service, calls[0])
+  }
+
+  Train { service, printed }
+}
+
+// A train that's timed to leave `to_spare` minutes after the feeder's passengers could reach it.
+fn Line.connection(
+  self,
+  service: Service,
+  calls: [Station],
+  feeder: Train,
+  to_spare: Int,
+) -> Train {
+  arrives = feeder.printed[calls[0]] else panic("a feeder calls where its connection starts")
+  @train(service, calls, arrives + @stops[calls[0]].minutes_to_change + to_spare)
+}
+
+// When the train passes this station, or would if it ran that far.
+fn Line.passes(self, train: Train, station: Station) -> Minute {
+  for first in every_station {
+    leaves = train.printed[first] else continue
+    return leaves + @running_time(train.service, station) - @running_time(train.service, first)
+  }
+
+  panic("every train calls somewhere")
+}
