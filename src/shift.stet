@@ -1,0 +1,115 @@
+// A spell at the desk: one timetable, a queue of travelers, and delays that build up.
+import random { Rng }
+import ./clock { Minute }
+import ./delays { Notice }
+import ./journey { Trip }
+import ./question { Question }
+import ./railway
+import ./slip { Slip, invites }
+import ./timetable { Station, Timetable, station_count }
+
+pub table Period | title: Str  | opens: Minute | next: Period {
+  morning        | "Morning"   | 7 * 60 + 20   | :night
+  night          | "Night"     | 23 * 60 + 10  | :afternoon
+  afternoon      | "Afternoon" | 15 * 60 + 30  | :morning
+}
+
+// The desk is at the top of the line. Travelers at other stations call it from a help point.
+pub const desk: Station = 0
+
+const queue_length = 5
+
+// Nothing more goes wrong once this many trains are late.
+const enough_late_trains = 5
+
+// How hard to look for a question before ending the shift early.
+const mishaps_to_try = 8
+const trips_to_try = 80
+
+pub type Shift {
+  pub readonly period: Period,
+  pub readonly now: Minute,
+  pub readonly timetable: Timetable,
+  // The latest mishap and the trains that it held up.
+  pub readonly notices: List<Notice>,
+  // Whether those notices came in since the last traveler.
+  pub readonly has_news: Bool = true,
+  // Where and when each traveler so far will arrive, so that no answer comes up twice.
+  arrivals: List<(Station, Minute)> = [],
+}
+
+pub fn Shift.first(edit rng: Rng) -> Shift {
+  var shift = Shift.on_time(edit rng, :morning)
+  shift.report(delays.goats(shift.timetable))
+  shift
+}
+
+pub fn Shift.open(edit rng: Rng, period: Period) -> Shift {
+  var shift = Shift.on_time(edit rng, period)
+  shift.add_mishap(edit rng)
+  shift
+}
+
+fn Shift.on_time(edit rng: Rng, period: Period) -> Shift {
+  now = period.opens + rng.below(25)
+  Shift { period, now, timetable: railway.invent(edit rng, now), notices: [] }
+}
+
+pub fn Shift.travelers_seen(self) -> Size { @arrivals.size }
+
+pub fn Shift.travelers_waiting(self) -> Int { queue_length - @arrivals.size }
+
+// Moves on to the next traveler, whose question invites `wanted`, or else some slip or other.
+// Returns none if the queue is empty, or if this timetable has no such question.
+pub fn Shift.next_question(edit self, edit rng: Rng, wanted: Slip?) -> Question? {
+  claim if result is some(question) { question.timetable == @timetable }
+  claim if result is some(question) and wanted is some(slip) { invites(question, slip) }
+
+  if @travelers_waiting() <= 0 { return none }
+  if @arrivals.is_empty() { return @find_question(edit rng, wanted) }
+
+  @now += rng.between(1, 3)
+  @has_news = false
+  for attempt in 0..mishaps_to_try {
+    var trial = copy self
+    if attempt > 0 or rng.chance(0.4) { trial.add_mishap(edit rng) }
+    question = trial.find_question(edit rng, wanted) else continue
+    self = trial
+    return question
+  }
+
+  none
+}
+
+fn Shift.add_mishap(edit self, edit rng: Rng) {
+  if @timetable.trains.count(train => train.delay is not none) >= enough_late_trains { return }
+  if delays.random_mishap(edit rng, @timetable, @now) is some(mishap) { @report(mishap) }
+}
+
+fn Shift.report(edit self, mishap: Notice) {
+  @notices = delays.spread(edit @timetable, mishap)
+  @has_news = true
+}
+
+fn Shift.find_question(edit self, edit rng: Rng, wanted: Slip?) -> Question? {
+  for _ in 0..trips_to_try {
+    question = Question.of(@timetable, random_trip(edit rng, @now)) else continue
+    arrival = (question.trip.to, question.best.arrival())
+    if @arrivals.has(arrival) { continue }
+
+    // It's a drill about connections, so most trips that don't need one are passed over.
+    if question.best.legs.size == 1 and rng.chance(0.9) { continue }
+    if not invites(question, wanted else Slip.all[rng.below(Slip.all.size)]) { continue }
+
+    @arrivals.push(arrival)
+    return question
+  }
+
+  none
+}
+
+fn random_trip(edit rng: Rng, now: Minute) -> Trip {
+  from: Station = if rng.chance(0.8) { desk } else { 1 }
+  latest = if from == desk { 18 } else { 28 }
+  Trip { from, ready: now + rng.between(1, latest), to: rng.between(from + 2, station_count - 1) }
+}

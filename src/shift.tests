@@ -1,0 +1,34 @@
+test "the first shift has the goats" (seed: u32) {
+  var rng = random.new(seed)
+  shift = Shift.first(edit rng)
+  held = shift.notices[0]
+  expect held.cause == :mishap(:goats) and held.delay.minutes == 11 and shift.period is :morning
+  expect shift.timetable.trains[held.train].service is :express
+}
+
+test "a shift has up to five travelers, none of whom wants to leave in the past" (
+  seed: u32,
+  period: Period,
+) {
+  var rng = random.new(seed)
+  var shift = Shift.open(edit rng, period), answers = Set<(Station, Minute)>()
+  while shift.next_question(edit rng, none) is some(question) {
+    expect question.timetable == shift.timetable and question.trip.ready > shift.now
+    answers.add((question.trip.to, question.best.arrival()))
+  }
+
+  expect answers.size == shift.travelers_seen() and answers.size <= 5
+}
+
+// The drill opens new shifts until one has the question that it wants, so this can't be rare.
+test "most night shifts have a question for each slip" {
+  for slip in Slip.all {
+    var rng = random.new(1), found = 0
+    for _ in 0..40 {
+      var shift = Shift.open(edit rng, :night)
+      if shift.next_question(edit rng, slip) is not none { found += 1 }
+    }
+
+    expect found >= 20
+  }
+}
