@@ -60,3 +60,7 @@ pub fn ask(page: Timetable, from: Station, ready: Int, to: Station) -> Question 
 pub fn answer(letter: Char, time: Int) -> Answer {
   Answer { train: Int(letter) - Int('A'), time: clock_time(at(time)) }
 }
+
+pub fn right_answer(question: Question) -> Answer {
+  Answer { train: question.best.legs[0].train, time: clock_time(question.best.arrival()) }
+}

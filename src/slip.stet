@@ -36,13 +36,16 @@ pub fn diagnose(question: Question, answer: Answer, trace: Trace) -> Slip {
 
 fn reason_for_miss(question: Question, attempt: Attempt, miss: Miss) -> Slip {
   missed = attempt.route.legs[miss.leg]
-  if not is_same_day(missed.departs, miss.ready) { return :midnight }
-  if miss.leg == 0 { return :departed }
+  if miss.leg == 0 {
+    return if is_same_day(missed.departs, miss.ready) { :departed } else { :midnight }
+  }
 
-  // If the two trains don't even meet, but would on time, she can't have added the delay.
   before = attempt.route.legs[miss.leg - 1]
-  meets_on_time = printed_arrival(question.timetable, before) <= missed.departs
-  if before.arrives > missed.departs and meets_on_time { :delay } else { :short_change }
+  if before.arrives <= missed.departs { return :short_change }
+
+  // The two trains don't even meet. Either 00:03 looked earlier than 23:59, or they would on time.
+  if not is_same_day(before.arrives, missed.departs) { return :midnight }
+  if printed_arrival(question.timetable, before) <= missed.departs { :delay } else { :short_change }
 }
 
 // Her journey works and her time is right for it, but there's an earlier one.

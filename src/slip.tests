@@ -35,6 +35,12 @@ test "a change that's too short" {
   expect slip_in(ask(morning(), 0, 7_30, 3), 'B', 8_17) == :short_change
 }
 
+test "a change that's too short is still that, just before midnight" {
+  var page = night()
+  page.trains[0].delay = none
+  expect slip_in(ask(page, 0, 23_30, 3), 'A', 24_06) == :short_change
+}
+
 test "a train that has gone" {
   expect slip_in(ask(morning(), 0, 7_36, 3), 'A', 8_20) == :departed
 }

@@ -81,19 +81,31 @@ fn routes(timetable: Timetable, trip: Trip, train: TrainId) -> List<Journey> {
   found
 }
 
-// She most likely meant a route that ends at the time she typed, or would without its delay. Of
-// those, we give her the benefit of the doubt, and take the one that's nearest to working.
-fn unlikeliness(
-  timetable: Timetable,
-  route: Journey,
-  typed: ClockTime,
-) -> (Bool, Int, Bool, Minute, Int) {
-  is_real_time = clock_time(route.arrival()) == typed
-  is_printed_time = clock_time(printed_arrival(timetable, route.last_leg())) == typed
+// How well a route explains the time that she typed, with the best first.
+type Fit =
+  | plausible  // It arrives then, and each train is in before the next one leaves.
+  | possible   // It arrives then, or would without its delay.
+  | unrelated
+
+fn fit(timetable: Timetable, route: Journey, typed: ClockTime) -> Fit {
+  trains_meet = every i in 1..route.legs.size { route.legs[i - 1].arrives <= route.legs[i].departs }
+  if clock_time(route.arrival()) == typed {
+    return if trains_meet { :plausible } else { :possible }
+  }
+
+  if clock_time(printed_arrival(timetable, route.last_leg())) == typed {
+    :possible
+  } else {
+    :unrelated
+  }
+}
+
+// Of the routes that fit equally well, we give her the benefit of the doubt, and take the one
+// that's nearest to working.
+fn unlikeliness(timetable: Timetable, route: Journey, typed: ClockTime) -> (Int, Int, Minute, Int) {
   (
-    not (is_real_time or is_printed_time),
+    Int(fit(timetable, route, typed)),
     minutes_short(timetable, route),
-    not is_real_time,
     route.arrival(),
     route.legs.size,
   )

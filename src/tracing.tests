@@ -1,5 +1,5 @@
 import ./samples { answer, ask, at, morning, night }
-import ./timetable { letter }
+import ./timetable { Delay, letter }
 
 fn trains(route: Journey) -> Text { route.legs.map(leg => "{letter(leg.train)}").join("") }
 
@@ -32,6 +32,13 @@ test "a time that matches nothing is traced along the best journey on her train"
 test "a printed time finds its train" {
   found = attempt(ask(morning(), 0, 7_30, 5), 'B', 8_20)
   expect trains(found.route) == "B" and found.route.arrival() == at(8_31)
+}
+
+test "a missed connection isn't hidden by a late train that was due at the same time" {
+  var page = morning()
+  page.trains.push(samples.train(:local, [0, 0, 8_09, 8_17, 0, 0], Delay { minutes: 4, from: 2 }))
+  found = attempt(ask(page, 0, 7_36, 3), 'B', 8_17)
+  expect trains(found.route) == "BD" and found.miss is not none
 }
 
 test "the first train can be missed too" {

@@ -1,0 +1,85 @@
+import ./clock { clock_time }
+import ./journey { fastest }
+import ./samples { right_answer }
+import ./shift { Period }
+
+fn Drill.answer_correctly(edit self) {
+  @submit(right_answer(@question))
+  @call_next()
+}
+
+// No journey arrives at the minute when the traveler sets out.
+fn Drill.answer_wrongly(edit self) -> Slip {
+  @submit(Answer { ..right_answer(@question), time: clock_time(@question.trip.ready) })
+  slip = @slips[@slips.size - 1]
+  @call_next()
+  slip
+}
+
+test "a slip is practiced until two questions about it are answered correctly" (seed: u64) {
+  var drill = Drill.new(seed)
+  slip = drill.answer_wrongly()
+  for _ in 0..2 {
+    expect drill.practicing == slip and invites(drill.question, slip)
+    drill.answer_correctly()
+  }
+
+  expect drill.practicing is none and drill.right_count == 2 and drill.answered_count() == 3
+}
+
+test "a newer slip is practiced first, and the older one isn't forgotten" {
+  var drill = Drill.new(1)
+  drill.owed = [:slower, :slower]
+  slip = drill.answer_wrongly()
+  var practiced = List<Slip>()
+  while drill.practicing is some(current) {
+    practiced.push(current)
+    drill.answer_correctly()
+  }
+
+  expect practiced == [slip, slip, :slower, :slower]
+}
+
+test "there's always another question for every slip" (seed: u64, slip: Slip) {
+  var drill = Drill.new(seed)
+  drill.owed = List.filled(7, slip)
+  for _ in 0..7 {
+    drill.answer_correctly()
+    expect drill.practicing == slip and invites(drill.question, slip)
+  }
+}
+
+test "a trainee who ignores changing times is told so, and caught out again" {
+  var drill = Drill.new(u64(each(0..10)))
+  drill.owed = [:short_change]
+  drill.answer_correctly()
+  for _ in 0..5 {
+    var hasty = copy drill.question.timetable
+    for edit stop in hasty.stops { stop.minutes_to_change = 0 }
+    hers = fastest(hasty, drill.question.trip) else panic("a shorter change loses no journey")
+    drill.submit(Answer { train: hers.legs[0].train, time: clock_time(hers.arrival()) })
+    expect drill.marked?.verdict is some(:wrong(:attempted(attempt), :short_change))
+      and attempt.miss is not none
+    drill.call_next()
+  }
+}
+
+test "a question can't be skipped, or answered twice" {
+  var drill = Drill.new(1)
+  first = drill.question
+  drill.call_next()
+  expect drill.question == first
+  drill.submit(right_answer(first))
+  drill.submit(right_answer(first))
+  expect drill.answered_count() == 1
+}
+
+test "the night shift follows the morning" {
+  var drill = Drill.new(1), periods = List<Period>()
+  for _ in 0..12 {
+    periods.push_unique(drill.shift.period)
+    drill.answer_correctly()
+  }
+
+  expect periods == [:morning, :night, :afternoon]
+}
