@@ -53,8 +53,8 @@ fn knock_on(timetable: Timetable, late: Notice) -> Notice? {
       due = train.printed[station] else continue
       if train.delay is not none or due <= was_due { continue }
 
-      goes_on = train.printed[station + 1..].any(time => time is not none)
-      was_a_connection = brings_passengers and goes_on and due >= was_due + change
+      was_a_connection =
+        brings_passengers and train.calls_after(station) and due >= was_due + change
       wait = arrives + change - due
       if was_a_connection and 0 < wait <= longest_wait {
         delay = Delay { minutes: wait, from: station }
@@ -62,8 +62,7 @@ fn knock_on(timetable: Timetable, late: Notice) -> Notice? {
       }
 
       // It can't get past on the way in. One that starts here leaves first, and is missed.
-      follows = train.printed[..station].any(time => time is not none)
-      if follows and brings_passengers and due < arrives + headway {
+      if train.calls_before(station) and brings_passengers and due < arrives + headway {
         delay = Delay { minutes: arrives + headway - due, from: station }
         return Notice { train: id, delay, cause: :stuck_behind(late.train) }
       }

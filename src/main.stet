@@ -6,20 +6,25 @@ import io
 import screen_io { ScreenIo }
 import terminal
 import extra/term_ui as ui
-import ./clock { Minute }
+import ./app { App }
 import ./view
 
 // A timetable drill for station staff.
-data Options is cli.Cli {}
+data Options {
+  seed: u64?,  // the same number gives the same drill
+}
+
+Options is cli.Cli { seed as "--seed N" }
 
 // How long the program has to finish after a signal such as SIGTERM.
 const time_to_stop = 5s
 
 // Takes over the terminal, runs the view until it ends, and then puts the terminal back.
-fn run_on_screen(edit now: Minute) -> ui.Ending {
+fn run_on_screen(edit app: App) -> ui.Ending {
+  options = ui.Options { uses_mouse: false, uses_alt: false }
   (ending, received) = terminal.full_screen(time_to_stop, screen => with ScreenIo = screen.io() {
-    ui.run(edit now, (edit draft, edit provider) => with ui.View = edit provider {
-      view.show(draft)
+    ui.run(edit app, options, (edit draft, edit provider) => with ui.View = edit provider {
+      view.show(edit draft)
     })
   })
 
@@ -29,9 +34,9 @@ fn run_on_screen(edit now: Minute) -> ui.Ending {
 }
 
 fn main() -> u8 {
-  _ = cli.read<Options>("connection") catch e { return cli.report(e) }
-  var now = 7 * 60 + 30
-  ending = run_on_screen(edit now) catch e {
+  options = cli.read<Options>("connection") catch e { return cli.report(e) }
+  var app = App.new(options.seed else Random.bytes(8).load_le64(0))
+  ending = run_on_screen(edit app) catch e {
     return io.report(1, "connection: can't use the terminal: {e}")
   }
 

@@ -15,10 +15,10 @@ pub data Stop { name: Text, minutes_to_change: Size }
 // The train is late by `minutes` at the station `from`, and at every one after it.
 pub data Delay { minutes: Size, from: Station }
 
-pub table Service | title: Str | short_title: Str {
-  express         | "express"  | "Expr"
-  stopper         | "stopper"  | "Stop"
-  local           | "local"    | "Local"
+pub table Service | title: Str {
+  express         | "Express"
+  stopper         | "Stopper"
+  local           | "Local"
 }
 
 // A train arrives and leaves in the same minute. `printed` is none where it doesn't stop.
@@ -45,6 +45,14 @@ pub fn Train.time_at(self, station: Station) -> Minute? {
   claim every at: Int { calls_at(self, station, at) == (result == at) }
 
   (try @printed[station]) + @minutes_late(station)
+}
+
+pub fn Train.calls_before(self, station: Station) -> Bool {
+  @printed[..station].any(time => time is not none)
+}
+
+pub fn Train.calls_after(self, station: Station) -> Bool {
+  @printed[station + 1..].any(time => time is not none)
 }
 
 // Trains are known by letters, from A.

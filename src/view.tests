@@ -1,0 +1,66 @@
+// A Session runs the view with no terminal.
+import ./timetable { station_count }
+
+fn screen_after(edit app: App, keys: Str, size: (Int, Int) = (80, 24)) -> Text {
+  var session = ui.Session.new(size)
+  session.send_keys(keys)
+  session.render((edit provider) => with ui.View = edit provider { show(edit app) }).text()
+}
+
+test "the drill opens with the goats" {
+  var app = App.new(1)
+  screen = screen_after(edit app, "")
+  expect screen.contains("is 11 min late from Pimlow: goats on the line.")
+}
+
+test "a window that's too small says so, and shows no half timetable" {
+  var app = App.new(1)
+  screen = screen_after(edit app, "", each((79, 24), (80, 23)))
+  expect screen.contains("at least 80 by 24") and not screen.contains("Pimlow")
+}
+
+fn line_with(screen: Str, words: Str) -> Text {
+  screen.lines().first_where(line => line.contains(words)) else panic("no line has {words}")
+}
+
+// What's under a train's letter in this row of the timetable.
+fn cell_in(row: Str, train: Size) -> Text {
+  start = "│ Minutes late       ".size + 7 * train
+  row[start..start + 7].trim()
+}
+
+fn minutes_in(time: Str) -> Int {
+  (time[0..2].to_int() else panic("no hour")) * 60 + (time[3..5].to_int() else panic("no minute"))
+}
+
+// Reads the screen as a trainee would, and expects it to give the facts that she's marked against.
+fn expect_all_the_facts(screen: Str, app: App) {
+  (timetable, trip) = (app.drill.question.timetable, app.drill.question.trip)
+  expect screen.contains("at {timetable.name(trip.from)} from {clock_time(trip.ready)}.")
+  expect screen.contains("be at {timetable.name(trip.to)}?") and not screen.contains("…")
+
+  for station in 0..station_count {
+    row = line_with(screen, "│ {timetable.name(station)}")
+    expect row.contains(" {timetable.stops[station].minutes_to_change} min")
+    for id, train in timetable.trains {
+      printed = cell_in(row, id)
+      really = train.time_at(station) else {
+        expect printed == "" or printed == "|"
+        continue
+      }
+
+      late = if printed.ends_with("*") {
+        cell_in(line_with(screen, "Minutes late"), id).to_int() else panic("no delay is shown")
+      } else {
+        0
+      }
+
+      expect (minutes_in(printed) + late) % 1440 == really % 1440
+    }
+  }
+}
+
+test "the screen has all that's needed for the first question" (seed: u64) {
+  var app = App.new(seed)
+  expect_all_the_facts(screen_after(edit app, ""), app)
+}
