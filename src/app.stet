@@ -1,6 +1,7 @@
 // The state of the interface, and what each key does to it.
 import random
 import ./drill { Drill }
+import ./entry { Entry, Problem }
 
 const travelers: List<Text> = [
   "A beekeeper with a humming suitcase",
@@ -24,6 +25,8 @@ const travelers: List<Text> = [
 
 pub type App {
   pub readonly drill: Drill,
+  pub readonly entry: Entry = Entry.new(),
+  pub readonly problem: Problem? = none,
   // The first is at the desk, and goes to the back when she's been answered.
   queue: List<Text>,
 }
@@ -35,3 +38,44 @@ pub fn App.new(seed: u64) -> App {
 }
 
 pub fn App.traveler(self) -> Str { @queue[0] }
+
+pub fn App.type_char(edit self, key: Char) {
+  if @drill.marked is not none {
+    if key == ' ' { @call_next() }
+    return
+  }
+
+  @problem = none
+  if key.to_digit(10) is some(digit) {
+    @entry.type_digit(digit)
+  } else if key is ':' | '.' {
+    @entry.type_colon()
+  } else if @drill.question.timetable.train_with_letter(key) is some(train) {
+    @entry.choose(train)
+  } else if key.lower_ascii() is 'a'..='z' {
+    @problem = :unknown_train
+  }
+}
+
+pub fn App.erase(edit self) {
+  @problem = none
+  @entry.erase()
+}
+
+// Hands in the answer, or moves on if it's been marked.
+pub fn App.enter(edit self) {
+  if @drill.marked is not none { return @call_next() }
+
+  answer = @entry.answer() catch problem {
+    @problem = problem
+    return
+  }
+
+  @drill.submit(answer)
+}
+
+fn App.call_next(edit self) {
+  @drill.call_next()
+  @queue.push(@queue.remove(0))
+  (@entry, @problem) = (Entry.new(), none)
+}

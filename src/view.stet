@@ -4,34 +4,63 @@ import extra/tui { Run, Style }
 import ./app { App }
 import ./board_view
 import ./clock { clock_time }
+import ./delays { max_notices }
 import ./drill { Drill }
 import ./shift { desk }
+import ./timetable { letter }
 
 // With less room than this, part of the timetable or the question would be cut off.
 const min_columns = 80
 const min_rows = 24
 
+const muted = Style { dim: true }
+
 pub fn show(edit app: App) {
+  if ui.is_pressed(:char('q')) or ui.is_pressed(:char('Q')) { ui.quit() }
+
   ui.with_size((columns, rows) => {
     if columns < min_columns or rows < min_rows {
       ui.text("Please make the window at least {min_columns} by {min_rows}, or press q to quit.")
     } else {
+      handle_keys(edit app)
       ui.column(width: :fixed(min_columns), height: :fixed(min_rows), () => desk_screen(app))
     }
   })
+}
 
-  if ui.is_pressed(:char('q')) or ui.is_pressed(:char('Q')) { ui.quit() }
+fn handle_keys(edit app: App) {
+  ui.intercept_keys(event => {
+    match event {
+      :key(:char(key), :plain) if key.lower_ascii() != 'q' => app.type_char(key)
+      :key(:backspace, _) => app.erase()
+      :key(:enter, _) => app.enter()
+      else => return false
+    }
+
+    true
+  })
 }
 
 fn desk_screen(app: App) {
   title_bar(app.drill)
   board_view.show_timetable(app.drill.question.timetable, app.drill.question.trip)
   ui.column(height: :fill, padding: (1, 0), () => {
-    ui.column(height: :fixed(4), () => board_view.show_notices(app.drill.shift))
-    traveler(app)
+    if app.drill.marked is some(marked) {
+      ui.label(if marked.verdict is :right(_) { "Right." } else { "Not quite." })
+    } else {
+      ui.column(height: :fixed(max_notices + 1), () => board_view.show_notices(app.drill.shift))
+      traveler(app)
+      answer_box(app)
+    }
   })
 
-  ui.label(" q quit", style: Style { dim: true })
+  ui.label(" {key_hints(app)}   q quit", style: muted)
+}
+
+fn key_hints(app: App) -> Text {
+  if app.drill.marked is not none { return "Enter next traveler" }
+  last = letter(app.drill.question.timetable.trains.size - 1)
+  "A-{last} train   0-9 time   Backspace undo   Enter answer"
 }
 
 fn title_bar(drill: Drill) {
@@ -57,4 +86,22 @@ fn traveler(app: App) {
     Run { text: timetable.name(trip.to), style: fact },
     Run { text: "?\"" },
   ])
+}
+
+fn answer_box(app: App) {
+  field = Style { reverse: true, bold: true }
+  train = if app.entry.train is some(chosen) { letter(chosen) } else { '_' }
+  ui.label("")
+  ui.styled_text([
+    Run { text: "Take train " },
+    Run { text: " {train} ", style: field },
+    Run { text: " first, and you'll arrive at " },
+    Run { text: " {app.entry.time_text()} ", style: field },
+  ])
+
+  if app.problem is some(problem) {
+    ui.label(problem.message, style: Style { color: :red, bold: true })
+  } else if app.drill.practicing is some(slip) {
+    ui.label("Practice on {slip.topic}. {slip.advice}", style: Style { color: :magenta })
+  }
 }

@@ -1,4 +1,5 @@
 // A Session runs the view with no terminal.
+import ./samples { right_answer }
 import ./timetable { station_count }
 
 fn screen_after(edit app: App, keys: Str, size: (Int, Int) = (80, 24)) -> Text {
@@ -60,7 +61,42 @@ fn expect_all_the_facts(screen: Str, app: App) {
   }
 }
 
-test "the screen has all that's needed for the first question" (seed: u64) {
-  var app = App.new(seed)
-  expect_all_the_facts(screen_after(edit app, ""), app)
+fn right_keys(app: App) -> Text {
+  right = right_answer(app.drill.question)
+  "{letter(right.train)}{right.time}\r"
+}
+
+test "through three shifts, the screen has all that's needed for each question" (seed: u64) {
+  var app = App.new(seed), screen = screen_after(edit app, "")
+  for _ in 0..11 {
+    expect_all_the_facts(screen, app)
+    screen = screen_after(edit app, right_keys(app) + "\r")
+  }
+
+  expect screen.contains("Right 11 of 11")
+}
+
+test "the answer appears as it's typed, and can be corrected" {
+  var app = App.new(1)
+  expect screen_after(edit app, "b 81").contains("train  B  first, and you'll arrive at  08:1_")
+  expect screen_after(edit app, "C\x7f2").contains("train  C  first, and you'll arrive at  08:2_")
+}
+
+test "an answer that can't be marked is explained, and isn't counted" {
+  var app = App.new(1)
+  expect screen_after(edit app, "\r").contains("Type the letter")
+  expect screen_after(edit app, "x").contains("No train has that letter")
+  expect screen_after(edit app, "a2405\r").contains("After 23:59 comes 00:00")
+  expect app.drill.answered_count() == 0
+}
+
+test "a slip is followed by a practice question" {
+  var app = App.new(1)
+  expect screen_after(edit app, "a0000\r ").contains("Practice on ")
+}
+
+test "nothing is answered while the window is too small to see it" {
+  var app = App.new(1)
+  _ = screen_after(edit app, "a0000\r", (40, 10))
+  expect app.drill.answered_count() == 0
 }

@@ -1,0 +1,39 @@
+fn typed(keys: Str) -> Entry {
+  var entry = Entry.new()
+  entry.choose(0)
+  for key in keys.chars {
+    match key {
+      ':' => entry.type_colon()
+      '<' => entry.erase()
+      else => entry.type_digit(Int(key) - Int('0'))
+    }
+  }
+
+  entry
+}
+
+fn shown(keys: Str) -> Text { typed(keys).time_text() }
+
+test shown {
+  ""      => "__:__"
+  "074"   => "07:4_"
+  "742"   => "07:42"
+  "7:42"  => "07:42"
+  "0:05"  => "00:05"
+  "23599" => "23:59"
+  "235<4" => "23:4_"
+}
+
+test "every time of day can be typed as it's shown" {
+  for minute in 0..clock.minutes_per_day {
+    time = clock.clock_time(minute)
+    expect typed("{time}").answer().time == time
+  }
+}
+
+test "an answer needs a train, and a time that exists" {
+  expect typed("<0742").answer() fails Problem.no_train
+  expect typed("074").answer() fails Problem.no_time
+  expect typed("2400").answer() fails Problem.no_such_hour
+  expect typed("0760").answer() fails Problem.no_such_minute
+}
