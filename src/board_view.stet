@@ -5,7 +5,7 @@ import ./clock { clock_time }
 import ./delays { Notice }
 import ./journey { Trip }
 import ./shift { Shift }
-import ./timetable { Station, Timetable, Train, letter, station_count }
+import ./timetable { Station, Timetable, Train, TrainId, letter, station_count }
 
 const name_width = 11
 const change_width = 8
@@ -13,11 +13,15 @@ const cell_width = 7
 
 const late_style = Style { color: :yellow }
 
-// The rows for the two ends of the trip stand out.
-pub fn show_timetable(timetable: Timetable, trip: Trip) {
+// The two ends of the trip stand out, and so does each call in `highlights`.
+pub fn show_timetable(
+  timetable: Timetable,
+  trip: Trip,
+  highlights: Map<(TrainId, Station), Style>,
+) {
   ui.panel("Down the valley", width: :fit, padding: (1, 0), () => {
     heading_row(timetable)
-    for station in 0..station_count { station_row(timetable, station, trip) }
+    for station in 0..station_count { station_row(timetable, station, trip, highlights) }
     delay_row(timetable)
   })
 
@@ -30,7 +34,12 @@ fn heading_row(timetable: Timetable) {
   ui.label(heading, style: Style { bold: true })
 }
 
-fn station_row(timetable: Timetable, station: Station, trip: Trip) {
+fn station_row(
+  timetable: Timetable,
+  station: Station,
+  trip: Trip,
+  highlights: Map<(TrainId, Station), Style>,
+) {
   stop = timetable.stops[station]
   is_an_end = station == trip.from or station == trip.to
   name_style = if is_an_end { Style { color: :cyan, bold: true } } else { Style {} }
@@ -39,9 +48,10 @@ fn station_row(timetable: Timetable, station: Station, trip: Trip) {
     Run { text: " {stop.minutes_to_change} min".pad_end(change_width) },
   ]
 
-  for train in timetable.trains {
+  for id, train in timetable.trains {
     call = cell(train, station)
-    runs.push(Run { ..call, text: call.text.pad_end(cell_width) })
+    runs.push(Run { text: call.text, style: highlights.get((id, station)) else call.style })
+    runs.push(Run { text: " ".repeat(cell_width - call.text.size) })
   }
 
   ui.styled_text(runs, wraps: false)

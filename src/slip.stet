@@ -6,13 +6,13 @@ import ./timetable { Timetable, TrainId, station_count }
 import ./tracing { Attempt, Miss, Trace, printed_arrival, printed_departure }
 
 pub table Slip | topic: Str              | advice: Str {
-  delay        | "delays"                | "Add the delay to every time that has a *."
-  short_change | "changing time"         | "A change needs the station's full minutes."
-  departed     | "trains that have gone" | "Check when the traveler can board."
+  delay        | "delays"                | "Add the delay to every time with a *."
+  short_change | "changing time"         | "A change needs the full minutes."
+  departed     | "trains that have gone" | "Check the boarding time."
   close_call   | "tight connections"     | "Exactly enough time is enough."
   slower       | "the fastest way"       | "Look for a later train, or a change."
   midnight     | "midnight"              | "After 23:59 comes 00:00, which is later."
-  misreading   | "reading the table"     | "Follow each column down to the right row."
+  misreading   | "reading the table"     | "Check where each train stops."
 }
 
 // A train that left within this many minutes of the traveler being ready still looks tempting.

@@ -8,6 +8,7 @@ import ./delays { max_notices }
 import ./drill { Drill }
 import ./shift { desk }
 import ./timetable { letter }
+import ./verdict_view
 
 // With less room than this, part of the timetable or the question would be cut off.
 const min_columns = 80
@@ -43,10 +44,13 @@ fn handle_keys(edit app: App) {
 
 fn desk_screen(app: App) {
   title_bar(app.drill)
-  board_view.show_timetable(app.drill.question.timetable, app.drill.question.trip)
+  question = app.drill.question
+  highlights = app.drill.marked.map(marked => verdict_view.highlights(question, marked)) else Map()
+  board_view.show_timetable(question.timetable, question.trip, highlights)
   ui.column(height: :fill, padding: (1, 0), () => {
     if app.drill.marked is some(marked) {
-      ui.label(if marked.verdict is :right(_) { "Right." } else { "Not quite." })
+      // Only a wrong answer with several changes is long enough to need scrolling.
+      ui.scroll("verdict", () => verdict_view.show(question, marked))
     } else {
       ui.column(height: :fixed(max_notices + 1), () => board_view.show_notices(app.drill.shift))
       traveler(app)

@@ -1,4 +1,5 @@
 // A Session runs the view with no terminal.
+import ./question { Answer }
 import ./samples { right_answer }
 import ./timetable { station_count }
 
@@ -99,4 +100,29 @@ test "nothing is answered while the window is too small to see it" {
   var app = App.new(1)
   _ = screen_after(edit app, "a0000\r", (40, 10))
   expect app.drill.answered_count() == 0
+}
+
+// Each step picks a train, and a time that's printed for the destination or that some train is
+// really there, since those are the answers that people give.
+type Guess { train: u8, last_train: u8, adds_delay: Bool }
+type Guesses = List<Guess> where it.size <= 12
+
+test "any answer is traced in full, and a miss is shown only for a wrong one" (
+  seed: u64,
+  guesses: Guesses,
+) {
+  var app = App.new(seed)
+  for guess in guesses {
+    asked = app.drill.question
+    arriving = asked.timetable.trains.filter(train => train.printed[asked.trip.to] is not none)
+    last = arriving[guess.last_train % arriving.size]
+    time = if guess.adds_delay { last.time_at(asked.trip.to) } else { last.printed[asked.trip.to] }
+    given = Answer { train: guess.train % 8, time: clock_time(time else panic("it calls there")) }
+
+    screen = screen_after(edit app, "{letter(given.train)}{given.time}\r")
+    expect screen.contains("Right!") == (asked.accept(given) is not none)
+    expect not screen.contains("…")
+      and not (screen.contains("Right!") and screen.contains("MISSED"))
+    expect_all_the_facts(screen_after(edit app, " "), app)
+  }
 }

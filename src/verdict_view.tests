@@ -1,0 +1,49 @@
+import ./samples { answer, ask, morning, night }
+import ./slip { diagnose }
+import ./tracing { trace_answer }
+
+fn marked_wrong(question: Question, given: Answer) -> Marked {
+  traced = trace_answer(question, given)
+  Marked { answer: given, verdict: :wrong(traced, diagnose(question, given, traced)) }
+}
+
+fn shown(question: Question, train: Char, time: Int) -> Text {
+  marked = marked_wrong(question, answer(train, time))
+  var session = ui.Session.new((78, 11))
+  frame = session.render((edit provider) => with ui.View = edit provider { show(question, marked) })
+  frame.text().lines().map(line => "{line.trim_end()}").join("\n").trim_end()
+}
+
+test "a missed connection is shown beside the fastest way" {
+  expect shown(ask(morning(), 0, 7_30, 3), 'B', 8_17) == """
+    Not quite. You said B, 08:17. A right answer is B, 08:19.
+    More questions on changing time next. A change needs the full minutes.
+    Your way
+      B  Ash        07:40      → Cedar      08:06(+11) ready at 07:30
+      D  Cedar      08:10      → Damson     08:17      MISSED: has 4 min, needs 5
+      Left at Cedar, the traveler takes E and arrives at 08:19.
+    The fastest way
+      B  Ash        07:40      → Cedar      08:06(+11) ready at 07:30
+      E  Cedar      08:11      → Damson     08:19      has 5 min, needs 5
+    """
+}
+
+test "a connection that's missed across midnight is counted in minutes" {
+  expect shown(ask(night(), 0, 23_30, 3), 'A', 24_06).contains("MISSED: left 4 min before")
+}
+
+test "each other way of being wrong is explained" {
+  asked = ask(morning(), 0, 7_30, 3)
+  expect shown(asked, 'A', 8_20).contains("That works, but it's 1 min slower")
+  expect shown(asked, 'B', 8_18).contains("That arrives at 08:19, not 08:18.")
+  expect shown(asked, 'C', 8_09).contains("C doesn't stop at Ash.")
+  expect shown(ask(morning(), 0, 7_36, 3), 'A', 8_20).contains("MISSED: ready at 07:36")
+  expect shown(ask(night(), 0, 23_30, 3), 'D', 24_06).contains("Nothing leads from D to Damson.")
+}
+
+test "the timetable picks out the fastest way in green, and the missed train in red" {
+  asked = ask(morning(), 0, 7_30, 3)
+  styles = highlights(asked, marked_wrong(asked, answer('B', 8_17)))
+  expect styles.keys() == [(1, 0), (1, 2), (4, 2), (4, 3), (3, 2)]
+  expect styles.values().map(style => style.color) == [:green, :green, :green, :green, :red]
+}
