@@ -27,6 +27,7 @@ pub type App {
   pub readonly drill: Drill,
   pub readonly entry: Entry = Entry.new(),
   pub readonly problem: Problem? = none,
+  pub is_help_open: Bool = false,
   // The first is at the desk, and goes to the back when she's been answered.
   queue: List<Text>,
 }

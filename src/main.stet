@@ -7,6 +7,7 @@ import screen_io { ScreenIo }
 import terminal
 import extra/term_ui as ui
 import ./app { App }
+import ./summary
 import ./view
 
 // A timetable drill for station staff.
@@ -39,6 +40,8 @@ fn main() -> u8 {
   ending = run_on_screen(edit app) catch e {
     return io.report(1, "connection: can't use the terminal: {e}")
   }
+
+  for line in summary.lines(app.drill) { Console.print(line) }
 
   match ending {
     :quit => 0

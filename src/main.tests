@@ -18,6 +18,13 @@ test "q quits, and the terminal is put back" {
   expect Stdout.out.contains("Connection")
 }
 
+test "the score is printed at the end" {
+  run_as_written()
+  Stdin.after(1s, "a1200\r")
+  Stdin.after(2s, "q")
+  expect main() == 0 and Stdout.out.contains("You sent 0 of 1 traveler the fastest way.")
+}
+
 test "Ctrl-C isn't a success" {
   run_as_written()
   Stdin.after(1s, "\x03")

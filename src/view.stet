@@ -24,7 +24,9 @@ pub fn show(edit app: App) {
       ui.text("Please make the window at least {min_columns} by {min_rows}, or press q to quit.")
     } else {
       handle_keys(edit app)
-      ui.column(width: :fixed(min_columns), height: :fixed(min_rows), () => desk_screen(app))
+      ui.column(width: :fixed(min_columns), height: :fixed(min_rows), () => {
+        if app.is_help_open { help_screen() } else { desk_screen(app) }
+      })
     }
   })
 }
@@ -32,14 +34,36 @@ pub fn show(edit app: App) {
 fn handle_keys(edit app: App) {
   ui.intercept_keys(event => {
     match event {
-      :key(:char(key), :plain) if key.lower_ascii() != 'q' => app.type_char(key)
-      :key(:backspace, _) => app.erase()
-      :key(:enter, _) => app.enter()
+      :key(:char('q' | 'Q'), :plain) => return false
+      :key(_, :plain) if app.is_help_open => app.is_help_open = false
+      :key(:char('?'), :plain) => app.is_help_open = true
+      :key(:char(key), :plain) => app.type_char(key)
+      :key(:backspace, :plain) => app.erase()
+      :key(:enter, :plain) => app.enter()
       else => return false
     }
 
     true
   })
+}
+
+const help = """
+  You're at the information desk at Pimlow. Tell each traveler which train to take first, and the earliest time that they can arrive. Type the train's letter, then the time, then Enter. For train C and 08:25, that's c0825.
+
+  Read each train down its column. It arrives and leaves in the same minute, and can be boarded in that minute.
+
+  A time with a * is running late. Add the minutes at the foot of its column.
+
+  Changing trains takes the minutes beside the station's name. Exactly that many is enough. Staying aboard takes none, and nor does boarding the first train.
+
+  The clock has 24 hours, so 23:58 and 7 minutes make 00:05.
+
+  Any journey that arrives at the earliest possible time is right. After a slip, you'll get questions of the same sort until two of them are right.
+  """
+
+fn help_screen() {
+  ui.panel("How it works", height: :fill, padding: (2, 1), () => ui.text(help))
+  ui.label(" Enter back to the desk   q quit", style: muted)
 }
 
 fn desk_screen(app: App) {
@@ -58,7 +82,7 @@ fn desk_screen(app: App) {
     }
   })
 
-  ui.label(" {key_hints(app)}   q quit", style: muted)
+  ui.label(" {key_hints(app)}   ? help   q quit", style: muted)
 }
 
 fn key_hints(app: App) -> Text {

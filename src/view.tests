@@ -96,6 +96,12 @@ test "a slip is followed by a practice question" {
   expect screen_after(edit app, "a0000\r ").contains("Practice on ")
 }
 
+test "help fits the screen, and the key that closes it does nothing else" {
+  var app = App.new(1)
+  expect screen_after(edit app, "b8?").contains("two of them are right.")
+  expect screen_after(edit app, "1").contains("train  B  first, and you'll arrive at  08:__")
+}
+
 test "nothing is answered while the window is too small to see it" {
   var app = App.new(1)
   _ = screen_after(edit app, "a0000\r", (40, 10))
