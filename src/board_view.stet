@@ -14,12 +14,15 @@ const cell_width = 7
 const late_style = Style { color: :yellow }
 
 // The two ends of the trip stand out, and so does each call in `highlights`.
-pub fn show_timetable(
-  timetable: Timetable,
-  trip: Trip,
-  highlights: Map<(TrainId, Station), Style>,
-) {
-  ui.panel("Down the valley", width: :fit, padding: (1, 0), () => {
+pub fn show_timetable(shift: Shift, trip: Trip, highlights: Map<(TrainId, Station), Style>) {
+  timetable = shift.timetable
+  title = if shift.travelers_seen() == 1 {
+    "Down the valley: NEW TIMETABLE"
+  } else {
+    "Down the valley"
+  }
+
+  ui.panel(title, width: :fit, padding: (1, 0), () => {
     heading_row(timetable)
     for station in 0..station_count { station_row(timetable, station, trip, highlights) }
     delay_row(timetable)

@@ -122,7 +122,7 @@ fn minutes_short(timetable: Timetable, route: Journey) -> Int {
 }
 
 // This is negative if the connection is missed.
-pub fn minutes_to_spare(timetable: Timetable, before: Leg, after: Leg) -> Int {
+fn minutes_to_spare(timetable: Timetable, before: Leg, after: Leg) -> Int {
   after.departs - before.arrives - timetable.stops[before.to].minutes_to_change
 }
 

@@ -87,25 +87,27 @@ fn outcome(question: Question, answer: Answer, attempt: Attempt) -> Text {
   "That works, but it's {arrival - question.best.arrival()} min slower than it need be."
 }
 
-// Stops at the leg that's missed, if there is one.
 fn show_legs(question: Question, journey: Journey, miss: Miss?) {
   for i, leg in journey.legs {
-    is_missed = miss?.leg == i
+    ride = "  {leg_text(question.timetable, leg)}"
+    if miss is some(missed) and i > missed.leg {
+      ui.label("{ride}never reached", style: Style { dim: true })
+      continue
+    }
+
     note = if i == 0 {
       "ready at {clock_time(question.trip.ready)}"
     } else {
       change_note(question.timetable, journey.legs[i - 1], leg)
     }
 
-    ui.styled_text([
-      Run { text: "  {leg_text(question.timetable, leg)}" },
-      if is_missed {
-        Run { text: "MISSED: {note}", style: bad }
-      } else {
-        Run { text: note, style: Style { color: :green } }
-      },
-    ])
-    if is_missed { return }
+    remark = if miss?.leg == i {
+      Run { text: "MISSED: {note}", style: bad }
+    } else {
+      Run { text: note, style: Style { color: :green } }
+    }
+
+    ui.styled_text([Run { text: ride }, remark])
   }
 }
 

@@ -32,6 +32,14 @@ test "a connection that's missed across midnight is counted in minutes" {
   expect shown(ask(night(), 0, 23_30, 3), 'A', 24_06).contains("MISSED: left 4 min before")
 }
 
+test "the legs after a miss are shown too, since they explain her time" {
+  var page = morning()
+  page.trains.push(samples.train(:local, [0, 0, 0, 8_21, 0, 8_29]))
+  screen = shown(ask(page, 0, 7_36, 5), 'B', 8_29)
+  expect screen.contains("MISSED: has 4 min, needs 5")
+    and screen.contains("08:29      never reached")
+}
+
 test "each other way of being wrong is explained" {
   asked = ask(morning(), 0, 7_30, 3)
   expect shown(asked, 'A', 8_20).contains("That works, but it's 1 min slower")

@@ -70,7 +70,7 @@ fn desk_screen(app: App) {
   title_bar(app.drill)
   question = app.drill.question
   highlights = app.drill.marked.map(marked => verdict_view.highlights(question, marked)) else Map()
-  board_view.show_timetable(question.timetable, question.trip, highlights)
+  board_view.show_timetable(app.drill.shift, question.trip, highlights)
   ui.column(height: :fill, padding: (1, 0), () => {
     if app.drill.marked is some(marked) {
       // Only a wrong answer with several changes is long enough to need scrolling.

@@ -77,6 +77,12 @@ test "through three shifts, the screen has all that's needed for each question" 
   expect screen.contains("Right 11 of 11")
 }
 
+test "a timetable is marked as new for its first traveler only" {
+  var app = App.new(1)
+  expect screen_after(edit app, "").contains("NEW TIMETABLE")
+  expect not screen_after(edit app, right_keys(app) + "\r").contains("NEW TIMETABLE")
+}
+
 test "the answer appears as it's typed, and can be corrected" {
   var app = App.new(1)
   expect screen_after(edit app, "b 81").contains("train  B  first, and you'll arrive at  08:1_")
