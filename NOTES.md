@@ -16,3 +16,18 @@
 5. If my answer depends on a connection that's missed, I'm shown which, and I'm never told that a
    good one is missed.
 6. After a slip, I get more questions in which that sort of slip matters.
+
+## Other rules
+- Every train on a timetable runs the same way, so no journey doubles back.
+- A train arrives and leaves in the same minute, and can be boarded in that minute.
+- A train has one delay at most, from one station to the end of its run. A new delay never changes
+  a call that's in the past, and nothing changes while a question is open.
+- A train waits up to five minutes for a connection, and one that catches up with a late train
+  follows it two minutes behind. One mishap delays three trains at most.
+- A shift has one timetable and five travelers. Shifts go morning, night, afternoon. One ends early
+  if it has no suitable question, and practice on midnight goes straight to a night.
+- The trace follows the journey that best fits the typed time, even if that's a printed time with no
+  delay added. If none fits, it follows the best journey on the typed train.
+- The newest slip is practiced first. Making it again puts what's owed for it back to two.
+- An unfinished answer, or a time such as 24:05, is refused with a hint and isn't counted.
+- There's no time limit, and a question can't be skipped.

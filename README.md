@@ -1,3 +1,48 @@
 # Will I Make My Connection
 
-A timetable drill for station staff, in the terminal.
+A timetable drill for station staff, in the terminal. Goats have held the morning express, the
+delay is rippling down the valley, and there's a queue at your desk. Tell each traveler which train
+to take first, and the earliest time that they can arrive.
+
+    stet build
+    tmp/main             # needs a window of at least 80 by 24
+    tmp/main --seed 7    # the same number and the same answers give the same drill
+
+Type the train's letter, the time and Enter: `b0827` answers the first traveler of `--seed 7`.
+Backspace corrects, `?` explains the timetable, and `q` quits and prints your score. Nothing is saved.
+
+The program traces your answer, and shows any connection that it misses:
+
+    Not quite. You said C, 00:29. A right answer is D, 00:29.
+    More questions on changing time next. A change needs the full minutes.
+    Your way
+      C  Marl Cross 23:51      → Nether Sop 00:20(+5)  ready at 23:38
+      G  Nether Sop 00:22      → Wend Quay  00:29      MISSED: has 2 min, needs 5
+      Left at Nether Sop, the traveler takes D and arrives at 00:37.
+    The fastest way
+      D  Marl Cross 23:49      → Thistle Jn 23:59      ready at 23:38
+      G  Thistle Jn 00:09      → Wend Quay  00:29      has 10 min, needs 4
+
+It knows seven sorts of slip: delays, changing time, trains that have gone, tight connections, the
+fastest way, midnight and reading the table. After one, it sets questions of that sort until you've
+got two of them right.
+
+## What's proved
+For any timetable and any delays:
+- An answer is marked right exactly when its train starts a journey that arrives at the earliest
+  possible time, and its time is what a clock shows then, on either side of midnight.
+- Such a journey has the full changing time at every change, with the delays added. Exactly enough
+  counts.
+- Every traveler who is asked about can get there, and no journey beats the one that's kept as the
+  fastest.
+- In a chain of trains, the miss that's found is the first train that can't be caught, and there's
+  none if all can be. Choosing the chain that you meant is only tested.
+
+## What's checked as it runs
+A practice question is set only after a check that it invites the slip. That check, and that such a
+question is always found, are only tested.
+
+## What's only tested
+Inventing timetables, how delays ripple, naming the slip, counting the practice that's owed, reading
+keys and drawing the screen. One test reads the times back off the screen and compares them with
+those that you're marked against. Another compares the marking with a minute-by-minute model.

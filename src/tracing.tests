@@ -1,3 +1,4 @@
+import ./drill { Drill }
 import ./samples { answer, ask, at, morning, night }
 import ./timetable { Delay, letter }
 
@@ -56,4 +57,32 @@ test "a traveler can be stranded" {
 test "some trains are no use at all" {
   expect trace_answer(ask(morning(), 0, 7_30, 3), answer('C', 8_09)) is :not_from_here
   expect trace_answer(ask(night(), 0, 23_30, 3), answer('D', 24_06)) is :dead_end
+}
+
+test "a trace is a real chain of trains, and it's missed only if time is short" (
+  seed: u64,
+  train: u8,
+  minutes: u8,
+) {
+  asked = Drill.new(seed).question
+  (page, trip) = (asked.timetable, asked.trip)
+  given = Answer { train: train % 8, time: clock_time(asked.best.arrival() - 10 + minutes % 30) }
+  :attempted(found) = trace_answer(asked, given) else return
+  expect found.route.legs[0].train == given.train and found.route.last_leg().to == trip.to
+
+  var station = trip.from, ready = trip.ready, missed = List<Size>()
+  for i, leg in found.route.legs {
+    expect leg.from == station and page.trains[leg.train].time_at(leg.from) == leg.departs
+    expect page.trains[leg.train].time_at(leg.to) == leg.arrives
+    if leg.departs < ready { missed.push(i) }
+    (station, ready) = (leg.to, leg.arrives + page.stops[leg.to].minutes_to_change)
+  }
+
+  expect found.miss?.leg == missed.first()
+
+  // If a journey that works gives her answer, she isn't blamed for one that doesn't.
+  if journey.fastest_on(page, trip, given.train) is some(works)
+      and clock_time(works.arrival()) == given.time {
+    expect found.miss is none
+  }
 }

@@ -25,12 +25,18 @@ fn main() {
     input_permit: exec.any_input(),
   }
 
-  // To pass arguments, write "{program} ARG" in place of `program`.
   :started(child) = exec.start(program, options) else panic("it didn't start")
   terminal = Exec.stream(child, :input) else panic("it has no terminal")
   var screen = tui.Pane.new(80, 24, 0)
   wait_for(terminal, edit screen, "goats on the line")
+  terminal.add("a1200".bytes)
+  wait_for(terminal, edit screen, "arrive at  12:00")
+  terminal.add("\r".bytes)
+  wait_for(terminal, edit screen, "Not quite. You said A, 12:00.")
+  terminal.add("\r".bytes)
+  wait_for(terminal, edit screen, "Practice on")
   terminal.add("q".bytes)
+  wait_for(terminal, edit screen, "You sent 0 of 1 traveler")
 
   // Read to the end, since it can't end while the terminal's buffer is full.
   while tasks.limit_waits(10s, () => terminal.next()) is not none {}
