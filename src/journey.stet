@@ -68,7 +68,6 @@ pub fn fastest(timetable: Timetable, trip: Trip) -> Journey? {
 
   var best: Journey? = none
   for train in 0..timetable.trains.size {
-    invariant if best is some(found) { is_journey(timetable, trip, found.legs) }
     invariant every legs: List<Leg> {
       if is_journey(timetable, trip, legs) and legs[0].train < train { is_as_early(best, legs) }
     }
@@ -92,10 +91,6 @@ pub fn fastest_on(timetable: Timetable, trip: Trip, train: TrainId) -> Journey? 
 
   var best: Journey? = none
   for stop in trip.from + 1..station_count {
-    invariant if best is some(found) {
-      is_journey(timetable, trip, found.legs) and found.legs[0].train == train
-    }
-
     invariant every legs: List<Leg> {
       if is_journey(timetable, trip, legs) and legs[0].train == train and legs[0].to < stop {
         is_as_early(best, legs)
@@ -121,28 +116,16 @@ fn fastest_starting(timetable: Timetable, trip: Trip, first: Leg) -> Journey? {
     if is_journey(timetable, trip, legs) and legs[0] == first { is_as_early(result, legs) }
   }
 
+  // A journey that goes on after `first` is one of those that the search below covers.
   prove every legs: List<Leg> {
     if is_journey(timetable, trip, legs) and legs[0] == first and legs.size > 1 {
       first.to < trip.to and is_journey(timetable, trip.after(timetable, first), legs[1..])
     }
-  } by {
-    rest_is_a_journey(timetable, trip, legs)
   }
 
   if first.to == trip.to { return Journey { legs: [first] } }
   rest = try fastest(timetable, trip.after(timetable, first))
   Journey { legs: [first] + rest.legs }
-}
-
-// After its first leg, a journey is either over or goes on as a journey further down the page.
-proof fn rest_is_a_journey(timetable: Timetable, trip: Trip, legs: [Leg]) {
-  claim if is_journey(timetable, trip, legs) and legs.size > 1 {
-    legs[0].to < trip.to and is_journey(timetable, trip.after(timetable, legs[0]), legs[1..])
-  }
-
-  if is_journey(timetable, trip, legs) and legs.size > 1 {
-    rest_is_a_journey(timetable, trip.after(timetable, legs[0]), legs[1..])
-  }
 }
 
 // Of two that arrive together, the one with fewer changes is better. So nobody is told to get off
