@@ -1,5 +1,4 @@
 // Invents timetables for the valley line.
-import arrays
 import random { Rng }
 import ./clock { Minute }
 import ./timetable { Service, Station, Stop, Timetable, Train, station_count }
@@ -28,10 +27,7 @@ type Line { stops: [Stop; station_count], hops: List<Int> }
 // Returns eight trains, all on time, of which the first leaves soon after `opens`. The last calls
 // everywhere, so a traveler who comes in the first half hour can get anywhere.
 pub fn invent(edit rng: Rng, opens: Minute) -> Timetable {
-  line = Line {
-    stops: arrays.map(station_names, name => Stop { name, minutes_to_change: rng.between(2, 7) }),
-    hops: List.filled_by(station_count - 1, _ => rng.between(6, 10)),
-  }
+  line = random_line(edit rng)
 
   junction = rng.between(2, 3)
   stopper = line.train(:stopper, every_station, opens + rng.between(6, 16))
@@ -48,6 +44,15 @@ pub fn invent(edit rng: Rng, opens: Minute) -> Timetable {
   // The columns go in the order that the trains pass the middle of the line.
   trains.sort_by(train => line.passes(train, 2))
   Timetable { stops: line.stops, trains }
+}
+
+fn random_line(edit rng: Rng) -> Line {
+  var stops = [Stop { name: "", minutes_to_change: 0 }; station_count]
+  for station, name in station_names {
+    stops[station] = Stop { name, minutes_to_change: rng.between(2, 7) }
+  }
+
+  Line { stops, hops: List.filled_by(station_count - 1, _ => rng.between(6, 10)) }
 }
 
 // The minutes from the top of the line to this station.
