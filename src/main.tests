@@ -25,6 +25,14 @@ test "the score is printed at the end" {
   expect main() == 0 and Stdout.out.contains("You sent 0 of 1 traveler the fastest way.")
 }
 
+test "the README's answer for --seed 7 is right" {
+  run_as_written()
+  Env.arguments = ["--seed", "7"]
+  Stdin.after(1s, "b0827\r")
+  Stdin.after(2s, "q")
+  expect main() == 0 and Stdout.out.contains("You sent 1 of 1 traveler")
+}
+
 test "Ctrl-C isn't a success" {
   run_as_written()
   Stdin.after(1s, "\x03")

@@ -53,7 +53,8 @@ test "a slow train" {
   expect slip_in(ask(race(none), 0, 9_00, 5), 'A', 9_50) == :slower
 }
 
-test "midnight, in a connection or in a sum" {
+test "midnight, in a connection, a first train or a sum" {
+  expect slip_in(ask(night(), 2, 24_01, 3), 'B', 24_06) == :midnight
   expect slip_in(ask(night(), 0, 23_30, 3), 'A', 24_06) == :midnight
   expect slip_in(ask(night(), 0, 23_30, 1), 'D', each(23_04, 12_04)) == :midnight
 }
