@@ -2,12 +2,15 @@ import ./railway
 import ./samples { timetable_of, train }
 import ./timetable { Train }
 
-// The notices after the first, when an express that's due at Cedar at 09:20 is late there. A change
-// at Cedar takes five minutes.
+// The notices after the first, when the page's first train is late.
+fn held_up(take page: Timetable, minutes: Size, from: Station) -> List<Notice> {
+  copy spread(edit page, late(0, minutes, from, :mishap(:goats)))[1..]
+}
+
+// The same, when an express that's due at Cedar at 09:20 is late there. A change at Cedar takes
+// five minutes.
 fn knock_ons(minutes: Size, others: List<Train>) -> List<Notice> {
-  var page = timetable_of([train(:express, [9_00, 0, 9_20, 0, 0, 0])] + others)
-  first = Notice { train: 0, delay: Delay { minutes, from: 2 }, cause: :mishap(:goats) }
-  copy spread(edit page, first)[1..]
+  held_up(timetable_of([train(:express, [9_00, 0, 9_20, 0, 0, 0])] + others), minutes, 2)
 }
 
 fn late(train: TrainId, minutes: Size, from: Station, cause: Cause) -> Notice {
@@ -32,6 +35,65 @@ test "a delay passes from train to train" {
 
 test "a train in front isn't held up" {
   expect knock_ons(9, [train(:local, [8_59, 9_09, 9_19, 9_29, 0, 0])]) == []
+}
+
+fn with_changes(take page: Timetable, minutes: [Size; station_count]) -> Timetable {
+  for station, change in minutes { page.stops[station].minutes_to_change = change }
+  page
+}
+
+test "a local that's ahead all the way keeps its times, and a connection still waits" {
+  page = timetable_of([
+    train(:express, [7_53, 0, 0, 8_07, 0, 8_20]),
+    train(:local, [7_50, 7_56, 8_04, 8_10, 0, 0]),
+    train(:local, [0, 0, 0, 8_14, 8_22, 0]),
+    train(:express, [0, 8_04, 0, 0, 8_20, 8_27]),
+    train(:stopper, [7_52, 8_01, 8_12, 8_21, 8_32, 8_44]),
+    train(:local, [0, 8_07, 0, 8_21, 0, 8_38]),
+    train(:local, [0, 0, 0, 8_22, 8_30, 8_39]),
+    train(:local, [8_16, 8_22, 8_30, 8_36, 8_44, 8_53]),
+  ])
+  notices = held_up(with_changes(page, [3, 7, 7, 7, 7, 2]), 11, 0)
+  expect notices.first() == late(4, 4, 3, :waiting_for(0))
+  expect notices.all(notice => notice.train != 1)
+}
+
+test "a local that's in front isn't made late, and so holds up no other train" {
+  page = timetable_of([
+    train(:express, [7_46, 0, 7_57, 0, 0, 8_14]),
+    train(:local, [7_43, 7_52, 7_58, 0, 0, 0]),
+    train(:express, [0, 7_54, 0, 0, 8_07, 8_15]),
+    train(:stopper, [7_38, 7_50, 7_59, 8_09, 8_18, 8_31]),
+    train(:local, [0, 7_54, 0, 8_07, 0, 8_23]),
+    train(:local, [0, 0, 8_06, 8_13, 8_19, 0]),
+    train(:local, [0, 0, 8_15, 8_22, 8_28, 8_38]),
+    train(:local, [8_03, 8_12, 8_18, 8_25, 8_31, 8_41]),
+  ])
+  expect held_up(with_changes(page, [7, 4, 7, 3, 5, 4]), 11, 0) == []
+}
+
+// An express from Ash to Cedar, and a local that's printed to leave three minutes after it.
+fn express_and_local(express: [Int; 2], local: [Int; 3]) -> Timetable {
+  timetable_of([
+    train(:express, [express[0], 0, express[1], 0, 0, 0]),
+    train(:local, [local[0], local[1], local[2], 0, 0, 0]),
+  ])
+}
+
+test "a train that left after the late one follows it in, on either side of midnight" {
+  page = each(
+    express_and_local([9_00, 9_20], [9_03, 9_13, 9_23]),
+    express_and_local([23_58, 24_18], [24_01, 24_11, 24_21]),
+  )
+  expect held_up(page, 9, 2) == [late(1, 8, 2, :stuck_behind(0))]
+}
+
+test "a train that gets away before the late one stays on time, on either side of midnight" {
+  page = each(
+    express_and_local([9_00, 9_20], [9_03, 9_13, 9_23]),
+    express_and_local([23_50, 24_10], [23_53, 23_59, 24_13]),
+  )
+  expect held_up(page, 14, 0) == []
 }
 
 test "a mishap changes only what its notices say, and never the past" (seed: u32) {
