@@ -1,7 +1,7 @@
 // Things that go wrong on the line, and how one late train holds up another.
 import random { Rng }
 import ./clock { Minute }
-import ./timetable { Delay, Station, Timetable, TrainId, station_count }
+import ./timetable { Delay, Station, Timetable, TrainId, is_behind, station_count }
 
 pub table Mishap | story: Str {
   goats          | "goats on the line"
@@ -19,6 +19,23 @@ pub type Cause = mishap(Mishap) | waiting_for(TrainId) | stuck_behind(TrainId)
 
 pub data Notice { train: TrainId, delay: Delay, cause: Cause }
 
+// Whether the table bears a notice out. The train has that delay, and if it's said to be stuck,
+// it's behind a late train, and really calls two minutes after it.
+pub spec fn agrees_with(notice: Notice, timetable: Timetable) -> Bool {
+  train = timetable.trains.get(notice.train) else return false
+  if train.delay != notice.delay { return false }
+  :stuck_behind(id) = notice.cause else return true
+
+  station = notice.delay.from
+  ahead = timetable.trains.get(id) else return false
+  due = train.printed[station] else return false
+  ahead_due = ahead.printed[station] else return false
+  is_behind(train, ahead, station)
+    and ahead.delay is some(delay)
+    and delay.from <= station
+    and due + notice.delay.minutes == ahead_due + delay.minutes + 2
+}
+
 // A train will wait this long for the passengers of a late one.
 const longest_wait = 5
 
@@ -30,6 +47,9 @@ pub const max_notices = 3
 
 // Delays a train, and then each that it holds up in turn. Returns a notice for each.
 pub fn spread(edit timetable: Timetable, first: Notice) -> List<Notice> {
+  proved require first.cause is :mishap(_)
+  claim every notice in result { agrees_with(notice, timetable) }
+
   var notices = List<Notice>(), next: Notice? = first
   while next is some(notice) and notices.size < max_notices {
     timetable.trains[notice.train].delay = notice.delay

@@ -1,7 +1,7 @@
 // A spell at the desk: one timetable, a queue of travelers, and delays that build up.
 import random { Rng }
 import ./clock { Minute }
-import ./delays { Notice }
+import ./delays { Notice, agrees_with }
 import ./journey { Trip }
 import ./question { Question }
 import ./railway
@@ -37,6 +37,8 @@ pub type Shift {
   // Where and when each traveler so far will arrive, so that no answer comes up twice.
   arrivals: List<(Station, Minute)> = [],
 }
+  // No notice on the screen says that a train is stuck behind one that it's in front of.
+  claim every notice in @notices { agrees_with(notice, @timetable) }
 
 pub fn Shift.first(edit rng: Rng) -> Shift {
   var shift = Shift.on_time(edit rng, :morning)
@@ -87,6 +89,8 @@ fn Shift.add_mishap(edit self, edit rng: Rng) {
 }
 
 fn Shift.report(edit self, mishap: Notice) {
+  proved require mishap.cause is :mishap(_)
+
   @notices = delays.spread(edit @timetable, mishap)
   @has_news = true
 }

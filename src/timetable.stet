@@ -36,6 +36,32 @@ pub spec fn calls_at(train: Train, station: Station, at: Int) -> Bool {
   }
 }
 
+// Whether `train` really leaves the station `here` before `other` leaves the station `there`.
+spec fn leaves_first(train: Train, here: Station, other: Train, there: Station) -> Bool {
+  mine = train.printed[here] else return false
+  theirs = other.printed[there] else return false
+  mine + train.minutes_late(here) < theirs + other.minutes_late(there)
+}
+
+// On the way into this station, a train is in front if it leaves its previous stop before the other
+// has left that stop, or one higher up the line.
+pub spec fn is_in_front(train: Train, other: Train, station: Station) -> Bool {
+  any previous in 0..station {
+    (every between in previous + 1..station { train.printed[between] is none })
+      and (any higher in 0..=previous { leaves_first(train, previous, other, higher) })
+  }
+}
+
+// Otherwise it's behind if it left their last shared stop after the other did. It may be neither.
+pub spec fn is_behind(train: Train, other: Train, station: Station) -> Bool {
+  not is_in_front(train, other, station) and any last_shared in 0..station {
+    leaves_first(other, last_shared, train, last_shared)
+      and every between in last_shared + 1..station {
+        train.printed[between] is none or other.printed[between] is none
+      }
+  }
+}
+
 pub fn Train.minutes_late(self, station: Station) -> Size {
   if @delay is some(delay) and station >= delay.from { delay.minutes } else { 0 }
 }
