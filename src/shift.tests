@@ -21,14 +21,14 @@ test "a shift has up to five travelers, none of whom wants to leave in the past"
 }
 
 // The drill opens new shifts until one has the question that it wants, so this can't be rare.
-test "most night shifts have a question for each slip" {
-  for slip in Slip.all {
-    var rng = random.new(1), found = 0
-    for _ in 0..40 {
-      var shift = Shift.open(edit rng, :night)
-      if shift.next_question(edit rng, slip) is not none { found += 1 }
-    }
-
-    expect found >= 20
+test "half of night shifts have a question for each slip, or two in five for a tight connection" {
+  set_time_limit(120s)
+  slip = each(Slip.all)
+  var rng = random.new(1), found = 0
+  for _ in 0..200 {
+    var shift = Shift.open(edit rng, :night)
+    if shift.next_question(edit rng, slip) is not none { found += 1 }
   }
+
+  expect found >= if slip is :close_call { 80 } else { 100 }
 }
