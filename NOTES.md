@@ -1,10 +1,7 @@
 # Notes
 
 ## Open questions about the spec
-- The trainee types "the train to take", but a journey may need several. We take that as the first
-  train. The changes are worked out from it and from her arrival time.
-- "The minutes needed to change platforms" is taken as one figure for each station, which every
-  change of train there needs. Staying aboard needs none, and nor does boarding the first train.
+None.
 
 ## Rules that must always hold
 1. If my train starts any journey that arrives at the earliest possible time, and I give that time,
@@ -16,8 +13,12 @@
 5. If my answer depends on a connection that's missed, I'm shown which, and I'm never told that a
    good one is missed.
 6. After a slip, I get more questions in which that sort of slip matters.
+7. I'm never told that a train is stuck behind one that it's in front of, on either side of midnight.
 
 ## Other rules
+- The train to take is the first train. The changes are worked out from it and from the typed time.
+- Each station has one changing time. Staying aboard needs none, and nor does boarding the first
+  train.
 - Every train on a timetable runs the same way, so no journey doubles back.
 - A train arrives and leaves in the same minute, and can be boarded in that minute.
 - A train has one delay at most, from one station to the end of its run. A new delay never changes

@@ -27,6 +27,15 @@ It knows seven sorts of slip: delays, changing time, trains that have gone, tigh
 fastest way, midnight and reading the table. After one, it sets questions of that sort until you've
 got two of them right.
 
+## Which train is in front
+On the way into a station, with delays added:
+- A train is in front of a late one if it leaves its previous stop before the late one has left that
+  stop, or one higher up the line. It isn't held up.
+- Otherwise it's behind if it left their last shared stop after the late one. If it catches up, it
+  follows two minutes later.
+- In any other case, such as a tie or no shared stop, the table doesn't show which is first, and the
+  train isn't stuck behind the late one. It may still wait for its passengers.
+
 ## What's proved
 For any timetable and any delays:
 - An answer is marked right exactly when its train starts a journey that arrives at the earliest
@@ -37,12 +46,15 @@ For any timetable and any delays:
   fastest.
 - In a chain of trains, the miss that's found is the first train that can't be caught, and there's
   none if all can be. Choosing the chain that you meant is only tested.
+- A notice gives the delay that its train has in the table. A train that's said to be stuck is behind
+  the late train that's named, never in front of it, and calls two minutes after it. Putting a notice
+  into words is only tested.
 
 ## What's checked as it runs
 A practice question is set only after a check that it invites the slip. That check, and that such a
 question is always found, are only tested.
 
 ## What's only tested
-Inventing timetables, how delays ripple, naming the slip, counting the practice that's owed, reading
+Inventing timetables, which trains a delay spreads to, naming the slip, counting the practice that's owed, reading
 keys and drawing the screen. One test reads the times back off the screen and compares them with
 those that you're marked against. Another compares the marking with a minute-by-minute model.

@@ -82,7 +82,7 @@ fn knock_on(timetable: Timetable, late: Notice) -> Notice? {
       }
 
       // It can't get past on the way in. One that starts here leaves first, and is missed.
-      if train.calls_before(station) and brings_passengers and due < arrives + headway {
+      if train.follows(timetable.trains[late.train], station) and due < arrives + headway {
         delay = Delay { minutes: arrives + headway - due, from: station }
         return Notice { train: id, delay, cause: :stuck_behind(late.train) }
       }

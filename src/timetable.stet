@@ -81,6 +81,23 @@ pub fn Train.calls_after(self, station: Station) -> Bool {
   @printed[station + 1..].any(time => time is not none)
 }
 
+// Whether the table shows that this train is behind the other on the way into a station.
+pub fn Train.follows(self, other: Train, station: Station) -> Bool {
+  claim result == is_behind(self, other, station)
+
+  previous = @printed[..station].find_last_where(time => time is not none) else return false
+  leaves = @time_at(previous) else panic("it stops there")
+  for stop in 0..=previous {
+    if other.time_at(stop) is some(theirs) and leaves < theirs { return false }
+  }
+
+  for stop in reverse 0..=previous {
+    if @time_at(stop) is some(mine) and other.time_at(stop) is some(theirs) { return mine > theirs }
+  }
+
+  false
+}
+
 // Trains are known by letters, from A.
 pub fn letter(train: TrainId) -> Char { Char(u8(Int('A') + train)) }
 
