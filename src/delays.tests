@@ -96,6 +96,23 @@ test "a train that gets away before the late one stays on time, on either side o
   expect held_up(page, 14, 0) == []
 }
 
+test "a faster train that left after the late one is held, even if it's due in first" {
+  page = timetable_of([
+    train(:stopper, [9_00, 9_13, 9_26, 0, 0, 0]),
+    train(:express, [9_10, 0, 9_24, 0, 0, 0]),
+  ])
+  expect held_up(page, 5, 0) == [late(1, 9, 2, :stuck_behind(0))]
+}
+
+test "a train that catches up is held, even if the late one has held another" {
+  page = timetable_of([
+    train(:express, [9_00, 0, 9_20, 0, 0, 9_45]),
+    train(:local, [0, 0, 9_30, 9_38, 0, 0]),
+    train(:express, [9_10, 0, 0, 0, 0, 9_50]),
+  ])
+  expect held_up(page, 9, 2) == [late(1, 4, 2, :waiting_for(0)), late(2, 6, 5, :stuck_behind(0))]
+}
+
 test "a mishap changes only what its notices say, and never the past" (seed: u32) {
   var rng = random.new(seed)
   var page = railway.invent(edit rng, 450)
