@@ -1,5 +1,5 @@
 import ./railway
-import ./samples { timetable_of, train }
+import ./samples { at, timetable_of, train }
 import ./timetable { Train }
 
 // The notices after the first, when the page's first train is late.
@@ -126,5 +126,35 @@ test "a mishap changes only what its notices say, and never the past" (seed: u32
     }
 
     expect page == expected
+  }
+}
+
+// Whether a train that's still to call here on time is behind a late one, and catches up with it.
+fn catches_up(train: Train, ahead: Train, station: Station, now: Minute) -> Bool {
+  due = train.time_at(station) else return false
+  arrives = ahead.time_at(station) else return false
+  train.minutes_late(station) == 0
+    and ahead.minutes_late(station) > 0
+    and train.follows(ahead, station)
+    and now < due < arrives + 2
+}
+
+test "no train is left catching up with a late one, unless the mishap has delayed three" (
+  seed: u32,
+) {
+  var rng = random.new(seed)
+  opens = at(each(7_30, 23_30))
+  for now in opens..opens + 60 by 3 {
+    var page = railway.invent(edit rng, opens)
+    notices = spread(edit page, random_mishap(edit rng, page, now) else continue)
+    expect notices.size <= 3
+    if notices.size == 3 { continue }
+
+    for notice in notices {
+      for station in 0..station_count {
+        ahead = page.trains[notice.train]
+        expect page.trains.filter(train => catches_up(train, ahead, station, now)) == []
+      }
+    }
   }
 }
