@@ -14,6 +14,8 @@ None.
    good one is missed.
 6. After a slip, I get more questions in which that sort of slip matters.
 7. I'm never told that a train is stuck behind one that it's in front of, on either side of midnight.
+8. A train that catches up with a late one is held, within the limits below, and every notice agrees
+   with the table.
 
 ## Other rules
 - The train to take is the first train. The changes are worked out from it and from the typed time.
@@ -23,8 +25,10 @@ None.
 - A train arrives and leaves in the same minute, and can be boarded in that minute.
 - A train has one delay at most, from one station to the end of its run. A new delay never changes
   a call that's in the past, and nothing changes while a question is open.
-- A train waits up to five minutes for a connection, and one that catches up with a late train
-  follows it two minutes behind. One mishap delays three trains at most.
+- A train waits up to five minutes for a connection, and only for the last train that the mishap has
+  delayed so far. It can be stuck behind any of them, even one that it's printed to overtake. If
+  several hold it at one station, the longest delay counts.
+- One mishap delays three trains at most, in order down the line.
 - A shift has one timetable and five travelers. Shifts go morning, night, afternoon. One ends early
   if it has no suitable question, and practice on midnight goes straight to a night.
 - The trace follows the journey that best fits the typed time, even if that's a printed time with no

@@ -36,6 +36,9 @@ On the way into a station, with delays added:
 - In any other case, such as a tie or no shared stop, the table doesn't show which is first, and the
   train isn't stuck behind the late one. It may still wait for its passengers.
 
+One mishap delays three trains at most. A train is delayed only once, and never at a call that it has
+already made.
+
 ## What's proved
 For any timetable and any delays:
 - An answer is marked right exactly when its train starts a journey that arrives at the earliest

@@ -19,14 +19,19 @@ pub type Cause = mishap(Mishap) | waiting_for(TrainId) | stuck_behind(TrainId)
 
 pub data Notice { train: TrainId, delay: Delay, cause: Cause }
 
-// Whether the table bears a notice out. The train has that delay, and if it's said to be stuck,
-// it's behind a late train, and really calls two minutes after it.
+// Whether the table bears a notice out: the train has that delay, and for the reason that's given.
 pub spec fn agrees_with(notice: Notice, timetable: Timetable) -> Bool {
-  train = timetable.trains.get(notice.train) else return false
-  if train.delay != notice.delay { return false }
+  timetable.trains.get(notice.train) is some(train)
+    and train.delay == notice.delay
+    and has_true_cause(notice, timetable)
+}
+
+// A train that's said to be stuck is behind a late train, and calls two minutes after it.
+spec fn has_true_cause(notice: Notice, timetable: Timetable) -> Bool {
   :stuck_behind(id) = notice.cause else return true
 
   station = notice.delay.from
+  train = timetable.trains.get(notice.train) else return false
   ahead = timetable.trains.get(id) else return false
   due = train.printed[station] else return false
   ahead_due = ahead.printed[station] else return false
@@ -46,50 +51,96 @@ const headway = 2
 pub const max_notices = 3
 
 // Delays a train, and then each that it holds up in turn. Returns a notice for each.
-pub fn spread(edit timetable: Timetable, first: Notice) -> List<Notice> {
+pub fn spread(edit timetable: Timetable, first: Notice, now: Minute) -> List<Notice> {
   proved require first.cause is :mishap(_)
   claim every notice in result { agrees_with(notice, timetable) }
 
   var notices = List<Notice>(), next: Notice? = first
   while next is some(notice) and notices.size < max_notices {
+    invariant every earlier in notices { agrees_with(earlier, timetable) }
+    invariant every earlier in notices {
+      earlier.delay.from <= notices[notices.size - 1].delay.from
+    }
+
+    invariant if next is some(coming) {
+      has_true_cause(coming, timetable)
+        and if not notices.is_empty() {
+          coming.train < timetable.trains.size
+            and timetable.trains[coming.train].delay is none
+            and notices[notices.size - 1].delay.from <= coming.delay.from
+        }
+    }
+
     timetable.trains[notice.train].delay = notice.delay
     notices.push(notice)
-    next = knock_on(timetable, notice)
+    next = knock_on(timetable, notices, now)
   }
 
   notices
 }
 
-// The first train that was on time and that this late one holds up.
-fn knock_on(timetable: Timetable, late: Notice) -> Notice? {
-  for station in late.delay.from..station_count {
-    was_due = timetable.trains[late.train].printed[station] else continue
-    arrives = was_due + late.delay.minutes
-    change = timetable.stops[station].minutes_to_change
-    brings_passengers =
-      timetable.trains[late.train].printed[..station].any(time => time is not none)
+// The first train down the line that was on time and that these late ones hold up. It may wait for
+// the newest of them, or be stuck behind any. If several hold it, the longest delay counts.
+fn knock_on(timetable: Timetable, notices: [Notice], now: Minute) -> Notice? {
+  proved require not notices.is_empty()
+  proved require every late in notices {
+    agrees_with(late, timetable) and late.delay.from <= notices[notices.size - 1].delay.from
+  }
 
+  claim if result is some(found) {
+    has_true_cause(found, timetable)
+      and found.train < timetable.trains.size
+      and timetable.trains[found.train].delay is none
+      and notices[notices.size - 1].delay.from <= found.delay.from
+  }
+
+  newest = notices[notices.size - 1]
+  for station in newest.delay.from..station_count {
     for id, train in timetable.trains {
       due = train.printed[station] else continue
-      if train.delay is not none or due <= was_due { continue }
+      if train.delay is not none or due <= now { continue }
 
-      was_a_connection =
-        brings_passengers and train.calls_after(station) and due >= was_due + change
-      wait = arrives + change - due
-      if was_a_connection and 0 < wait <= longest_wait {
-        delay = Delay { minutes: wait, from: station }
-        return Notice { train: id, delay, cause: :waiting_for(late.train) }
+      var longest = waiting(timetable, id, newest, station)
+      for late in notices {
+        invariant if longest is some(found) {
+          has_true_cause(found, timetable) and found.train == id and found.delay.from == station
+        }
+
+        held = stuck(timetable, id, late, station) else continue
+        if held.delay.minutes > (longest?.delay.minutes else 0) { longest = held }
       }
 
-      // It can't get past on the way in. One that starts here leaves first, and is missed.
-      if train.follows(timetable.trains[late.train], station) and due < arrives + headway {
-        delay = Delay { minutes: arrives + headway - due, from: station }
-        return Notice { train: id, delay, cause: :stuck_behind(late.train) }
-      }
+      if longest is not none { return longest }
     }
   }
 
   none
+}
+
+// The notice for this train, if it waits here for the passengers of the late one.
+fn waiting(timetable: Timetable, id: TrainId, late: Notice, station: Station) -> Notice? {
+  (train, feeder) = (timetable.trains[id], timetable.trains[late.train])
+  spare = (try train.printed[station])
+    - (try feeder.printed[station])
+    - timetable.stops[station].minutes_to_change
+  was_a_connection = feeder.calls_before(station) and train.calls_after(station) and spare >= 0
+  wait = late.delay.minutes - spare
+  if not (was_a_connection and 0 < wait <= longest_wait) { return none }
+
+  Notice {
+    train: id,
+    delay: Delay { minutes: wait, from: station },
+    cause: :waiting_for(late.train),
+  }
+}
+
+// The notice for this train, if it catches up with the late one on the way in, and can't get past.
+fn stuck(timetable: Timetable, id: TrainId, late: Notice, station: Station) -> Notice? {
+  (train, ahead) = (timetable.trains[id], timetable.trains[late.train])
+  minutes = (try ahead.time_at(station)) + headway - (try train.printed[station])
+  if minutes <= 0 or not train.follows(ahead, station) { return none }
+
+  Notice { train: id, delay: Delay { minutes, from: station }, cause: :stuck_behind(late.train) }
 }
 
 // Picks a mishap for a train that's on time, at a call that's still to come. Returns none if

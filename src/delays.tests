@@ -3,8 +3,8 @@ import ./samples { at, timetable_of, train }
 import ./timetable { Train }
 
 // The notices after the first, when the page's first train is late.
-fn held_up(take page: Timetable, minutes: Size, from: Station) -> List<Notice> {
-  copy spread(edit page, late(0, minutes, from, :mishap(:goats)))[1..]
+fn held_up(take page: Timetable, minutes: Size, from: Station, now: Minute = 0) -> List<Notice> {
+  copy spread(edit page, late(0, minutes, from, :mishap(:goats)), now)[1..]
 }
 
 // The same, when an express that's due at Cedar at 09:20 is late there. A change at Cedar takes
@@ -53,9 +53,10 @@ test "a local that's ahead all the way keeps its times, and a connection still w
     train(:local, [0, 0, 0, 8_22, 8_30, 8_39]),
     train(:local, [8_16, 8_22, 8_30, 8_36, 8_44, 8_53]),
   ])
-  notices = held_up(with_changes(page, [3, 7, 7, 7, 7, 2]), 11, 0)
-  expect notices.first() == late(4, 4, 3, :waiting_for(0))
-  expect notices.all(notice => notice.train != 1)
+
+  // B has no notice. E waits for A, and F, which left Birch after E, catches up with it.
+  expect held_up(with_changes(page, [3, 7, 7, 7, 7, 2]), 11, 0)
+    == [late(4, 4, 3, :waiting_for(0)), late(5, 6, 3, :stuck_behind(4))]
 }
 
 test "a local that's in front isn't made late, and so holds up no other train" {
@@ -102,6 +103,10 @@ test "a faster train that left after the late one is held, even if it's due in f
     train(:express, [9_10, 0, 9_24, 0, 0, 0]),
   ])
   expect held_up(page, 5, 0) == [late(1, 9, 2, :stuck_behind(0))]
+
+  // But once it has called there, it's too late to hold it.
+  expect held_up(page, 5, 2, now: at(9_23)) == [late(1, 9, 2, :stuck_behind(0))]
+  expect held_up(page, 5, 2, now: at(9_24)) == []
 }
 
 test "a train that catches up is held, even if the late one has held another" {
@@ -113,13 +118,22 @@ test "a train that catches up is held, even if the late one has held another" {
   expect held_up(page, 9, 2) == [late(1, 4, 2, :waiting_for(0)), late(2, 6, 5, :stuck_behind(0))]
 }
 
+test "a train that's behind two late ones follows the later" {
+  page = timetable_of([
+    train(:stopper, [9_00, 0, 9_20, 0, 0, 9_55]),
+    train(:express, [9_05, 0, 9_25, 0, 0, 9_45]),
+    train(:express, [9_15, 0, 0, 0, 0, 9_50]),
+  ])
+  expect held_up(page, 9, 2) == [late(1, 6, 2, :stuck_behind(0)), late(2, 16, 5, :stuck_behind(0))]
+}
+
 test "a mishap changes only what its notices say, and never the past" (seed: u32) {
   var rng = random.new(seed)
   var page = railway.invent(edit rng, 450)
   for now in 450..600 by 15 {
     mishap = random_mishap(edit rng, page, now) else continue
     var expected = copy page
-    for notice in spread(edit page, mishap) {
+    for notice in spread(edit page, mishap, now) {
       expect expected.trains[notice.train].delay is none and notice.delay.minutes > 0
       expect page.trains[notice.train].printed[notice.delay.from] is some(due) and due > now
       expected.trains[notice.train].delay = notice.delay
@@ -146,7 +160,7 @@ test "no train is left catching up with a late one, unless the mishap has delaye
   opens = at(each(7_30, 23_30))
   for now in opens..opens + 60 by 3 {
     var page = railway.invent(edit rng, opens)
-    notices = spread(edit page, random_mishap(edit rng, page, now) else continue)
+    notices = spread(edit page, random_mishap(edit rng, page, now) else continue, now)
     expect notices.size <= 3
     if notices.size == 3 { continue }
 

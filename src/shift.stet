@@ -91,7 +91,7 @@ fn Shift.add_mishap(edit self, edit rng: Rng) {
 fn Shift.report(edit self, mishap: Notice) {
   proved require mishap.cause is :mishap(_)
 
-  @notices = delays.spread(edit @timetable, mishap)
+  @notices = delays.spread(edit @timetable, mishap, @now)
   @has_news = true
 }
 
