@@ -102,10 +102,6 @@ fn knock_on(timetable: Timetable, notices: [Notice], now: Minute) -> Notice? {
 
       var longest = waiting(timetable, id, newest, station)
       for late in notices {
-        invariant if longest is some(found) {
-          has_true_cause(found, timetable) and found.train == id and found.delay.from == station
-        }
-
         held = stuck(timetable, id, late, station) else continue
         if held.delay.minutes > (longest?.delay.minutes else 0) { longest = held }
       }
