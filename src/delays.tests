@@ -97,6 +97,24 @@ test "a train that gets away before the late one stays on time, on either side o
   expect held_up(page, 14, 0) == []
 }
 
+test "a train isn't stuck if the table doesn't show which is first" {
+  left_together = train(:local, [9_00, 9_13, 9_23, 0, 0, 0])
+  left_first = train(:local, [8_59, 9_13, 9_23, 0, 0, 0])
+  shares_no_stop = train(:local, [0, 9_13, 9_23, 0, 0, 0])
+  expect knock_ons(9, [each(left_together, left_first, shares_no_stop)]) == []
+}
+
+test "a train that left after the late one, and has since passed it, is in front" {
+  page = timetable_of([
+    train(:stopper, [9_00, 9_13, 0, 9_30, 0, 0]),
+    train(:express, [9_05, 0, 9_17, 9_32, 0, 0]),
+  ])
+  expect held_up(page, 5, 1) == []
+
+  // If the two leave in the same minute, their last shared stop decides.
+  expect held_up(page, 4, 1) == [late(1, 4, 3, :stuck_behind(0))]
+}
+
 test "a faster train that left after the late one is held, even if it's due in first" {
   page = timetable_of([
     train(:stopper, [9_00, 9_13, 9_26, 0, 0, 0]),
