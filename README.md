@@ -11,17 +11,18 @@ to take first, and the earliest time that they can arrive.
 Type the train's letter, the time and Enter: `b0827` answers the first traveler of `--seed 7`.
 Backspace corrects, `?` explains the timetable, and `q` quits and prints your score. Nothing is saved.
 
-The program traces your answer, and shows any connection that it misses:
+The program traces your answer, and shows any connection that it misses. Type `e0839` instead:
 
-    Not quite. You said C, 00:29. A right answer is D, 00:29.
+    Not quite. You said E, 08:39. A right answer is B, 08:27.
     More questions on changing time next. A change needs the full minutes.
     Your way
-      C  Marl Cross 23:51      → Nether Sop 00:20(+5)  ready at 23:38
-      G  Nether Sop 00:22      → Wend Quay  00:29      MISSED: has 2 min, needs 5
-      Left at Nether Sop, the traveler takes D and arrives at 00:37.
+      E  Pimlow     07:52      → Marl Cross 08:01      ready at 07:50
+      D  Marl Cross 08:04      → Nether Sop 08:20      MISSED: has 3 min, needs 7
+      G  Nether Sop 08:30      → Wend Quay  08:39      never reached
+      Left at Marl Cross, the traveler takes H and arrives at 08:53.
     The fastest way
-      D  Marl Cross 23:49      → Thistle Jn 23:59      ready at 23:38
-      G  Thistle Jn 00:09      → Wend Quay  00:29      has 10 min, needs 4
+      B  Pimlow     07:50      → Marl Cross 07:56      ready at 07:50
+      D  Marl Cross 08:04      → Wend Quay  08:27      has 8 min, needs 7
 
 It knows seven sorts of slip: delays, changing time, trains that have gone, tight connections, the
 fastest way, midnight and reading the table. After one, it sets questions of that sort until you've

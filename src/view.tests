@@ -15,6 +15,29 @@ test "the drill opens with the goats" {
   expect screen.contains("is 11 min late from Pimlow: goats on the line.")
 }
 
+test "--seed 7 opens with B on time, and traces the README's wrong answer as shown" {
+  var app = App.new(7)
+  opening = screen_after(edit app, "")
+  expect opening.contains("Stopper E is 4 min late from Oxcombe: held for passengers off A.")
+  expect opening.contains("Local F is 6 min late from Oxcombe: stuck behind E.")
+  expect not opening.contains("Local B is")
+
+  shown = """
+    Not quite. You said E, 08:39. A right answer is B, 08:27.
+    More questions on changing time next. A change needs the full minutes.
+    Your way
+      E  Pimlow     07:52      → Marl Cross 08:01      ready at 07:50
+      D  Marl Cross 08:04      → Nether Sop 08:20      MISSED: has 3 min, needs 7
+      G  Nether Sop 08:30      → Wend Quay  08:39      never reached
+      Left at Marl Cross, the traveler takes H and arrives at 08:53.
+    The fastest way
+      B  Pimlow     07:50      → Marl Cross 07:56      ready at 07:50
+      D  Marl Cross 08:04      → Wend Quay  08:27      has 8 min, needs 7
+    """
+  screen = screen_after(edit app, "e0839\r")
+  for line in shown.lines() { expect screen.contains(line) }
+}
+
 test "a window that's too small says so, and shows no half timetable" {
   var app = App.new(1)
   screen = screen_after(edit app, "", each((79, 24), (80, 23)))
