@@ -1,7 +1,10 @@
 # Notes
 
 ## Open questions about the spec
-None.
+- Should a train that's printed to overtake another still do so when that one is late? We take "a
+  train that catches up with a late one is held" to include it, so it's stuck behind.
+- Should a train that's already late be held again when it catches up with another? We keep one delay
+  to a train, so it isn't.
 
 ## Rules that must always hold
 1. If my train starts any journey that arrives at the earliest possible time, and I give that time,
@@ -26,8 +29,8 @@ None.
 - A train has one delay at most, from one station to the end of its run. A new delay never changes
   a call that's in the past, and nothing changes while a question is open.
 - A train waits up to five minutes for a connection, and only for the last train that the mishap has
-  delayed so far. It can be stuck behind any of them, even one that it's printed to overtake. If
-  several hold it at one station, the longest delay counts.
+  delayed so far. It can be stuck behind any of them. If several hold it at one station, the longest
+  delay counts.
 - One mishap delays three trains at most, in order down the line.
 - A shift has one timetable and five travelers. Shifts go morning, night, afternoon. One ends early
   if it has no suitable question, and practice on midnight goes straight to a night.

@@ -59,6 +59,7 @@ A practice question is set only after a check that it invites the slip. That che
 question is always found, are only tested.
 
 ## What's only tested
-Inventing timetables, which trains a delay spreads to, naming the slip, counting the practice that's owed, reading
-keys and drawing the screen. One test reads the times back off the screen and compares them with
-those that you're marked against. Another compares the marking with a minute-by-minute model.
+Inventing timetables, waiting for a connection, that a train which catches up is held, naming the
+slip, counting the practice that's owed, reading keys and drawing the screen. One test reads the
+times back off the screen and compares them with those that you're marked against. Another compares
+the marking with a minute-by-minute model.

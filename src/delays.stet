@@ -19,15 +19,15 @@ pub type Cause = mishap(Mishap) | waiting_for(TrainId) | stuck_behind(TrainId)
 
 pub data Notice { train: TrainId, delay: Delay, cause: Cause }
 
-// Whether the table bears a notice out: the train has that delay, and for the reason that's given.
+// Whether the table bears a notice out: the train has that delay, and is stuck if it's said to be.
 pub spec fn agrees_with(notice: Notice, timetable: Timetable) -> Bool {
   timetable.trains.get(notice.train) is some(train)
     and train.delay == notice.delay
-    and has_true_cause(notice, timetable)
+    and is_stuck_as_said(notice, timetable)
 }
 
 // A train that's said to be stuck is behind a late train, and calls two minutes after it.
-spec fn has_true_cause(notice: Notice, timetable: Timetable) -> Bool {
+spec fn is_stuck_as_said(notice: Notice, timetable: Timetable) -> Bool {
   :stuck_behind(id) = notice.cause else return true
 
   station = notice.delay.from
@@ -63,7 +63,7 @@ pub fn spread(edit timetable: Timetable, first: Notice, now: Minute) -> List<Not
     }
 
     invariant if next is some(coming) {
-      has_true_cause(coming, timetable)
+      is_stuck_as_said(coming, timetable)
         and if not notices.is_empty() {
           coming.train < timetable.trains.size
             and timetable.trains[coming.train].delay is none
@@ -88,7 +88,7 @@ fn knock_on(timetable: Timetable, notices: [Notice], now: Minute) -> Notice? {
   }
 
   claim if result is some(found) {
-    has_true_cause(found, timetable)
+    is_stuck_as_said(found, timetable)
       and found.train < timetable.trains.size
       and timetable.trains[found.train].delay is none
       and notices[notices.size - 1].delay.from <= found.delay.from
