@@ -19,26 +19,63 @@ pub type Cause = mishap(Mishap) | waiting_for(TrainId) | stuck_behind(TrainId)
 
 pub data Notice { train: TrainId, delay: Delay, cause: Cause }
 
-// Whether the table bears a notice out: the train has that delay, and is stuck if it's said to be.
+// Whether the table bears a notice out: the train has that delay, for the reason that's given.
 pub spec fn agrees_with(notice: Notice, timetable: Timetable) -> Bool {
   timetable.trains.get(notice.train) is some(train)
     and train.delay == notice.delay
-    and is_stuck_as_said(notice, timetable)
+    and has_true_cause(notice, timetable)
 }
 
-// A train that's said to be stuck is behind a late train, and calls two minutes after it.
-spec fn is_stuck_as_said(notice: Notice, timetable: Timetable) -> Bool {
-  :stuck_behind(id) = notice.cause else return true
+spec fn has_true_cause(notice: Notice, timetable: Timetable) -> Bool {
+  (station, minutes) = (notice.delay.from, notice.delay.minutes)
+  match notice.cause {
+    :mishap(_) => true
+    :waiting_for(feeder) => {
+      minutes > 0 and minutes == minutes_waiting(timetable, notice.train, feeder, station)
+    }
+    :stuck_behind(ahead) => {
+      minutes > 0 and minutes == minutes_stuck(timetable, notice.train, ahead, station)
+    }
+  }
+}
 
-  station = notice.delay.from
-  train = timetable.trains.get(notice.train) else return false
-  ahead = timetable.trains.get(id) else return false
-  due = train.printed[station] else return false
-  ahead_due = ahead.printed[station] else return false
-  is_behind(train, ahead, station)
-    and ahead.delay is some(delay)
-    and delay.from <= station
-    and due + notice.delay.minutes == ahead_due + delay.minutes + 2
+// How late a train is made by waiting here for the passengers of a late one, or 0 if it doesn't
+// wait. It keeps a connection that works as printed, for five minutes at most, and leaves as soon
+// as they've had the full changing time.
+spec fn minutes_waiting(timetable: Timetable, id: Int, feeder_id: Int, station: Station) -> Int {
+  train = timetable.trains.get(id) else return 0
+  feeder = timetable.trains.get(feeder_id) else return 0
+  due = train.printed[station] else return 0
+  feeder_due = feeder.printed[station] else return 0
+  delay = feeder.delay else return 0
+  change = timetable.stops[station].minutes_to_change
+
+  is_a_connection = feeder_due + change <= due
+    and (any before in 0..station { feeder.printed[before] is not none })
+    and (any after in station + 1..station_count { train.printed[after] is not none })
+  leaves = feeder_due + delay.minutes + change
+  if is_a_connection and delay.from <= station and due < leaves <= due + 5 {
+    leaves - due
+  } else {
+    0
+  }
+}
+
+// How late a train is made by catching up with a late one on the way in, or 0 if it doesn't. It has
+// to be behind that train, and then it calls two minutes after it.
+spec fn minutes_stuck(timetable: Timetable, id: Int, ahead_id: Int, station: Station) -> Int {
+  train = timetable.trains.get(id) else return 0
+  ahead = timetable.trains.get(ahead_id) else return 0
+  due = train.printed[station] else return 0
+  ahead_due = ahead.printed[station] else return 0
+  delay = ahead.delay else return 0
+
+  calls = ahead_due + delay.minutes + 2
+  if is_behind(train, ahead, station) and delay.from <= station and due < calls {
+    calls - due
+  } else {
+    0
+  }
 }
 
 // A train will wait this long for the passengers of a late one.
@@ -63,7 +100,7 @@ pub fn spread(edit timetable: Timetable, first: Notice, now: Minute) -> List<Not
     }
 
     invariant if next is some(coming) {
-      is_stuck_as_said(coming, timetable)
+      has_true_cause(coming, timetable)
         and if not notices.is_empty() {
           coming.train < timetable.trains.size
             and timetable.trains[coming.train].delay is none
@@ -88,7 +125,7 @@ fn knock_on(timetable: Timetable, notices: [Notice], now: Minute) -> Notice? {
   }
 
   claim if result is some(found) {
-    is_stuck_as_said(found, timetable)
+    has_true_cause(found, timetable)
       and found.train < timetable.trains.size
       and timetable.trains[found.train].delay is none
       and notices[notices.size - 1].delay.from <= found.delay.from
@@ -115,6 +152,9 @@ fn knock_on(timetable: Timetable, notices: [Notice], now: Minute) -> Notice? {
 
 // The notice for this train, if it waits here for the passengers of the late one.
 fn waiting(timetable: Timetable, id: TrainId, late: Notice, station: Station) -> Notice? {
+  proved require agrees_with(late, timetable), late.delay.from <= station
+  claim (result?.delay.minutes else 0) == minutes_waiting(timetable, id, late.train, station)
+
   (train, feeder) = (timetable.trains[id], timetable.trains[late.train])
   spare = (try train.printed[station])
     - (try feeder.printed[station])
@@ -132,6 +172,9 @@ fn waiting(timetable: Timetable, id: TrainId, late: Notice, station: Station) ->
 
 // The notice for this train, if it catches up with the late one on the way in, and can't get past.
 fn stuck(timetable: Timetable, id: TrainId, late: Notice, station: Station) -> Notice? {
+  proved require agrees_with(late, timetable), late.delay.from <= station
+  claim (result?.delay.minutes else 0) == minutes_stuck(timetable, id, late.train, station)
+
   (train, ahead) = (timetable.trains[id], timetable.trains[late.train])
   minutes = (try ahead.time_at(station)) + headway - (try train.printed[station])
   if minutes <= 0 or not train.follows(ahead, station) { return none }

@@ -25,6 +25,19 @@ test "a connection waits up to five minutes, for exactly the changing time" {
   expect knock_ons(8, branch) == []
 }
 
+test "a train doesn't wait for passengers who couldn't use it, on either side of midnight" {
+  (due, leaves, ends) = each((9_20, 9_25, 9_35), (23_57, 24_02, 24_12))
+  feeder = train(:express, [due - 20, 0, due, 0, 0, 0])
+  branch = train(:local, [0, 0, leaves, ends, 0, 0])
+  expect held_up(timetable_of([feeder, branch]), 4, 2) == [late(1, 4, 2, :waiting_for(0))]
+
+  starts_here = train(:express, [0, 0, due, 0, 0, ends])
+  ends_here = train(:local, [0, due - 10, leaves, 0, 0, 0])
+  a_minute_short = train(:local, [0, 0, leaves - 1, ends, 0, 0])
+  expect held_up(timetable_of([starts_here, branch]), 4, 2) == []
+  expect held_up(timetable_of([feeder, each(ends_here, a_minute_short)]), 4, 2) == []
+}
+
 test "a delay passes from train to train" {
   others: List<Train> = [
     train(:local, [9_03, 9_13, 9_23, 9_33, 0, 0]),

@@ -37,7 +37,8 @@ pub type Shift {
   // Where and when each traveler so far will arrive, so that no answer comes up twice.
   arrivals: List<(Station, Minute)> = [],
 }
-  // No notice on the screen says that a train is stuck behind one that it's in front of.
+  // Every notice on the screen is true. So none says that a train is stuck behind one that it's in
+  // front of, or is held for passengers who couldn't use it.
   claim every notice in @notices { agrees_with(notice, @timetable) }
 
 pub fn Shift.first(edit rng: Rng) -> Shift {
