@@ -78,6 +78,40 @@ spec fn minutes_stuck(timetable: Timetable, id: Int, ahead_id: Int, station: Sta
   }
 }
 
+// Whether this train is on time, is still to call at this station, and ought to be held there. It
+// may be stuck behind any of the trains in the notices, but waits only for the newest.
+spec fn should_be_held(
+  timetable: Timetable,
+  id: Int,
+  station: Station,
+  notices: [Notice],
+  now: Minute,
+) -> Bool {
+  can_be_delayed(timetable, id, station, now)
+    and notices.last() is some(newest)
+    and (minutes_waiting(timetable, id, newest.train, station) > 0
+      or any late in notices { minutes_stuck(timetable, id, late.train, station) > 0 })
+}
+
+// A train is delayed only once, and never at a call that it has already made.
+pub spec fn can_be_delayed(timetable: Timetable, id: Int, station: Station, now: Minute) -> Bool {
+  timetable.trains.get(id) is some(train)
+    and train.delay is none
+    and train.printed[station] is some(due)
+    and due > now
+}
+
+// Whether the mishap in these notices has held every train that it should have, or else three.
+pub spec fn has_run_its_course(notices: [Notice], timetable: Timetable, now: Minute) -> Bool {
+  notices.size == 3 or holds_none_before(station_count, notices, timetable, now)
+}
+
+spec fn holds_none_before(end: Int, notices: [Notice], timetable: Timetable, now: Minute) -> Bool {
+  every station: Station, id: Int {
+    if station < end { not should_be_held(timetable, id, station, notices, now) }
+  }
+}
+
 // A train will wait this long for the passengers of a late one.
 const longest_wait = 5
 
@@ -91,6 +125,8 @@ pub const max_notices = 3
 pub fn spread(edit timetable: Timetable, first: Notice, now: Minute) -> List<Notice> {
   proved require first.cause is :mishap(_)
   claim every notice in result { agrees_with(notice, timetable) }
+  claim 1 <= result.size <= 3 and result[0] == first
+  claim has_run_its_course(result, timetable, now)
 
   var notices = List<Notice>(), next: Notice? = first
   while next is some(notice) and notices.size < max_notices {
@@ -108,6 +144,9 @@ pub fn spread(edit timetable: Timetable, first: Notice, now: Minute) -> List<Not
         }
     }
 
+    invariant if notices.is_empty() { next == first } else { notices[0] == first }
+    invariant holds_none_before(next?.delay.from else station_count, notices, timetable, now)
+
     timetable.trains[notice.train].delay = notice.delay
     notices.push(notice)
     next = knock_on(timetable, notices, now)
@@ -124,21 +163,34 @@ fn knock_on(timetable: Timetable, notices: [Notice], now: Minute) -> Notice? {
     agrees_with(late, timetable) and late.delay.from <= notices[notices.size - 1].delay.from
   }
 
+  proved require holds_none_before(notices[notices.size - 1].delay.from, notices, timetable, now)
+  claim holds_none_before(result?.delay.from else station_count, notices, timetable, now)
   claim if result is some(found) {
     has_true_cause(found, timetable)
-      and found.train < timetable.trains.size
-      and timetable.trains[found.train].delay is none
+      and can_be_delayed(timetable, found.train, found.delay.from, now)
       and notices[notices.size - 1].delay.from <= found.delay.from
   }
 
   newest = notices[notices.size - 1]
   for station in newest.delay.from..station_count {
+    invariant holds_none_before(station, notices, timetable, now)
+
     for id, train in timetable.trains {
+      invariant every passed in 0..id {
+        not should_be_held(timetable, passed, station, notices, now)
+      }
+
       due = train.printed[station] else continue
       if train.delay is not none or due <= now { continue }
 
       var longest = waiting(timetable, id, newest, station)
-      for late in notices {
+      for at, late in notices {
+        invariant (longest?.delay.minutes else 0)
+          >= minutes_waiting(timetable, id, newest.train, station)
+        invariant every tried in notices[..at] {
+          (longest?.delay.minutes else 0) >= minutes_stuck(timetable, id, tried.train, station)
+        }
+
         held = stuck(timetable, id, late, station) else continue
         if held.delay.minutes > (longest?.delay.minutes else 0) { longest = held }
       }
