@@ -112,6 +112,21 @@ spec fn holds_none_before(end: Int, notices: [Notice], timetable: Timetable, now
   }
 }
 
+// Whether this is a mishap that could happen now.
+pub spec fn can_strike(mishap: Notice, timetable: Timetable, now: Minute) -> Bool {
+  mishap.cause is :mishap(_) and can_be_delayed(timetable, mishap.train, mishap.delay.from, now)
+}
+
+spec fn differs_only_by(notices: [Notice], before: Timetable, after: Timetable) -> Bool {
+  after.stops == before.stops
+    and after.trains.size == before.trains.size
+    and every id, train in before.trains {
+      after.trains[id].service == train.service
+        and after.trains[id].printed == train.printed
+        and (after.trains[id].delay == train.delay or any notice in notices { notice.train == id })
+    }
+}
+
 // A train will wait this long for the passengers of a late one.
 const longest_wait = 5
 
@@ -123,28 +138,34 @@ pub const max_notices = 3
 
 // Delays a train, and then each that it holds up in turn. Returns a notice for each.
 pub fn spread(edit timetable: Timetable, first: Notice, now: Minute) -> List<Notice> {
-  proved require first.cause is :mishap(_)
+  proved require can_strike(first, timetable, now)
   claim every notice in result { agrees_with(notice, timetable) }
   claim 1 <= result.size <= 3 and result[0] == first
   claim has_run_its_course(result, timetable, now)
 
+  // The past is never rewritten, and nothing changes without a notice.
+  claim every notice in result {
+    can_be_delayed(old timetable, notice.train, notice.delay.from, now)
+  }
+
+  claim differs_only_by(result, old timetable, timetable)
+
   var notices = List<Notice>(), next: Notice? = first
   while next is some(notice) and notices.size < max_notices {
-    invariant every earlier in notices { agrees_with(earlier, timetable) }
     invariant every earlier in notices {
-      earlier.delay.from <= notices[notices.size - 1].delay.from
+      agrees_with(earlier, timetable)
+        and can_be_delayed(old timetable, earlier.train, earlier.delay.from, now)
+        and earlier.delay.from <= notices[notices.size - 1].delay.from
     }
 
     invariant if next is some(coming) {
       has_true_cause(coming, timetable)
-        and if not notices.is_empty() {
-          coming.train < timetable.trains.size
-            and timetable.trains[coming.train].delay is none
-            and notices[notices.size - 1].delay.from <= coming.delay.from
-        }
+        and can_be_delayed(timetable, coming.train, coming.delay.from, now)
+        and if notices.last() is some(newest) { newest.delay.from <= coming.delay.from }
     }
 
     invariant if notices.is_empty() { next == first } else { notices[0] == first }
+    invariant differs_only_by(notices, old timetable, timetable)
     invariant holds_none_before(next?.delay.from else station_count, notices, timetable, now)
 
     timetable.trains[notice.train].delay = notice.delay
@@ -171,6 +192,14 @@ fn knock_on(timetable: Timetable, notices: [Notice], now: Minute) -> Notice? {
       and notices[notices.size - 1].delay.from <= found.delay.from
   }
 
+  claim if result is some(found) {
+    (id, station) = (found.train, found.delay.from)
+    found.delay.minutes >= minutes_waiting(timetable, id, notices[notices.size - 1].train, station)
+      and every late in notices {
+        found.delay.minutes >= minutes_stuck(timetable, id, late.train, station)
+      }
+  }
+
   newest = notices[notices.size - 1]
   for station in newest.delay.from..station_count {
     invariant holds_none_before(station, notices, timetable, now)
@@ -185,10 +214,12 @@ fn knock_on(timetable: Timetable, notices: [Notice], now: Minute) -> Notice? {
 
       var longest = waiting(timetable, id, newest, station)
       for at, late in notices {
+        invariant if longest is some(found) { found.train == id and found.delay.from == station }
         invariant (longest?.delay.minutes else 0)
           >= minutes_waiting(timetable, id, newest.train, station)
-        invariant every tried in notices[..at] {
-          (longest?.delay.minutes else 0) >= minutes_stuck(timetable, id, tried.train, station)
+        invariant every tried in 0..at {
+          (longest?.delay.minutes else 0)
+            >= minutes_stuck(timetable, id, notices[tried].train, station)
         }
 
         held = stuck(timetable, id, late, station) else continue
@@ -237,9 +268,15 @@ fn stuck(timetable: Timetable, id: TrainId, late: Notice, station: Station) -> N
 // Picks a mishap for a train that's on time, at a call that's still to come. Returns none if
 // there's no such call.
 pub fn random_mishap(edit rng: Rng, timetable: Timetable, now: Minute) -> Notice? {
+  claim if result is some(mishap) { can_strike(mishap, timetable, now) }
+
   var calls = List<(TrainId, Station)>()
   for id, train in timetable.trains {
+    invariant every call in calls { can_be_delayed(timetable, call.0, call.1, now) }
+
     for station, printed in train.printed {
+      invariant every call in calls { can_be_delayed(timetable, call.0, call.1, now) }
+
       if train.delay is none and printed is some(due) and due > now { calls.push((id, station)) }
     }
   }

@@ -27,6 +27,10 @@ type Line { stops: [Stop; station_count], hops: List<Int> }
 // Returns eight trains, all on time, of which the first leaves soon after `opens`. The last calls
 // everywhere, so a traveler who comes in the first half hour can get anywhere.
 pub fn invent(edit rng: Rng, opens: Minute) -> Timetable {
+  claim every train in result.trains {
+    train.delay is none and if train.printed[0] is some(leaves) { leaves > opens }
+  }
+
   line = random_line(edit rng)
 
   junction = rng.between(2, 3)
@@ -61,6 +65,11 @@ fn Line.running_time(self, service: Service, station: Station) -> Int {
 }
 
 fn Line.train(self, service: Service, calls: [Station], leaves: Minute) -> Train {
+  claim result.delay is none
+  claim if result.printed[0] is some(time) {
+    calls.has(0) and if calls[0] == 0 { time == leaves }
+  }
+
   var printed: [Minute?; station_count] = [none; station_count]
   for station in calls {
     printed[station] = leaves + @running_time(service, station) - @running_time(service, calls[0])

@@ -1,7 +1,7 @@
 // A spell at the desk: one timetable, a queue of travelers, and delays that build up.
 import random { Rng }
 import ./clock { Minute }
-import ./delays { Notice, agrees_with, has_run_its_course }
+import ./delays { Notice, agrees_with, can_strike, has_run_its_course }
 import ./journey { Trip }
 import ./question { Question }
 import ./railway
@@ -92,7 +92,7 @@ fn Shift.add_mishap(edit self, edit rng: Rng) {
 }
 
 fn Shift.report(edit self, mishap: Notice) {
-  proved require mishap.cause is :mishap(_)
+  proved require can_strike(mishap, @timetable, @now)
 
   @notices = delays.spread(edit @timetable, mishap, @now)
   @has_news = true
