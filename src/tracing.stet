@@ -1,7 +1,7 @@
 // Works out which journey a trainee had in mind, and what happens to a traveler who tries it.
 import ./clock { ClockTime, Minute, clock_time }
-import ./journey { Journey, Leg, Trip, connects, fastest, ride }
-import ./question { Answer, Question }
+import ./journey { Journey, Leg, Trip, connects, fastest, is_journey, is_ride, ride }
+import ./question { Answer, Question, is_earliest }
 import ./timetable { Timetable, TrainId }
 
 // The traveler can't board the leg at this position, since she isn't on its platform until `ready`.
@@ -19,7 +19,61 @@ pub type Trace =
   | dead_end       // No chain of trains leads from it to where she's going.
   | attempted(Attempt)
 
+// Whether these legs lead from this train to the end of the trip, whether or not they connect.
+spec fn is_chain(timetable: Timetable, trip: Trip, train: TrainId, legs: [Leg]) -> Bool {
+  legs.size > 0
+    and legs[0].train == train
+    and legs[0].from == trip.from
+    and legs[legs.size - 1].to == trip.to
+    and (every leg in legs { is_ride(timetable, leg) })
+    and (every i in 1..legs.size { legs[i - 1].to == legs[i].from })
+}
+
+// Whether this is what really happens to a traveler who tries the route. She catches every train up
+// to the miss and can't catch that one, and is then given the best that's left, if there is any.
+spec fn is_what_happens(attempt: Attempt, timetable: Timetable, trip: Trip) -> Bool {
+  legs = attempt.route.legs
+  miss = attempt.miss else return is_journey(timetable, trip, legs) and attempt.recovery is none
+
+  miss.leg < legs.size
+    and (every i in 0..miss.leg { can_board(timetable, trip, legs, i) })
+    and not can_board(timetable, trip, legs, miss.leg)
+    and miss.ready == on_platform(timetable, trip, legs, miss.leg)
+    and is_best_left(attempt.recovery, timetable, Trip {
+      from: legs[miss.leg].from,
+      ready: miss.ready,
+      to: trip.to,
+    })
+}
+
+// When the traveler is ready for the leg at this position.
+spec fn on_platform(timetable: Timetable, trip: Trip, legs: [Leg], i: Int) -> Int {
+  before = legs.get(i - 1) else return trip.ready
+  before.arrives + timetable.stops[before.to].minutes_to_change
+}
+
+spec fn is_best_left(recovery: Journey?, timetable: Timetable, rest: Trip) -> Bool {
+  if recovery is some(journey) {
+    is_earliest(timetable, rest, journey.legs)
+  } else {
+    every legs: List<Leg> { not is_journey(timetable, rest, legs) }
+  }
+}
+
 pub fn trace_answer(question: Question, answer: Answer) -> Trace {
+  require answer.train < question.timetable.trains.size
+  claim if result is :attempted(attempt) {
+    is_chain(question.timetable, question.trip, answer.train, attempt.route.legs)
+      and is_what_happens(attempt, question.timetable, question.trip)
+  }
+
+  // A traveler who takes the advice after a miss isn't left on a platform again.
+  claim if result is :attempted(attempt)
+      and attempt.miss is some(miss)
+      and attempt.recovery is some(rest) {
+    is_journey(question.timetable, question.trip, attempt.route.legs[..miss.leg] + rest.legs)
+  }
+
   (timetable, trip) = (question.timetable, question.trip)
   if timetable.trains[answer.train].time_at(trip.from) is none { return :not_from_here }
 
@@ -53,7 +107,11 @@ pub fn first_miss(timetable: Timetable, trip: Trip, legs: [Leg]) -> Miss? {
       and not can_board(timetable, trip, legs, caught)
   }
 
-  claim if result is some(miss) { miss.leg < legs.size and legs[miss.leg].departs < miss.ready }
+  claim if result is some(miss) {
+    miss.leg < legs.size
+      and legs[miss.leg].departs < miss.ready
+      and miss.ready == on_platform(timetable, trip, legs, miss.leg)
+  }
 
   for i, leg in legs {
     ready = if i == 0 { trip.ready } else { trip.after(timetable, legs[i - 1]).ready }
@@ -65,6 +123,8 @@ pub fn first_miss(timetable: Timetable, trip: Trip, legs: [Leg]) -> Miss? {
 
 // Every chain of trains that starts with this one and covers the trip, whether or not they connect.
 fn routes(timetable: Timetable, trip: Trip, train: TrainId) -> List<Journey> {
+  claim every route in result { is_chain(timetable, trip, train, route.legs) }
+
   var found = List<Journey>()
   for stop in trip.from + 1..=trip.to {
     leg = ride(timetable, train, trip.from, stop) else continue
