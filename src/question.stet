@@ -14,7 +14,7 @@ pub spec fn is_earliest(timetable: Timetable, trip: Trip, legs: [Leg]) -> Bool {
   }
 }
 
-spec fn describes(answer: Answer, legs: [Leg]) -> Bool {
+pub spec fn describes(answer: Answer, legs: [Leg]) -> Bool {
   legs.size > 0
     and legs[0].train == answer.train
     and shows(answer.time, legs[legs.size - 1].arrives)

@@ -1,7 +1,9 @@
 // Works out which journey a trainee had in mind, and what happens to a traveler who tries it.
-import ./clock { ClockTime, Minute, clock_time }
-import ./journey { Journey, Leg, Trip, connects, fastest, is_journey, is_ride, ride }
-import ./question { Answer, Question, is_earliest }
+part proofs/tracing
+
+import ./clock { ClockTime, Minute, clock_time, shows }
+import ./journey { Journey, Leg, Trip, connects, fastest, is_as_early, is_journey, is_ride, ride }
+import ./question { Answer, Question, describes, is_earliest }
 import ./timetable { Timetable, TrainId }
 
 // The traveler can't board the leg at this position, since she isn't on its platform until `ready`.
@@ -60,6 +62,20 @@ spec fn is_best_left(recovery: Journey?, timetable: Timetable, rest: Trip) -> Bo
   }
 }
 
+// Whether the typed time is when these legs arrive, or when their last train is printed to.
+spec fn explains(timetable: Timetable, legs: [Leg], typed: ClockTime) -> Bool {
+  last = legs.last() else return false
+  shows(typed, last.arrives)
+    or (timetable.trains.get(last.train) is some(train)
+      and train.printed[last.to] is some(due)
+      and shows(typed, due))
+}
+
+// Whether each train is in before the next one leaves, even if there's no time to change.
+spec fn trains_meet(legs: [Leg]) -> Bool {
+  every i in 1..legs.size { legs[i - 1].arrives <= legs[i].departs }
+}
+
 pub fn trace_answer(question: Question, answer: Answer) -> Trace {
   require answer.train < question.timetable.trains.size
   claim if result is :attempted(attempt) {
@@ -74,10 +90,64 @@ pub fn trace_answer(question: Question, answer: Answer) -> Trace {
     is_journey(question.timetable, question.trip, attempt.route.legs[..miss.leg] + rest.legs)
   }
 
+  // She's told that her train is no use exactly when it isn't.
+  claim (result is :not_from_here)
+    == (question.timetable.trains[answer.train].printed[question.trip.from] is none)
+  claim every legs: List<Leg> {
+    if is_chain(question.timetable, question.trip, answer.train, legs) { result is :attempted(_) }
+  }
+
+  // If any journey that works gives her answer, she's never blamed for a miss.
+  claim every legs: List<Leg> {
+    if is_journey(question.timetable, question.trip, legs) and describes(answer, legs) {
+      result is :attempted(attempt)
+        and attempt.miss is none
+        and describes(answer, attempt.route.legs)
+    }
+  }
+
+  // The chain that's shown accounts for her time if any does. So a miss that her answer depends on
+  // isn't hidden behind some other way of getting there.
+  claim every legs: List<Leg> {
+    if is_chain(question.timetable, question.trip, answer.train, legs)
+        and explains(question.timetable, legs, answer.time) {
+      result is :attempted(attempt)
+        and explains(question.timetable, attempt.route.legs, answer.time)
+    }
+  }
+
+  // And a change that's merely too short is never passed over for a printed time.
+  claim every legs: List<Leg> {
+    if is_chain(question.timetable, question.trip, answer.train, legs)
+        and describes(answer, legs)
+        and trains_meet(legs) {
+      result is :attempted(attempt) and describes(answer, attempt.route.legs)
+    }
+  }
+
+  // If no chain accounts for her time, she's shown the best journey on her train.
+  claim if result is :attempted(attempt)
+      and not explains(question.timetable, attempt.route.legs, answer.time) {
+    every legs: List<Leg> {
+      if is_journey(question.timetable, question.trip, legs) and legs[0].train == answer.train {
+        attempt.miss is none and is_as_early(attempt.route, legs)
+      }
+    }
+  }
+
   (timetable, trip) = (question.timetable, question.trip)
   if timetable.trains[answer.train].time_at(trip.from) is none { return :not_from_here }
 
   candidates = routes(timetable, trip, answer.train)
+  prove every legs: List<Leg> {
+    if is_chain(timetable, trip, answer.train, legs) {
+      any candidate in candidates { stands_for(timetable, candidate.legs, legs) }
+    }
+  } by {
+    staying_aboard_loses_nothing(timetable, trip, answer.train, legs)
+    prove lists(candidates, staying_aboard(legs))
+  }
+
   route =
     candidates.min_by(route => unlikeliness(timetable, route, answer.time)) else return :dead_end
   miss = first_miss(timetable, trip, route.legs)
@@ -124,15 +194,48 @@ pub fn first_miss(timetable: Timetable, trip: Trip, legs: [Leg]) -> Miss? {
 // Every chain of trains that starts with this one and covers the trip, whether or not they connect.
 fn routes(timetable: Timetable, trip: Trip, train: TrainId) -> List<Journey> {
   claim every route in result { is_chain(timetable, trip, train, route.legs) }
+  claim every legs: List<Leg> {
+    if is_route(timetable, trip, train, legs) { lists(result, legs) }
+  }
 
   var found = List<Journey>()
   for stop in trip.from + 1..=trip.to {
+    invariant every legs: List<Leg> {
+      if is_route(timetable, trip, train, legs) and legs[0].to < stop { lists(found, legs) }
+    }
+
     leg = ride(timetable, train, trip.from, stop) else continue
     if stop == trip.to { found.push(Journey { legs: [leg] }) }
 
     for next in 0..timetable.trains.size {
+      invariant every legs: List<Leg> {
+        if is_route(timetable, trip, train, legs)
+            and (legs[0].to < stop
+              or (legs[0].to == stop and (legs.size == 1 or legs[1].train < next))) {
+          lists(found, legs)
+        }
+      }
+
       if next == train { continue }
-      for rest in routes(timetable, trip.after(timetable, leg), next) {
+      onward = routes(timetable, trip.after(timetable, leg), next)
+      prove every legs: List<Leg> {
+        if is_route(timetable, trip, train, legs)
+            and legs[0].to == stop
+            and legs.size > 1
+            and legs[1].train == next {
+          is_route(timetable, trip.after(timetable, leg), next, legs[1..])
+            and legs == [leg] + legs[1..]
+        }
+      }
+
+      spec before = found
+      for at, rest in onward {
+        invariant every legs: List<Leg> {
+          if lists(before, legs) { lists(found, legs) }
+        }
+
+        invariant every done in 0..at { lists(found, [leg] + onward[done].legs) }
+
         found.push(Journey { legs: [leg] + rest.legs })
       }
     }
@@ -148,9 +251,13 @@ type Fit =
   | unrelated
 
 fn fit(timetable: Timetable, route: Journey, typed: ClockTime) -> Fit {
-  trains_meet = every i in 1..route.legs.size { route.legs[i - 1].arrives <= route.legs[i].departs }
+  proved require is_ride(timetable, route.legs[route.legs.size - 1])
+  claim (result is :plausible) == (shows(typed, route.arrival()) and trains_meet(route.legs))
+  claim (result is :unrelated) == not explains(timetable, route.legs, typed)
+
+  is_in_order = every i in 1..route.legs.size { route.legs[i - 1].arrives <= route.legs[i].departs }
   if clock_time(route.arrival()) == typed {
-    return if trains_meet { :plausible } else { :possible }
+    return if is_in_order { :plausible } else { :possible }
   }
 
   if clock_time(printed_arrival(timetable, route.last_leg())) == typed {
@@ -163,6 +270,8 @@ fn fit(timetable: Timetable, route: Journey, typed: ClockTime) -> Fit {
 // Of the routes that fit equally well, we give her the benefit of the doubt, and take the one
 // that's nearest to working.
 fn unlikeliness(timetable: Timetable, route: Journey, typed: ClockTime) -> (Int, Int, Minute, Int) {
+  proved require is_ride(timetable, route.legs[route.legs.size - 1])
+
   (
     Int(fit(timetable, route, typed)),
     minutes_short(timetable, route),
@@ -173,8 +282,12 @@ fn unlikeliness(timetable: Timetable, route: Journey, typed: ClockTime) -> (Int,
 
 // How many more minutes the route's connections would need, in all.
 fn minutes_short(timetable: Timetable, route: Journey) -> Int {
+  claim result >= 0 and (result == 0) == has_time_to_change(timetable, route.legs)
+
   var total = 0
   for i in 1..route.legs.size {
+    invariant total >= 0 and (total == 0) == has_time_to_change(timetable, route.legs[..i])
+
     total += max(-minutes_to_spare(timetable, route.legs[i - 1], route.legs[i]), 0)
   }
 
