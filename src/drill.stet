@@ -3,7 +3,7 @@ import random { Rng }
 import ./journey { Journey }
 import ./question { Answer, Question }
 import ./shift { Shift }
-import ./slip { Slip, diagnose, invites }
+import ./slip { Slip, diagnose, matters_in }
 import ./tracing { Trace, trace_answer }
 
 // After a slip, this many questions that invite it have to be answered correctly.
@@ -73,7 +73,9 @@ pub fn Drill.submit(edit self, answer: Answer) {
 // Calls the next traveler, once this one has been answered. If this shift has no suitable question,
 // others are opened until one has.
 pub fn Drill.call_next(edit self) {
-  claim if old @marked is not none and (old @owed).last() is some(slip) { invites(@question, slip) }
+  claim if old @marked is not none and (old @owed).last() is some(slip) {
+    matters_in(@question, slip)
+  }
 
   if @marked is none { return }
   wanted = @owed.last()

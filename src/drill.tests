@@ -2,6 +2,7 @@ import ./clock { clock_time }
 import ./journey { fastest }
 import ./samples { right_answer }
 import ./shift { Period }
+import ./slip { invites }
 
 fn Drill.answer_correctly(edit self) {
   @submit(right_answer(@question))

@@ -5,7 +5,7 @@ import ./delays { Notice, agrees_with, can_strike, has_run_its_course }
 import ./journey { Trip }
 import ./question { Question }
 import ./railway
-import ./slip { Slip, invites }
+import ./slip { Slip, invites, matters_in }
 import ./timetable { Station, Timetable, station_count }
 
 pub table Period | title: Str  | opens: Minute | next: Period {
@@ -68,7 +68,7 @@ pub fn Shift.travelers_waiting(self) -> Int { queue_length - @arrivals.size }
 // Returns none if the queue is empty, or if this timetable has no such question.
 pub fn Shift.next_question(edit self, edit rng: Rng, wanted: Slip?) -> Question? {
   claim if result is some(question) { question.timetable == @timetable }
-  claim if result is some(question) and wanted is some(slip) { invites(question, slip) }
+  claim if result is some(question) and wanted is some(slip) { matters_in(question, slip) }
 
   if @travelers_waiting() <= 0 { return none }
   if @arrivals.is_empty() { return @find_question(edit rng, wanted) }

@@ -1,6 +1,6 @@
 // The sorts of slip: which one explains a wrong answer, and which questions invite each of them.
 import ./clock { ClockTime, Minute, clock_time, is_same_day }
-import ./journey { Journey, Trip, fastest, fastest_on }
+import ./journey { Journey, Leg, Trip, fastest, fastest_on, is_journey, is_ride }
 import ./question { Answer, Question }
 import ./timetable { Timetable, TrainId, station_count }
 import ./tracing { Attempt, Miss, Trace, printed_arrival, printed_departure }
@@ -74,8 +74,93 @@ fn needs_a_late_train(question: Question) -> Bool {
   false
 }
 
+// Whether these legs look like a journey to a trainee who makes this slip.
+spec fn seems_to_work(timetable: Timetable, trip: Trip, legs: [Leg], slip: Slip) -> Bool {
+  legs.size > 0
+    and legs[0].from == trip.from
+    and legs[0].departs >= trip.ready - (if slip is :departed { 5 } else { 0 })
+    and legs[legs.size - 1].to == trip.to
+    and (every leg in legs { seems_to_run(timetable, leg, slip) })
+    and (every i in 1..legs.size { seems_to_connect(timetable, legs[i - 1], legs[i], slip) })
+}
+
+spec fn seems_to_run(timetable: Timetable, leg: Leg, slip: Slip) -> Bool {
+  if slip is not :delay { return is_ride(timetable, leg) }
+  timetable.trains.get(leg.train) is some(train)
+    and leg.from < leg.to
+    and train.printed[leg.from] == leg.departs
+    and train.printed[leg.to] == leg.arrives
+}
+
+spec fn seems_to_connect(timetable: Timetable, before: Leg, after: Leg, slip: Slip) -> Bool {
+  gap = after.departs - before.arrives
+  needed = timetable.stops[before.to].minutes_to_change
+  before.to == after.from and match slip {
+    :short_change => gap >= 0
+    :close_call => gap > needed
+    else => gap >= needed
+  }
+}
+
+// Whether she'd still come to the right time, in spite of the slip.
+spec fn gets_away_with(question: Question, slip: Slip) -> Bool {
+  (timetable, trip, earliest) = (question.timetable, question.trip, question.best.arrival())
+  (any legs: List<Leg> {
+    seems_to_work(timetable, trip, legs, slip) and legs[legs.size - 1].arrives == earliest
+  })
+    and every legs: List<Leg> {
+      if seems_to_work(timetable, trip, legs, slip) { legs[legs.size - 1].arrives >= earliest }
+    }
+}
+
+// When the traveler could board this train, or none if it has gone or doesn't stop there.
+spec fn boards_at(question: Question, id: Int) -> Int? {
+  train = try question.timetable.trains.get(id)
+  departs = (try train.printed[question.trip.from]) + train.minutes_late(question.trip.from)
+  if departs >= question.trip.ready { departs } else { none }
+}
+
+// Whether it's the first train that she could board. Of two that leave together, that's the one
+// further left on the page.
+spec fn is_next_train(question: Question, id: Int) -> Bool {
+  departs = boards_at(question, id) else return false
+  every other in 0..question.timetable.trains.size {
+    if boards_at(question, other) is some(theirs) {
+      departs < theirs or (departs == theirs and id <= other)
+    }
+  }
+}
+
+// Whether this train gets the traveler there, but only later than she could arrive.
+spec fn is_slow_way(question: Question, id: Int) -> Bool {
+  (timetable, trip, earliest) = (question.timetable, question.trip, question.best.arrival())
+  (any legs: List<Leg> { is_journey(timetable, trip, legs) and legs[0].train == id })
+    and every legs: List<Leg> {
+      if is_journey(timetable, trip, legs) and legs[0].train == id {
+        legs[legs.size - 1].arrives > earliest
+      }
+    }
+}
+
+// What it means for a sort of slip to matter in a question.
+pub spec fn matters_in(question: Question, slip: Slip) -> Bool {
+  trains = question.timetable.trains
+  match slip {
+    :delay | :short_change | :departed | :close_call => not gets_away_with(question, slip)
+    :slower => any id in 0..trains.size {
+      is_next_train(question, id) and is_slow_way(question, id)
+    }
+    :midnight => question.trip.ready.floor_div(1440) != question.best.arrival().floor_div(1440)
+    :misreading => any id, train in trains {
+      is_next_train(question, id) and train.printed[question.trip.to] is none
+    }
+  }
+}
+
 // Whether a trainee who is prone to this slip could be caught out by this question.
 pub fn invites(question: Question, slip: Slip) -> Bool {
+  claim result == matters_in(question, slip)
+
   (timetable, trip, earliest) = (question.timetable, question.trip, question.best.arrival())
   match slip {
     :delay => arrival(without_delays(timetable), trip) != earliest
@@ -103,8 +188,20 @@ fn arrival_if_cautious(question: Question) -> Minute? {
 
 // The first train that the traveler could board, wherever it goes.
 fn next_train(question: Question) -> TrainId? {
+  claim every id: Int { is_next_train(question, id) == (result == id) }
+
   var next: (Minute, TrainId)? = none
   for id, train in question.timetable.trains {
+    invariant if next is some((leaves, first)) {
+      first < id and boards_at(question, first) == leaves
+    }
+
+    invariant every other in 0..id {
+      if boards_at(question, other) is some(theirs) {
+        next is some((leaves, first)) and (leaves < theirs or (leaves == theirs and first <= other))
+      }
+    }
+
     departs = train.time_at(question.trip.from) else continue
     is_first = if next is some((earlier, _)) { departs < earlier } else { true }
     if departs >= question.trip.ready and is_first { next = (departs, id) }
