@@ -1,7 +1,7 @@
 // The whole drill: asking, marking, and choosing what to practice next.
 import random { Rng }
 import ./journey { Journey }
-import ./question { Answer, Question }
+import ./question { Answer, Question, describes, is_earliest }
 import ./shift { Shift }
 import ./slip { Slip, diagnose, matters_in }
 import ./tracing { Trace, trace_answer }
@@ -28,8 +28,28 @@ pub type Drill {
 }
   // A question is marked against the timetable that's on the screen.
   claim @question.timetable == @shift.timetable
+  // While practice is owed, the open question is one in which the newest slip matters.
+  claim if @marked is none { @practicing == @owed.last() }
+  claim if @practicing is some(slip) { matters_in(@question, slip) }
+  claim every slip: Slip { @owed.count_of(slip) <= 2 }
+  // Nothing lets her off practice but a right answer, to a question in which that slip matters.
+  claim every method {
+    every slip: Slip {
+      if @owed.count_of(slip) < (old @owed).count_of(slip) {
+        @owed.count_of(slip) == (old @owed).count_of(slip) - 1
+          and old @marked is none
+          and matters_in(old @question, slip)
+          and @marked is some(marked)
+          and marked.verdict is :right(hers)
+          and is_earliest((old @question).timetable, (old @question).trip, hers.legs)
+          and describes(marked.answer, hers.legs)
+      }
+    }
+  }
 
 pub fn Drill.new(seed: u64) -> Drill {
+  claim result.marked is none and result.owed.is_empty()
+
   var rng = random.new(seed)
   loop {
     var shift = Shift.first(edit rng)
@@ -43,13 +63,25 @@ pub fn Drill.answered_count(self) -> Size { @right_count + @slips.size }
 // Only the first answer to a question counts.
 pub fn Drill.submit(edit self, answer: Answer) {
   require answer.train < @question.timetable.trains.size
+  claim if old @marked is not none { identical(self, old self) }
   claim if old @marked is none {
-    @marked is some(marked)
-      and (marked.verdict is :right(_)) == (@question.accept(answer) is not none)
+    @marked is some(marked) and marked.answer == answer and match marked.verdict {
+      :right(hers) => @question.accept(answer) == hers
+      :wrong(trace, _) =>
+        @question.accept(answer) is none and trace == trace_answer(@question, answer)
+    }
   }
 
-  claim if old @marked is none and @marked?.verdict is some(:wrong(_, slip)) {
-    @owed.last() == slip
+  // A right answer pays off the question that was set. A slip goes to the front, and is owed twice.
+  claim if old @marked is none and @marked is some(marked) {
+    match marked.verdict {
+      :right(_) => if @practicing is some(slip) {
+        @owed + [slip] == old @owed
+      } else {
+        @owed == old @owed
+      }
+      :wrong(_, slip) => @owed == (old @owed).filter(other => other != slip) + [slip, slip]
+    }
   }
 
   claim @question == old @question

@@ -9,6 +9,13 @@ fn Drill.answer_correctly(edit self) {
   @call_next()
 }
 
+// Answers this question, and calls the next as if she had just made this slip.
+fn Drill.practice(edit self, slip: Slip) {
+  @submit(right_answer(@question))
+  @owed = [slip, slip]
+  @call_next()
+}
+
 // No journey arrives at the minute when the traveler sets out.
 fn Drill.answer_wrongly(edit self) -> Slip {
   @submit(Answer { ..right_answer(@question), time: clock_time(@question.trip.ready) })
@@ -30,7 +37,7 @@ test "a slip is practiced until two questions about it are answered correctly" (
 
 test "a newer slip is practiced first, and the older one isn't forgotten" {
   var drill = Drill.new(1)
-  drill.owed = [:slower, :slower]
+  drill.practice(:slower)
   slip = drill.answer_wrongly()
   var practiced = List<Slip>()
   while drill.practicing is some(current) {
@@ -43,17 +50,15 @@ test "a newer slip is practiced first, and the older one isn't forgotten" {
 
 test "there's always another question for every slip" (seed: u64, slip: Slip) {
   var drill = Drill.new(seed)
-  drill.owed = List.filled(7, slip)
   for _ in 0..7 {
-    drill.answer_correctly()
+    drill.practice(slip)
     expect drill.practicing == slip and invites(drill.question, slip)
   }
 }
 
 test "a trainee who ignores changing times is told so, and caught out again" {
   var drill = Drill.new(u64(each(0..10)))
-  drill.owed = [:short_change]
-  drill.answer_correctly()
+  drill.practice(:short_change)
   for _ in 0..5 {
     var hasty = copy drill.question.timetable
     for edit stop in hasty.stops { stop.minutes_to_change = 0 }
