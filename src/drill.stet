@@ -2,12 +2,19 @@
 import random { Rng }
 import ./journey { Journey }
 import ./question { Answer, Question, describes, is_earliest }
-import ./shift { Shift }
+import ./shift { Period, Shift }
 import ./slip { Slip, diagnose, matters_in }
 import ./tracing { Trace, trace_answer }
 
 // After a slip, this many questions that invite it have to be answered correctly.
 const questions_per_slip = 2
+
+// About half of all shifts have a question for any one slip, so this many all but never fail.
+const shifts_to_try = 50
+
+// If they do, we search with this seed. A test runs it for every opening and slip that can be asked
+// for, so it's known to find a question.
+const reserve_seed = 0
 
 pub type Verdict = right(Journey) | wrong(Trace, Slip)
 
@@ -48,14 +55,12 @@ pub type Drill {
   }
 
 pub fn Drill.new(seed: u64) -> Drill {
+  claim terminates
   claim result.marked is none and result.owed.is_empty()
 
   var rng = random.new(seed)
-  loop {
-    var shift = Shift.first(edit rng)
-    question = shift.next_question(edit rng, :delay) else continue
-    return Drill { rng, shift, question }
-  }
+  (shift, question) = open_shift(edit rng, :with_goats, :delay)
+  Drill { rng, shift, question }
 }
 
 pub fn Drill.answered_count(self) -> Size { @right_count + @slips.size }
@@ -63,6 +68,7 @@ pub fn Drill.answered_count(self) -> Size { @right_count + @slips.size }
 // Only the first answer to a question counts.
 pub fn Drill.submit(edit self, answer: Answer) {
   require answer.train < @question.timetable.trains.size
+  claim terminates
   claim if old @marked is not none { identical(self, old self) }
   claim if old @marked is none {
     @marked is some(marked) and marked.answer == answer and match marked.verdict {
@@ -105,6 +111,7 @@ pub fn Drill.submit(edit self, answer: Answer) {
 // Calls the next traveler, once this one has been answered. If this shift has no suitable question,
 // others are opened until one has.
 pub fn Drill.call_next(edit self) {
+  claim terminates
   claim if old @marked is not none and (old @owed).last() is some(slip) {
     matters_in(@question, slip)
   }
@@ -112,12 +119,49 @@ pub fn Drill.call_next(edit self) {
   if @marked is none { return }
   wanted = @owed.last()
   var shift = copy @shift
-  loop {
-    if shift.next_question(edit @rng, wanted) is some(question) {
-      (@shift, @question, @practicing, @marked) = (shift, question, wanted, none)
-      return
+  if shift.next_question(edit @rng, wanted) is some(question) {
+    (@shift, @question, @practicing, @marked) = (shift, question, wanted, none)
+    return
+  }
+
+  (opened, question) = open_shift(edit @rng, opening_after(@shift.period, wanted), wanted)
+  (@shift, @question, @practicing, @marked) = (opened, question, wanted, none)
+}
+
+type Opening = with_goats | during(Period)
+
+fn opening_after(period: Period, wanted: Slip?) -> Opening {
+  :during(if wanted == :midnight { :night } else { period.next })
+}
+
+// Returns a new shift and its first question, which invites `wanted`.
+fn open_shift(
+  edit rng: Rng,
+  opening: Opening,
+  wanted: Slip?,
+  tries: Size = shifts_to_try,
+) -> (Shift, Question) {
+  if search(edit rng, opening, wanted, tries) is some(found) { return found }
+
+  var reserve = random.new(reserve_seed)
+  search(edit reserve, opening, wanted, shifts_to_try)
+    else panic("the reserve seed finds a question")
+}
+
+fn search(edit rng: Rng, opening: Opening, wanted: Slip?, tries: Size) -> (Shift, Question)? {
+  claim if result is some((shift, question)) {
+    question.timetable == shift.timetable and if wanted is some(slip) { matters_in(question, slip) }
+  }
+
+  for _ in 0..tries {
+    var shift = match opening {
+      :with_goats => Shift.first(edit rng)
+      :during(period) => Shift.open(edit rng, period)
     }
 
-    shift = Shift.open(edit @rng, if wanted == :midnight { :night } else { @shift.period.next })
+    question = shift.next_question(edit rng, wanted) else continue
+    return (shift, question)
   }
+
+  none
 }

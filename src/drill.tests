@@ -1,7 +1,6 @@
 import ./clock { clock_time }
 import ./journey { fastest }
 import ./samples { right_answer }
-import ./shift { Period }
 import ./slip { invites }
 
 fn Drill.answer_correctly(edit self) {
@@ -54,6 +53,27 @@ test "there's always another question for every slip" (seed: u64, slip: Slip) {
     drill.practice(slip)
     expect drill.practicing == slip and invites(drill.question, slip)
   }
+}
+
+// The reserve depends on nothing but the opening and the slip, so these two tests try all of it.
+test "when no random shift has the question that's wanted, the reserve has" {
+  set_time_limit(120s)
+  var rng = random.new(1), wants: List<Slip?> = [none]
+  for slip in Slip.all { wants.push(slip) }
+
+  for period in Period.all {
+    for wanted in wants {
+      (shift, question) = open_shift(edit rng, opening_after(period, wanted), wanted, tries: 0)
+      expect shift.period == if wanted == :midnight { :night } else { period.next }
+      if wanted is some(slip) { expect invites(question, slip) }
+    }
+  }
+}
+
+test "the reserve has a first question too, with the goats" {
+  var rng = random.new(1)
+  (shift, question) = open_shift(edit rng, :with_goats, :delay, tries: 0)
+  expect shift.notices[0].cause == :mishap(:goats) and invites(question, :delay)
 }
 
 test "a trainee who ignores changing times is told so, and caught out again" {

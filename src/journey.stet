@@ -66,6 +66,8 @@ pub fn fastest(timetable: Timetable, trip: Trip) -> Journey? {
     if is_journey(timetable, trip, legs) { is_as_early(result, legs) }
   }
 
+  decreases (station_count - trip.from, 2)
+
   var best: Journey? = none
   for train in 0..timetable.trains.size {
     invariant every legs: List<Leg> {
@@ -88,6 +90,8 @@ pub fn fastest_on(timetable: Timetable, trip: Trip, train: TrainId) -> Journey? 
   claim every legs: List<Leg> {
     if is_journey(timetable, trip, legs) and legs[0].train == train { is_as_early(result, legs) }
   }
+
+  decreases (station_count - trip.from, 1)
 
   var best: Journey? = none
   for stop in trip.from + 1..station_count {
@@ -115,6 +119,8 @@ fn fastest_starting(timetable: Timetable, trip: Trip, first: Leg) -> Journey? {
   claim every legs: List<Leg> {
     if is_journey(timetable, trip, legs) and legs[0] == first { is_as_early(result, legs) }
   }
+
+  decreases (station_count - trip.from, 0)
 
   // A journey that goes on after `first` is one of those that the search below covers.
   prove every legs: List<Leg> {

@@ -20,7 +20,8 @@ test "a shift has up to five travelers, none of whom wants to leave in the past"
   expect answers.size == shift.travelers_seen() and answers.size <= 5
 }
 
-// The drill opens new shifts until one has the question that it wants, so this can't be rare.
+// The drill opens new shifts until one has the question that it wants. If that were rare, it would
+// be slow, and would keep falling back on the same question.
 test "half of night shifts have a question for each slip, or two in five for a tight connection" {
   set_time_limit(120s)
   slip = each(Slip.all)

@@ -4,7 +4,7 @@ part proofs/tracing
 import ./clock { ClockTime, Minute, clock_time, shows }
 import ./journey { Journey, Leg, Trip, connects, fastest, is_as_early, is_journey, is_ride, ride }
 import ./question { Answer, Question, describes, is_earliest }
-import ./timetable { Timetable, TrainId }
+import ./timetable { Timetable, TrainId, station_count }
 
 // The traveler can't board the leg at this position, since she isn't on its platform until `ready`.
 pub data Miss { leg: Size, ready: Minute }
@@ -197,6 +197,8 @@ fn routes(timetable: Timetable, trip: Trip, train: TrainId) -> List<Journey> {
   claim every legs: List<Leg> {
     if is_route(timetable, trip, train, legs) { lists(result, legs) }
   }
+
+  decreases station_count - trip.from
 
   var found = List<Journey>()
   for stop in trip.from + 1..=trip.to {
