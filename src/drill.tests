@@ -1,7 +1,8 @@
 import ./clock { clock_time }
-import ./journey { fastest }
+import ./journey { Trip, fastest, fastest_on }
 import ./samples { right_answer }
 import ./slip { invites }
+import ./timetable { Timetable }
 
 fn Drill.answer_correctly(edit self) {
   @submit(right_answer(@question))
@@ -108,4 +109,52 @@ test "the night shift follows the morning" {
   }
 
   expect periods == [:morning, :night, :afternoon]
+}
+
+// The slips for which there's just one answer that a trainee who makes them would give.
+const habits: List<Slip> = [:delay, :short_change, :close_call, :departed, :slower]
+
+// That answer, or none if she sees no way there.
+fn slipped_answer(question: Question, slip: Slip) -> Answer? {
+  var page = copy question.timetable, trip = question.trip
+  match slip {
+    :delay => for edit train in page.trains { train.delay = none }
+    :short_change => for edit stop in page.stops { stop.minutes_to_change = 0 }
+    :close_call => for edit stop in page.stops { stop.minutes_to_change += 1 }
+    :departed => trip.ready -= 5
+    :slower => {}
+    :midnight | :misreading => panic("it isn't a habit")
+  }
+
+  hers = try if slip is :slower { by_first_train(page, trip) } else { fastest(page, trip) }
+  Answer { train: hers.legs[0].train, time: clock_time(hers.arrival()) }
+}
+
+fn by_first_train(page: Timetable, trip: Trip) -> Journey? {
+  departures = page.trains.map(train => train.time_at(trip.from))
+  first = try departures.filter_map(time => time).filter(time => time >= trip.ready).min()
+  fastest_on(page, trip, try departures.find(first))
+}
+
+test "a trainee who repeats her slip never gets a practice question right" (seed: u64) {
+  var drill = Drill.new(seed)
+  for slip in habits {
+    drill.practice(slip)
+    drill.submit(slipped_answer(drill.question, slip) else continue)
+    expect drill.marked?.verdict is some(:wrong(_, _))
+  }
+}
+
+// It can't be always, since two slips may lead to the same answer. Over 480 questions each, the
+// lowest rates were 86% for the fastest way and 93% for delays.
+test "at least three times in four, the slip that's named is the one that she made" {
+  set_time_limit(120s)
+  slip = each(habits)
+  var drill = Drill.new(1)
+  for _ in 0..100 {
+    drill.practice(slip)
+    drill.submit(slipped_answer(drill.question, slip) else continue)
+  }
+
+  expect drill.slips.count(named => named == slip) >= 75
 }
