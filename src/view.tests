@@ -1,7 +1,9 @@
 // A Session runs the view with no terminal.
-import ./question { Answer }
+import ./journey { Leg }
+import ./question { Answer, Question }
 import ./samples { right_answer }
 import ./timetable { station_count }
+import ./tracing { Miss, trace_answer }
 
 fn screen_after(edit app: App, keys: Str, size: (Int, Int) = (80, 24)) -> Text {
   var session = ui.Session.new(size)
@@ -63,6 +65,7 @@ fn expect_all_the_facts(screen: Str, app: App) {
   (timetable, trip) = (app.drill.question.timetable, app.drill.question.trip)
   expect screen.contains("at {timetable.name(trip.from)} from {clock_time(trip.ready)}.")
   expect screen.contains("be at {timetable.name(trip.to)}?") and not screen.contains("…")
+  expect_the_notices(screen, app)
 
   for station in 0..station_count {
     row = line_with(screen, "│ {timetable.name(station)}")
@@ -82,6 +85,23 @@ fn expect_all_the_facts(screen: Str, app: App) {
 
       expect (minutes_in(printed) + late) % 1440 == really % 1440
     }
+  }
+}
+
+// Expects each notice to be on the screen, with its own train, minutes, station and reason.
+fn expect_the_notices(screen: Str, app: App) {
+  (timetable, notices) = (app.drill.question.timetable, app.drill.shift.notices)
+  expect screen.count(" min late from ") == notices.size
+  for notice in notices {
+    delay = timetable.trains[notice.train].delay else panic("a train with a notice is late")
+    reason = match notice.cause {
+      :mishap(mishap) => "{mishap.story}"
+      :waiting_for(feeder) => "held for passengers off {letter(feeder)}"
+      :stuck_behind(ahead) => "stuck behind {letter(ahead)}"
+    }
+
+    late = "{delay.minutes} min late from {timetable.name(delay.from)}"
+    expect screen.contains(" {letter(notice.train)} is {late}: {reason}.")
   }
 }
 
@@ -142,6 +162,64 @@ test "nothing is answered while the window is too small to see it" {
 type Guess { train: u8, last_train: u8, adds_delay: Bool }
 type Guesses = List<Guess> where it.size <= 12
 
+// Expects a row for each leg, and the word MISSED on the one that's missed and on no other.
+fn expect_legs(rows: [Str], asked: Question, legs: [Leg], miss: Miss?) {
+  for i, leg in legs {
+    row = rows[i]
+    expect row.trim().starts_with("{letter(leg.train)}  {asked.timetable.name(leg.from)} ")
+    (leaving, some(arriving)) = row.cut_text("→") else panic("{row} isn't a leg")
+    expect leaving.contains("{clock_time(leg.departs)}")
+    expect arriving.contains("{asked.timetable.name(leg.to).pad_end(10)} {clock_time(leg.arrives)}")
+    expect row.contains("MISSED") == (miss?.leg == i)
+
+    if miss is some(missed) and i > missed.leg {
+      expect row.contains("never reached")
+    } else if i == 0 {
+      expect row.contains("ready at {clock_time(asked.trip.ready)}")
+    } else {
+      gap = leg.departs - legs[i - 1].arrives
+      needed = asked.timetable.stops[leg.from].minutes_to_change
+      note = if gap < 0 { "left {-gap} min before" } else { "has {gap} min, needs {needed}" }
+      expect row.contains(note) and row.contains("MISSED") == (gap < needed)
+    }
+  }
+}
+
+fn rows_below(screen: Str, words: Str) -> List<Str> {
+  rows = screen.lines()
+  at = rows.find_where(row => row.contains(words)) else panic("no line has {words}")
+  copy rows[at + 1..]
+}
+
+// Expects the screen to show the trace that the claims are about, and the advice after a miss.
+fn expect_the_trace(screen: Str, asked: Question, given: Answer) {
+  if asked.accept(given) is some(hers) {
+    return expect_legs(rows_below(screen, "Right!")[1..], asked, hers.legs, none)
+  }
+
+  expect screen.contains(
+    "A right answer is {letter(right_answer(asked).train)}, {right_answer(asked).time}."
+  )
+  :attempted(attempt) = trace_answer(asked, given) else {
+    expect not screen.contains("MISSED")
+    return
+  }
+
+  rows = rows_below(screen, "Your way")
+  expect_legs(rows, asked, attempt.route.legs, attempt.miss)
+  expect screen.count("MISSED") == if attempt.miss is none { 0 } else { 1 }
+
+  miss = attempt.miss else return
+  station = asked.timetable.name(attempt.route.legs[miss.leg].from)
+  advice = if attempt.recovery is some(rest) {
+    "Left at {station}, the traveler takes {letter(rest.legs[0].train)} and arrives at {clock_time(rest.arrival())}."
+  } else {
+    "The traveler is stranded at {station}."
+  }
+
+  expect rows[attempt.route.legs.size].contains(advice)
+}
+
 test "any answer is traced in full, and a miss is shown only for a wrong one" (
   seed: u64,
   guesses: Guesses,
@@ -158,6 +236,7 @@ test "any answer is traced in full, and a miss is shown only for a wrong one" (
     expect screen.contains("Right!") == (asked.accept(given) is not none)
     expect not screen.contains("…")
       and not (screen.contains("Right!") and screen.contains("MISSED"))
+    expect_the_trace(screen, asked, given)
     expect_all_the_facts(screen_after(edit app, " "), app)
   }
 }
