@@ -275,8 +275,6 @@ pub fn random_mishap(edit rng: Rng, timetable: Timetable, now: Minute) -> Notice
     invariant every call in calls { can_be_delayed(timetable, call.0, call.1, now) }
 
     for station, printed in train.printed {
-      invariant every call in calls { can_be_delayed(timetable, call.0, call.1, now) }
-
       if train.delay is none and printed is some(due) and due > now { calls.push((id, station)) }
     }
   }

@@ -230,12 +230,7 @@ fn routes(timetable: Timetable, trip: Trip, train: TrainId) -> List<Journey> {
         }
       }
 
-      spec before = found
       for at, rest in onward {
-        invariant every legs: List<Leg> {
-          if lists(before, legs) { lists(found, legs) }
-        }
-
         invariant every done in 0..at { lists(found, [leg] + onward[done].legs) }
 
         found.push(Journey { legs: [leg] + rest.legs })
@@ -288,8 +283,6 @@ fn minutes_short(timetable: Timetable, route: Journey) -> Int {
 
   var total = 0
   for i in 1..route.legs.size {
-    invariant total >= 0 and (total == 0) == has_time_to_change(timetable, route.legs[..i])
-
     total += max(-minutes_to_spare(timetable, route.legs[i - 1], route.legs[i]), 0)
   }
 
