@@ -5,6 +5,8 @@
   train that catches up with a late one is held" to include it, so it's stuck behind.
 - Should a train that's already late be held again when it catches up with another? We keep one delay
   to a train, so it isn't.
+- Which slip should be practiced when two would give the same answer? We name one, the likeliest. So
+  a trainee who ignores delays is sometimes given changing time, tight connections or midnight.
 
 ## Rules that must always hold
 1. If my train starts any journey that arrives at the earliest possible time, and I give that time,
@@ -35,7 +37,10 @@
 - A shift has one timetable and five travelers. Shifts go morning, night, afternoon. One ends early
   if it has no suitable question, and practice on midnight goes straight to a night.
 - The trace follows the journey that best fits the typed time, even if that's a printed time with no
-  delay added. If none fits, it follows the best journey on the typed train.
+  delay added. Where the time fits both a late train as printed and a train that leaves before the
+  traveler's is in, the journey that's nearer to working is shown. If none fits, it follows the best
+  journey on the typed train.
 - The newest slip is practiced first. Making it again puts what's owed for it back to two.
+- If two trains leave together, the next train is the one further left on the page.
 - An unfinished answer, or a time such as 24:05, is refused with a hint and isn't counted.
 - There's no time limit, and a question can't be skipped.

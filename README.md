@@ -26,7 +26,17 @@ The program traces your answer, and shows any connection that it misses. Type `e
 
 It knows seven sorts of slip: delays, changing time, trains that have gone, tight connections, the
 fastest way, midnight and reading the table. After one, it sets questions of that sort until you've
-got two of them right.
+got two of them right. A question is of that sort if the slip matters in it:
+
+| Slip | It matters if |
+|-|-|
+| Delays | going by the printed times gives another earliest arrival, or none |
+| Changing time | so does allowing no time to change |
+| Trains that have gone | so does boarding up to five minutes before the traveler is ready |
+| Tight connections | so does wanting a minute to spare at every change |
+| The fastest way | the next train gets the traveler there, but only later than she could arrive |
+| Midnight | she's ready on one day, and arrives on another |
+| Reading the table | the next train doesn't stop where she's going |
 
 ## Which train is in front
 On the way into a station, with delays added:
@@ -48,18 +58,52 @@ For any timetable and any delays:
   counts.
 - Every traveler who is asked about can get there, and no journey beats the one that's kept as the
   fastest.
-- In a chain of trains, the miss that's found is the first train that can't be caught, and there's
-  none if all can be. Choosing the chain that you meant is only tested.
-- A notice gives the delay that its train has in the table. A train that's said to be stuck is behind
-  the late train that's named, never in front of it, and calls two minutes after it. Putting a notice
-  into words is only tested.
+
+Of the trace after a wrong answer:
+- It's a chain of real trains from yours to the destination. You're told that your train doesn't stop
+  there, or leads nowhere, exactly when that's so.
+- The miss is the first train in it that can't be caught, and there's none if all can be.
+- If any journey that works gives your answer, no miss is shown.
+- If any chain on your train arrives at your time, or is printed to, so does the one that's shown. If
+  one really arrives then, with each train in before the next leaves, the one that's shown really
+  arrives then too. If no chain fits, it's the best journey on your train, where there is one. Any
+  further choice among chains that fit is only tested.
+- The advice after a miss is the earliest journey from that platform, once the traveler has changed.
+  She's said to be stranded only if there's none.
+
+Of practice:
+- A slip puts two questions of its sort next in line, and leaves what's owed for other slips alone.
+  Which slip you made is a guess, and is only tested.
+- While any practice is owed, the slip that's next in line matters in the open question, as the table
+  above says.
+- What's owed for a slip falls only on a right answer to a question in which it matters, and then by
+  one.
+- Starting the drill, marking an answer and finding the next question never loop forever. That
+  doesn't rule out a panic.
+
+Of delays:
+- A notice gives the delay that its train has in the table.
+- A train that's said to be stuck is behind the late train that's named, never in front of it, and
+  calls two minutes after it.
+- A train that's said to be held for passengers was a printed connection from the late train that's
+  named, and goes on from there. It waits five minutes at most, and leaves exactly the changing time
+  after that train is in.
+- Unless a mishap has delayed three trains, it leaves none on time that's still to catch up with one
+  of its late trains, or that should wait for the last of them. If several hold a train at one
+  station, the longest delay counts.
+- A mishap delays only trains that were on time, from a call that's still to come, and changes
+  nothing in the table without a notice.
+
+The proofs stop short of the keys and the screen. They're about the answer that's handed in, and the
+verdict and notices that are handed back.
 
 ## What's checked as it runs
-A practice question is set only after a check that it invites the slip. That check, and that such a
-question is always found, are only tested.
+The drill looks for a question at random, and checks that the slip matters in it. If 50 new shifts
+have none, it looks again with a fixed seed, and would panic if that had none either. That it has one
+isn't proved, but a test runs every case that can arise.
 
 ## What's only tested
-Inventing timetables, waiting for a connection, that a train which catches up is held, naming the
-slip, counting the practice that's owed, reading keys and drawing the screen. One test reads the
-times back off the screen and compares them with those that you're marked against. Another compares
-the marking with a minute-by-minute model.
+Inventing timetables, choosing mishaps, naming the slip, the score, reading keys and drawing the
+screen. In generated play, tests read the times, the notices, the traced journey and the advice back
+off the screen, and compare them with what's proved. Another test compares the marking with a
+minute-by-minute model, and two play trainees who keep making one slip.
