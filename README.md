@@ -61,7 +61,7 @@ For any timetable and any delays:
 
 Of the trace after a wrong answer:
 - It's a chain of real trains from yours to the destination. You're told that your train doesn't stop
-  there, or leads nowhere, exactly when that's so.
+  where the traveler is, or leads nowhere, exactly when that's so.
 - The miss is the first train in it that can't be caught, and there's none if all can be.
 - If any journey that works gives your answer, no miss is shown.
 - If any chain on your train arrives at your time, or is printed to, so does the one that's shown. If
@@ -106,4 +106,4 @@ isn't proved, but a test runs every case that can arise.
 Inventing timetables, choosing mishaps, naming the slip, the score, reading keys and drawing the
 screen. In generated play, tests read the times, the notices, the traced journey and the advice back
 off the screen, and compare them with what's proved. Another test compares the marking with a
-minute-by-minute model, and two play trainees who keep making one slip.
+minute-by-minute model, and two more act as a trainee who keeps making one slip.
