@@ -15,13 +15,15 @@ fn typed(keys: Str) -> Entry {
 fn shown(keys: Str) -> Text { typed(keys).time_text() }
 
 test shown {
-  ""      => "__:__"
-  "074"   => "07:4_"
-  "742"   => "07:42"
-  "7:42"  => "07:42"
-  "0:05"  => "00:05"
-  "23599" => "23:59"
-  "235<4" => "23:4_"
+  "3<2351" => "23:51"
+  "1:<627" => "16:27"
+  ""       => "__:__"
+  "074"    => "07:4_"
+  "742"    => "07:42"
+  "7:42"   => "07:42"
+  "0:05"   => "00:05"
+  "23599"  => "23:59"
+  "235<4"  => "23:4_"
 }
 
 test "every time of day can be typed as it's shown" {

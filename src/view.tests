@@ -132,6 +132,11 @@ test "the answer appears as it's typed, and can be corrected" {
   expect screen_after(edit app, "C\x7f2").contains("train  C  first, and you'll arrive at  08:2_")
 }
 
+test "a first digit that's typed by mistake and taken back leaves the answer right" {
+  var app = App.new(7)
+  expect screen_after(edit app, "b{each("9", "1:\x7f")}\x7f0827\r").contains("Right!")
+}
+
 test "an answer that can't be marked is explained, and isn't counted" {
   var app = App.new(1)
   expect screen_after(edit app, "\r").contains("Type the letter")
