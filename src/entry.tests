@@ -26,6 +26,26 @@ test shown {
   "235<4"  => "23:4_"
 }
 
+type Keystroke = digit(Digit) | colon | backspace
+
+test "Backspace undoes whichever key last changed the time" (keys: List<Keystroke>) {
+  var entry = typed(""), earlier = List<Entry>()
+  for key in keys {
+    before = entry
+    match key {
+      :digit(digit) => entry.type_digit(digit)
+      :colon => entry.type_colon()
+      :backspace => entry.erase()
+    }
+
+    if key is :backspace {
+      expect entry == (earlier.pop() else Entry.new())
+    } else if entry.time_text() != before.time_text() {
+      earlier.push(before)
+    }
+  }
+}
+
 test "every time of day can be typed as it's shown" {
   for minute in 0..clock.minutes_per_day {
     time = clock.clock_time(minute)
