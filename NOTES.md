@@ -42,5 +42,7 @@
   journey on the typed train.
 - The newest slip is practiced first. Making it again puts what's owed for it back to two.
 - If two trains leave together, the next train is the one further left on the page.
+- Backspace undoes the last key that changed the time, and then clears the train. Another letter
+  replaces the train at any point.
 - An unfinished answer, or a time such as 24:05, is refused with a hint and isn't counted.
 - There's no time limit, and a question can't be skipped.

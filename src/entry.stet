@@ -14,38 +14,52 @@ pub table Problem | message: Str {
   no_such_minute  | "Minutes stop at 59. Carry the rest into the hour."
 }
 
-pub type Entry { pub readonly train: TrainId? = none, digits: List<Digit> = [] }
+pub type Entry {
+  pub readonly train: TrainId? = none,
+  typed: List<Digit> = [],
+  // Whether a colon ended the hour after one digit.
+  has_short_hour: Bool = false,
+}
 
 pub fn Entry.new() -> Entry { Entry {} }
 
 pub fn Entry.choose(edit self, train: TrainId) { @train = train }
 
-// No hour begins with 3 or more, so 742 can only mean 07:42.
 pub fn Entry.type_digit(edit self, digit: Int) {
   require 0 <= digit <= 9
 
-  if @digits.is_empty() and digit >= 3 { @digits.push(0) }
-  if @digits.size < 4 { @digits.push(digit) }
+  if @digits().size < 4 { @typed.push(digit) }
 }
 
 // A colon is optional, but it lets 0:05 stand for 00:05.
 pub fn Entry.type_colon(edit self) {
-  if @digits.size == 1 { @digits.insert(0, 0) }
+  if @digits().size == 1 { @has_short_hour = true }
 }
 
 pub fn Entry.erase(edit self) {
-  if @digits.pop() is none { @train = none }
+  if @has_short_hour and @typed.size == 1 {
+    @has_short_hour = false
+  } else if @typed.pop() is none {
+    @train = none
+  }
+}
+
+// The digits of the time so far. No hour begins with 3 or more, so 742 can only mean 07:42.
+fn Entry.digits(self) -> List<Digit> {
+  var digits = copy @typed
+  if @typed.first() is some(first) and (first >= 3 or @has_short_hour) { digits.insert(0, 0) }
+  digits
 }
 
 // The time so far, such as 07:4_.
 pub fn Entry.time_text(self) -> Text {
-  digits = @digits.map(digit => "{digit}").join("").pad_end(4, '_')
+  digits = @digits().map(digit => "{digit}").join("").pad_end(4, '_')
   "{digits[..2]}:{digits[2..]}"
 }
 
 pub fn Entry.answer(self) -> Answer {
   train = @train else fail Problem.no_train
-  [a, b, c, d] = @digits else fail Problem.no_time
+  [a, b, c, d] = @digits() else fail Problem.no_time
   hour = Hour.of(a * 10 + b) else fail Problem.no_such_hour
   minute = MinuteOfHour.of(c * 10 + d) else fail Problem.no_such_minute
   Answer { train, time: ClockTime { hour, minute } }
