@@ -137,6 +137,11 @@ test "a first digit that's typed by mistake and taken back leaves the answer rig
   expect screen_after(edit app, "b{each("9", "1:\x7f")}\x7f0827\r").contains("Right!")
 }
 
+test "Backspace works where it sends Ctrl-H, and Enter where it sends Ctrl-J" {
+  var app = App.new(7)
+  expect screen_after(edit app, each("b0828\x087\r", "b0827\n")).contains("Right!")
+}
+
 test "an answer that can't be marked is explained, and isn't counted" {
   var app = App.new(1)
   expect screen_after(edit app, "\r").contains("Type the letter")
