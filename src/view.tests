@@ -142,6 +142,28 @@ test "Backspace works where it sends Ctrl-H, and Enter where it sends Ctrl-J" {
   expect screen_after(edit app, each("b0828\x087\r", "b0827\n")).contains("Right!")
 }
 
+type Typing = answer | digit | help | backspace | enter
+type Typings = List<Typing> where it.size <= 12
+
+fn bytes_of(typing: Typing, backspace: Str, enter: Str) -> Text {
+  match typing {
+    :answer => "b0827"
+    :digit => "1"
+    :help => "?"
+    :backspace => backspace
+    :enter => enter
+  }
+}
+
+test "every screen is the same, whichever bytes a terminal sends for a key" (typings: Typings) {
+  (backspace, enter) = each(("\x08", "\r"), ("\x7f", "\n"))
+  var usual = App.new(7), other = App.new(7)
+  for typing in typings {
+    expect screen_after(edit other, bytes_of(typing, backspace, enter))
+      == screen_after(edit usual, bytes_of(typing, "\x7f", "\r"))
+  }
+}
+
 test "an answer that can't be marked is explained, and isn't counted" {
   var app = App.new(1)
   expect screen_after(edit app, "\r").contains("Type the letter")
