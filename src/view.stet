@@ -33,18 +33,30 @@ pub fn show(edit app: App) {
 
 fn handle_keys(edit app: App) {
   ui.intercept_keys(event => {
-    match event {
-      :key(:char('q' | 'Q'), :plain) => return false
-      :key(_, :plain) if app.is_help_open => app.is_help_open = false
-      :key(:char('?'), :plain) => app.is_help_open = true
-      :key(:char(key), :plain) => app.type_char(key)
-      :key(:backspace, :plain) => app.erase()
-      :key(:enter, :plain) => app.enter()
+    pressed = plain_key(event) else return false
+    match pressed {
+      :char('q' | 'Q') => return false
+      _ if app.is_help_open => app.is_help_open = false
+      :char('?') => app.is_help_open = true
+      :char(key) => app.type_char(key)
+      :backspace => app.erase()
+      :enter => app.enter()
       else => return false
     }
 
     true
   })
+}
+
+// The key, if it was pressed by itself. Some terminals send Ctrl-H for Backspace, and tmux sends
+// Ctrl-J for the keypad's Enter.
+fn plain_key(event: tui.Event) -> tui.Key? {
+  match event {
+    :key(key, :plain) => key
+    :key(:char('h'), :ctrl) => :backspace
+    :key(:char('j'), :ctrl) => :enter
+    else => none
+  }
 }
 
 const help = """
