@@ -53,6 +53,27 @@ test "a slow train" {
   expect slip_in(ask(race(none), 0, 9_00, 5), 'A', 9_50) == :slower
 }
 
+test "a slow train that could only be caught by adding its delay" {
+  page = timetable_of([
+    train(:express, [7_58, 0, 0, 0, 0, 8_32], Delay { minutes: 11, from: 0 }),
+    train(:stopper, [7_57, 8_06, 8_19, 8_31, 8_43, 8_56], Delay { minutes: 11, from: 0 }),
+  ])
+  expect slip_in(ask(page, 0, 8_02, 5), 'B', 9_07) == :slower
+}
+
+// A to D and B to E both have exactly the changing time, and C arrives with D.
+test "a slow journey that has a tight connection of its own" {
+  page = timetable_of([
+    train(:local, [9_00, 9_10, 0, 0, 0, 0]),
+    train(:express, [9_05, 0, 9_15, 0, 0, 0]),
+    train(:local, [9_06, 0, 0, 0, 0, 9_50]),
+    train(:local, [0, 9_12, 0, 0, 0, 9_50]),
+    train(:express, [0, 0, 9_20, 0, 0, 9_40]),
+  ])
+  expect slip_in(ask(page, 0, 9_00, 5), 'C', 9_50) == :close_call
+  expect slip_in(ask(page, 0, 9_00, 5), 'A', 9_50) == :slower
+}
+
 test "midnight, in a connection, a first train or a sum" {
   expect slip_in(ask(night(), 2, 24_01, 3), 'B', 24_06) == :midnight
   expect slip_in(ask(night(), 0, 23_30, 3), 'A', 24_06) == :midnight
