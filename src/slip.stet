@@ -1,7 +1,7 @@
 // The sorts of slip: which one explains a wrong answer, and which questions invite each of them.
 import ./clock { ClockTime, Minute, clock_time, is_same_day }
 import ./journey { Journey, Leg, Trip, fastest, fastest_on, is_journey, is_ride }
-import ./question { Answer, Question }
+import ./question { Answer, Question, describes }
 import ./timetable { Timetable, TrainId, station_count }
 import ./tracing { Attempt, Miss, Trace, printed_arrival, printed_departure }
 
@@ -20,6 +20,14 @@ const just_gone = 5
 
 // Names the likeliest reason for a wrong answer.
 pub fn diagnose(question: Question, answer: Answer, trace: Trace) -> Slip {
+  // A slow answer isn't blamed on delays or tight connections if it shows that she coped with them.
+  claim if trace is :attempted(attempt)
+      and attempt.miss is none
+      and describes(answer, attempt.route.legs)
+      and result is :delay | :close_call {
+    could_have_planned(question, attempt.route, result)
+  }
+
   :attempted(attempt) = trace else return :misreading
   route = attempt.route
   is_her_time = clock_time(route.arrival()) == answer.time
@@ -99,6 +107,15 @@ spec fn seems_to_connect(timetable: Timetable, before: Leg, after: Leg, slip: Sl
     :short_change => gap >= 0
     :close_call => gap > needed
     else => gap >= needed
+  }
+}
+
+// Whether a trainee who makes this slip would see any way to arrive so soon on that first train.
+spec fn could_have_planned(question: Question, route: Journey, slip: Slip) -> Bool {
+  any legs: List<Leg> {
+    seems_to_work(question.timetable, question.trip, legs, slip)
+      and legs[0].train == route.legs[0].train
+      and legs[legs.size - 1].arrives <= route.arrival()
   }
 }
 
