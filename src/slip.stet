@@ -58,9 +58,20 @@ fn reason_for_miss(question: Question, attempt: Attempt, miss: Miss) -> Slip {
 
 // Her journey works and her time is right for it, but there's an earlier one.
 fn reason_for_slowness(question: Question, route: Journey) -> Slip {
-  if arrival_if_cautious(question) == route.arrival() { return :close_call }
-  if needs_a_late_train(question) { return :delay }
+  (cautious, printed) =
+    (with_a_minute_to_spare(question.timetable), without_delays(question.timetable))
+  if arrival(cautious, question.trip) == route.arrival()
+      and allows(cautious, question.trip, route) {
+    return :close_call
+  }
+
+  if needs_a_late_train(question) and allows(printed, question.trip, route) { return :delay }
   if is_same_day(question.best.arrival(), route.arrival()) { :slower } else { :midnight }
+}
+
+// Whether this reading of the table has a way to arrive as soon as her route does, on her train.
+fn allows(reading: Timetable, trip: Trip, route: Journey) -> Bool {
+  fastest_on(reading, trip, route.legs[0].train) is some(seen) and seen.arrival() <= route.arrival()
 }
 
 // Her journey works, but doesn't arrive when she says.
@@ -183,7 +194,7 @@ pub fn invites(question: Question, slip: Slip) -> Bool {
     :delay => arrival(without_delays(timetable), trip) != earliest
     :short_change => arrival(with_changes(timetable, _ => 0), trip) != earliest
     :departed => arrival(timetable, Trip { ..trip, ready: trip.ready - just_gone }) != earliest
-    :close_call => arrival_if_cautious(question) != earliest
+    :close_call => arrival(with_a_minute_to_spare(timetable), trip) != earliest
     :slower => {
       next_train(question) is some(train)
         and fastest_on(timetable, trip, train) is some(obvious)
@@ -197,11 +208,6 @@ pub fn invites(question: Question, slip: Slip) -> Bool {
 }
 
 fn arrival(timetable: Timetable, trip: Trip) -> Minute? { (try fastest(timetable, trip)).arrival() }
-
-// The best arrival for someone who wants a minute to spare at every change.
-fn arrival_if_cautious(question: Question) -> Minute? {
-  arrival(with_changes(question.timetable, minutes => minutes + 1), question.trip)
-}
 
 // The first train that the traveler could board, wherever it goes.
 fn next_train(question: Question) -> TrainId? {
@@ -230,6 +236,10 @@ fn next_train(question: Question) -> TrainId? {
 fn without_delays(take timetable: Timetable) -> Timetable {
   for edit train in timetable.trains { train.delay = none }
   timetable
+}
+
+fn with_a_minute_to_spare(timetable: Timetable) -> Timetable {
+  with_changes(timetable, minutes => minutes + 1)
 }
 
 fn with_changes(take timetable: Timetable, minutes: fn(Size) -> Size) -> Timetable {
