@@ -158,6 +158,16 @@ test "a train that's behind two late ones follows the later" {
   expect held_up(page, 9, 2) == [late(1, 6, 2, :stuck_behind(0)), late(2, 16, 5, :stuck_behind(0))]
 }
 
+test "two trains that are stuck at one station queue up, whichever column each is in" {
+  local = train(:local, [23_24, 23_34, 23_43, 23_53, 0, 0])
+  express = train(:express, [23_30, 0, 23_45, 0, 0, 24_03])
+  stopper = train(:stopper, [23_23, 23_36, 23_48, 24_01, 24_10, 24_21])
+  expect held_up(timetable_of([local, stopper, express]), 13, 2)
+    == [late(1, 10, 2, :stuck_behind(0)), late(2, 15, 2, :stuck_behind(1))]
+  expect held_up(timetable_of([local, express, stopper]), 13, 2)
+    == [late(2, 10, 2, :stuck_behind(0)), late(1, 15, 2, :stuck_behind(2))]
+}
+
 test "a mishap changes only what its notices say, and never the past" (seed: u32) {
   var rng = random.new(seed)
   var page = railway.invent(edit rng, 450)
