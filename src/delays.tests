@@ -213,3 +213,29 @@ test "no train is left catching up with a late one, unless the mishap has delaye
     }
   }
 }
+
+// A train that's held for the other's passengers is late because of it, so it can't hold it in
+// turn.
+test "of two trains that a mishap holds at one station, the one behind is two minutes behind" (
+  seed: u32,
+) {
+  var rng = random.new(seed)
+  opens = at(each(7_30, 23_30))
+  for _ in 0..100 {
+    var page = railway.invent(edit rng, opens)
+    notices = spread(edit page, random_mishap(edit rng, page, opens) else continue, opens)
+    for held in notices[1..] {
+      (train, station) = (page.trains[held.train], held.delay.from)
+      for other in notices {
+        if other.delay.from != station or other.cause == :waiting_for(held.train) { continue }
+
+        ahead = page.trains[other.train]
+        if train.follows(ahead, station)
+            and train.time_at(station) is some(calls)
+            and ahead.time_at(station) is some(theirs) {
+          expect calls >= theirs + 2
+        }
+      }
+    }
+  }
+}
