@@ -93,6 +93,14 @@ spec fn should_be_held(
       or any late in notices { minutes_stuck(timetable, id, late.train, station) > 0 })
 }
 
+// Whether none of the late trains would hold this one for longer than its notice says.
+spec fn is_longest(held: Notice, notices: [Notice], timetable: Timetable) -> Bool {
+  (id, station, minutes) = (held.train, held.delay.from, held.delay.minutes)
+  notices.last() is some(newest)
+    and minutes >= minutes_waiting(timetable, id, newest.train, station)
+    and every late in notices { minutes >= minutes_stuck(timetable, id, late.train, station) }
+}
+
 // A train is delayed only once, and never at a call that it has already made.
 pub spec fn can_be_delayed(timetable: Timetable, id: Int, station: Station, now: Minute) -> Bool {
   timetable.trains.get(id) is some(train)
@@ -176,8 +184,7 @@ pub fn spread(edit timetable: Timetable, first: Notice, now: Minute) -> List<Not
   notices
 }
 
-// The first train down the line that was on time and that these late ones hold up. It may wait for
-// the newest of them, or be stuck behind any. If several hold it, the longest delay counts.
+// The first train down the line that was on time and that these late ones hold up.
 fn knock_on(timetable: Timetable, notices: [Notice], now: Minute) -> Notice? {
   proved require not notices.is_empty()
   proved require every late in notices {
@@ -192,45 +199,87 @@ fn knock_on(timetable: Timetable, notices: [Notice], now: Minute) -> Notice? {
       and notices[notices.size - 1].delay.from <= found.delay.from
   }
 
-  claim if result is some(found) {
-    (id, station) = (found.train, found.delay.from)
-    found.delay.minutes >= minutes_waiting(timetable, id, notices[notices.size - 1].train, station)
-      and every late in notices {
-        found.delay.minutes >= minutes_stuck(timetable, id, late.train, station)
-      }
-  }
+  claim if result is some(found) { is_longest(found, notices, timetable) }
 
-  newest = notices[notices.size - 1]
-  for station in newest.delay.from..station_count {
+  for station in notices[notices.size - 1].delay.from..station_count {
     invariant holds_none_before(station, notices, timetable, now)
 
-    for id, train in timetable.trains {
-      invariant every passed in 0..id {
-        not should_be_held(timetable, passed, station, notices, now)
+    var held = List<Notice>()
+    for id in 0..timetable.trains.size {
+      invariant every found in held {
+        found.delay.from == station
+          and has_true_cause(found, timetable)
+          and can_be_delayed(timetable, found.train, station, now)
+          and is_longest(found, notices, timetable)
       }
 
-      due = train.printed[station] else continue
-      if train.delay is not none or due <= now { continue }
-
-      var longest = waiting(timetable, id, newest, station)
-      for at, late in notices {
-        invariant if longest is some(found) { found.train == id and found.delay.from == station }
-        invariant (longest?.delay.minutes else 0)
-          >= minutes_waiting(timetable, id, newest.train, station)
-        invariant every tried in 0..at {
-          (longest?.delay.minutes else 0)
-            >= minutes_stuck(timetable, id, notices[tried].train, station)
-        }
-
-        held = stuck(timetable, id, late, station) else continue
-        if held.delay.minutes > (longest?.delay.minutes else 0) { longest = held }
+      invariant if held.is_empty() {
+        every passed in 0..id { not should_be_held(timetable, passed, station, notices, now) }
       }
 
-      if longest is not none { return longest }
+      if hold(timetable, id, notices, station, now) is some(notice) { held.push(notice) }
     }
+
+    // A train is delayed only once, so one that may yet be stuck behind another comes after it.
+    // Three that each run into the next have no front, and then the leftmost goes first.
+    front = held.find_where(notice => not held.any(other => runs_into(timetable, notice, other)))
+    if not held.is_empty() { return held[front else 0] }
   }
 
   none
+}
+
+// Whether the first of two trains that are held at one station would catch up with the other.
+fn runs_into(timetable: Timetable, held: Notice, other: Notice) -> Bool {
+  (train, ahead, station) =
+    (timetable.trains[held.train], timetable.trains[other.train], held.delay.from)
+  train.follows(ahead, station)
+    and train.printed[station] is some(due)
+    and ahead.printed[station] is some(ahead_due)
+    and due + held.delay.minutes < ahead_due + other.delay.minutes + headway
+}
+
+// The notice for this train, if the late ones hold it here. It may wait for the newest of them, or
+// be stuck behind any. If several hold it, the longest delay counts.
+fn hold(
+  timetable: Timetable,
+  id: TrainId,
+  notices: [Notice],
+  station: Station,
+  now: Minute,
+) -> Notice? {
+  proved require id < timetable.trains.size, not notices.is_empty()
+  proved require every late in notices {
+    agrees_with(late, timetable) and late.delay.from <= station
+  }
+
+  claim (result is not none) == should_be_held(timetable, id, station, notices, now)
+  claim if result is some(found) {
+    found.train == id
+      and found.delay.from == station
+      and has_true_cause(found, timetable)
+      and is_longest(found, notices, timetable)
+  }
+
+  train = timetable.trains[id]
+  due = try train.printed[station]
+  if train.delay is not none or due <= now { return none }
+
+  newest = notices[notices.size - 1]
+  var longest = waiting(timetable, id, newest, station)
+  for at, late in notices {
+    invariant if longest is some(found) { found.train == id and found.delay.from == station }
+    invariant (longest?.delay.minutes else 0)
+      >= minutes_waiting(timetable, id, newest.train, station)
+    invariant every tried in 0..at {
+      (longest?.delay.minutes else 0) >= minutes_stuck(timetable, id, notices[tried].train, station)
+    }
+
+    held = stuck(timetable, id, late, station) else continue
+    if held.delay.minutes > (longest?.delay.minutes else 0) { longest = held }
+  }
+
+  longest
 }
 
 // The notice for this train, if it waits here for the passengers of the late one.
