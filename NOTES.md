@@ -2,11 +2,20 @@
 
 ## Open questions about the spec
 - Should a train that's printed to overtake another still do so when that one is late? We take "a
-  train that catches up with a late one is held" to include it, so it's stuck behind.
+  train that catches up with a late one is held" to include it, so it's stuck behind. That's over a
+  third of "stuck behind" notices. It holds even if the other was on time where it would have been
+  passed: an express due in at 00:22 is made 29 minutes late by a stopper that leaves the station
+  before, on time, at 00:25.
 - Should a train that's already late be held again when it catches up with another? We keep one delay
-  to a train, so it isn't.
-- Which slip should be practiced when two would give the same answer? We name one, the likeliest. So
-  a trainee who ignores delays is sometimes given changing time, tight connections or midnight.
+  to a train, so it isn't. On about half of screens, one late train passes another.
+- Should a train that's held for passengers still arrive on time? It arrives and leaves in the same
+  minute, so those who get off there are late too.
+- Which slip should be practiced when two could give the same answer? We name one, the likeliest. A
+  trainee who ignores delays is given another slip 7% of the time, and one who takes the next train
+  about a quarter. We could prefer the slip that she's practicing, or set both.
+- Which journey should be traced when the typed time is a late train's printed time, and also when
+  a change that's too short would arrive? We show the missed change. So 2% of answers that ignore
+  delays are shown a miss on a journey that she didn't mean. We could show both.
 
 ## Rules that must always hold
 1. If my train starts any journey that arrives at the earliest possible time, and I give that time,
@@ -33,7 +42,8 @@
 - A train waits up to five minutes for a connection, and only for the last train that the mishap has
   delayed so far. It can be stuck behind any of them. If several hold it at one station, the longest
   delay counts.
-- One mishap delays three trains at most, in order down the line.
+- One mishap delays three trains at most, in order down the line. Of those that it holds at one
+  station, the one in front comes first.
 - A shift has one timetable and five travelers. Shifts go morning, night, afternoon. One ends early
   if it has no suitable question, and practice on midnight goes straight to a night.
 - The trace follows the journey that best fits the typed time, even if that's a printed time with no

@@ -73,7 +73,9 @@ Of the trace after a wrong answer:
 
 Of practice:
 - A slip puts two questions of its sort next in line, and leaves what's owed for other slips alone.
-  Which slip you made is a guess, and is only tested.
+- An answer that works but is slow is blamed on delays or tight connections only if someone making
+  that slip would see a way to arrive as soon on your train. Beyond that, which slip you made is a
+  guess, and is only tested.
 - While any practice is owed, the slip that's next in line matters in the open question, as the table
   above says.
 - What's owed for a slip falls only on a right answer to a question in which it matters, and then by
@@ -89,8 +91,9 @@ Of delays:
   named, and goes on from there. It waits five minutes at most, and leaves exactly the changing time
   after that train is in.
 - Unless a mishap has delayed three trains, it leaves none on time that's still to catch up with one
-  of its late trains, or that should wait for the last of them. If several hold a train at one
-  station, the longest delay counts.
+  of its late trains, or that should wait for the last of them.
+- If several trains that the mishap has already delayed hold a train at one station, the longest
+  delay counts. That the train in front is delayed first is only tested.
 - A mishap delays only trains that were on time, from a call that's still to come, and changes
   nothing in the table without a notice.
 
