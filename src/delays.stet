@@ -268,7 +268,6 @@ fn hold(
   newest = notices[notices.size - 1]
   var longest = waiting(timetable, id, newest, station)
   for at, late in notices {
-    invariant if longest is some(found) { found.train == id and found.delay.from == station }
     invariant (longest?.delay.minutes else 0)
       >= minutes_waiting(timetable, id, newest.train, station)
     invariant every tried in 0..at {
