@@ -140,6 +140,42 @@ test "a faster train that left after the late one is held, even if it's due in f
   expect held_up(page, 5, 2, now: at(9_24)) == []
 }
 
+test "an express that's in before a stopper is due keeps its times, and those behind are held" {
+  page = timetable_of([
+    train(:stopper, [23_45, 23_54, 24_07, 24_16, 24_25, 24_36]),
+    train(:express, [23_56, 0, 24_08, 0, 0, 24_22]),
+    train(:local, [0, 23_59, 0, 24_15, 24_21, 0]),
+    train(:local, [23_56, 24_02, 24_12, 24_18, 0, 0]),
+    train(:local, [0, 0, 24_12, 24_18, 24_24, 0]),
+    train(:local, [0, 0, 24_18, 24_24, 24_30, 24_38]),
+    train(:express, [0, 24_10, 0, 0, 24_26, 24_32]),
+    train(:local, [24_14, 24_20, 24_30, 24_36, 24_42, 24_50]),
+  ])
+
+  // B and G are printed at the last station before A. F and H are printed after it.
+  expect held_up(with_changes(page, [2, 7, 2, 6, 6, 3]), 13, 5, now: at(23_34))
+    == [late(5, 13, 5, :stuck_behind(0)), late(7, 3, 5, :stuck_behind(5))]
+}
+
+// The notices for an express from Ash to Cedar, when a stopper is six minutes late from Birch.
+fn after_a_stopper(stopper: [Int; 3], express: [Int; 2]) -> List<Notice> {
+  page = timetable_of([
+    train(:stopper, [stopper[0], stopper[1], stopper[2], 0, 0, 0]),
+    train(:express, [express[0], 0, express[1], 0, 0, 0]),
+  ])
+  held_up(page, 6, 1)
+}
+
+test "a train that's printed to call before the late one passes it, on either side of midnight" {
+  expect after_a_stopper([9_00, 9_12, 9_24], [9_08, 9_23]) == []
+  expect after_a_stopper([23_38, 23_50, 24_02], [23_45, 23_59]) == []
+}
+
+test "a train that's printed to call in the same minute as the late one, or after it, is held" {
+  expect after_a_stopper([9_00, 9_12, 9_24], [9_08, 9_24]) == [late(1, 8, 2, :stuck_behind(0))]
+  expect after_a_stopper([23_35, 23_47, 23_59], [23_46, 24_01]) == [late(1, 6, 2, :stuck_behind(0))]
+}
+
 test "a train that catches up is held, even if the late one has held another" {
   page = timetable_of([
     train(:express, [9_00, 0, 9_20, 0, 0, 9_45]),
