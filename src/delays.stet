@@ -39,6 +39,14 @@ spec fn has_true_cause(notice: Notice, timetable: Timetable) -> Bool {
   }
 }
 
+// Whether a notice says that its train is stuck behind one that it's printed to get there before.
+pub spec fn blames_a_later_train(notice: Notice, timetable: Timetable) -> Bool {
+  notice.cause is :stuck_behind(ahead)
+    and timetable.trains.get(notice.train)?.printed[notice.delay.from] is some(due)
+    and timetable.trains.get(ahead)?.printed[notice.delay.from] is some(ahead_due)
+    and due < ahead_due
+}
+
 // How late a train is made by waiting here for the passengers of a late one, or 0 if it doesn't
 // wait. It keeps a connection that works as printed, for five minutes at most, and leaves as soon
 // as they've had the full changing time.

@@ -1,7 +1,7 @@
 // A spell at the desk: one timetable, a queue of travelers, and delays that build up.
 import random { Rng }
 import ./clock { Minute }
-import ./delays { Notice, agrees_with, can_strike, has_run_its_course }
+import ./delays { Notice, agrees_with, blames_a_later_train, can_strike, has_run_its_course }
 import ./journey { Trip }
 import ./question { Question }
 import ./railway
@@ -40,6 +40,8 @@ pub type Shift {
   // Every notice on the screen is true. So none says that a train is stuck behind one that it's in
   // front of, or is held for passengers who couldn't use it.
   claim every notice in @notices { agrees_with(notice, @timetable) }
+  // Nor does any say that a train is stuck behind one that's printed to call there after it.
+  claim every notice in @notices { not blames_a_later_train(notice, @timetable) }
   // No train is left on time that the latest mishap should have held.
   claim has_run_its_course(@notices, @timetable, @now)
 
