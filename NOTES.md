@@ -1,11 +1,6 @@
 # Notes
 
 ## Open questions about the spec
-- Should a train that's printed to overtake another still do so when that one is late? We take "a
-  train that catches up with a late one is held" to include it, so it's stuck behind. That's over a
-  third of "stuck behind" notices. It holds even if the other was on time where it would have been
-  passed: an express due in at 00:22 is made 29 minutes late by a stopper that leaves the station
-  before, on time, at 00:25.
 - Should a train that's already late be held again when it catches up with another? We keep one delay
   to a train, so it isn't. On about half of screens, one late train passes another.
 - Should a train that's held for passengers still arrive on time? It arrives and leaves in the same
@@ -27,9 +22,10 @@
 5. If my answer depends on a connection that's missed, I'm shown which, and I'm never told that a
    good one is missed.
 6. After a slip, I get more questions in which that sort of slip matters.
-7. I'm never told that a train is stuck behind one that it's in front of, on either side of midnight.
-8. A train that catches up with a late one is held, within the limits below, and every notice agrees
-   with the table.
+7. I'm never told that a train is stuck behind one that it's in front of, or that it's printed to
+   reach that station before, on either side of midnight.
+8. Any other train that catches up with a late one is held, within the limits below, and every notice
+   agrees with the table.
 
 ## Other rules
 - The train to take is the first train. The changes are worked out from it and from the typed time.
@@ -43,7 +39,7 @@
   delayed so far. It can be stuck behind any of them. If several hold it at one station, the longest
   delay counts.
 - One mishap delays three trains at most, in order down the line. Of those that it holds at one
-  station, the one in front comes first.
+  station, one that would be stuck behind another comes after it. Otherwise they go left to right.
 - A shift has one timetable and five travelers. Shifts go morning, night, afternoon. One ends early
   if it has no suitable question, and practice on midnight goes straight to a night.
 - The trace follows the journey that best fits the typed time, even if that's a printed time with no

@@ -39,7 +39,12 @@ got two of them right. A question is of that sort if the slip matters in it:
 | Reading the table | the next train doesn't stop where she's going |
 
 ## Which train is in front
-On the way into a station, with delays added:
+**A train that is printed to call at a station before a late train is never stuck behind it there.**
+That goes by the printed times, with no delay added, on either side of midnight. If both are stuck
+behind a third train, they can call in the same minute.
+
+If the two are printed in the same minute, or the late train is printed first, then on the way into
+the station, with delays added:
 - A train is in front of a late one if it leaves its previous stop before the late one has left that
   stop, or one higher up the line. It isn't held up.
 - Otherwise it's behind if it left their last shared stop after the late one. If it catches up, it
@@ -85,13 +90,13 @@ Of practice:
 
 Of delays:
 - A notice gives the delay that its train has in the table.
-- A train that's said to be stuck is behind the late train that's named, never in front of it, and
-  calls two minutes after it.
+- A train that's said to be stuck is behind the late train that's named, and calls two minutes after
+  it. It's never in front of that train, or printed to call there before it.
 - A train that's said to be held for passengers was a printed connection from the late train that's
   named, and goes on from there. It waits five minutes at most, and leaves exactly the changing time
   after that train is in.
-- Unless a mishap has delayed three trains, it leaves none on time that's still to catch up with one
-  of its late trains, or that should wait for the last of them.
+- Unless a mishap has delayed three trains, it leaves none on time that's behind one of its late
+  trains and is still to catch up with it, or that should wait for the last of them.
 - If several trains that the mishap has already delayed hold a train at one station, the longest
   delay counts. That the train in front is delayed first is only tested.
 - A mishap delays only trains that were on time, from a call that's still to come, and changes

@@ -128,16 +128,22 @@ test "a train that left after the late one, and has since passed it, is in front
   expect held_up(page, 4, 1) == [late(1, 4, 3, :stuck_behind(0))]
 }
 
-test "a faster train that left after the late one is held, even if it's due in first" {
+test "a faster train that left after the late one is held, unless it's due in first" {
+  stopper = train(:stopper, [9_00, 9_13, 9_26, 0, 0, 0])
+  due_first = timetable_of([stopper, train(:express, [9_10, 0, 9_24, 0, 0, 0])])
+  expect held_up(due_first, 5, each(0, 2)) == []
+
+  due_after = timetable_of([stopper, train(:express, [9_10, 0, 9_27, 0, 0, 0])])
+  expect held_up(due_after, 5, each(0, 2)) == [late(1, 6, 2, :stuck_behind(0))]
+}
+
+test "once a train has called at a station, it's too late to hold it there" {
   page = timetable_of([
     train(:stopper, [9_00, 9_13, 9_26, 0, 0, 0]),
-    train(:express, [9_10, 0, 9_24, 0, 0, 0]),
+    train(:express, [9_10, 0, 9_27, 0, 0, 0]),
   ])
-  expect held_up(page, 5, 0) == [late(1, 9, 2, :stuck_behind(0))]
-
-  // But once it has called there, it's too late to hold it.
-  expect held_up(page, 5, 2, now: at(9_23)) == [late(1, 9, 2, :stuck_behind(0))]
-  expect held_up(page, 5, 2, now: at(9_24)) == []
+  expect held_up(page, 5, 2, now: at(9_26)) == [late(1, 6, 2, :stuck_behind(0))]
+  expect held_up(page, 5, 2, now: at(9_27)) == []
 }
 
 test "an express that's in before a stopper is due keeps its times, and those behind are held" {
@@ -188,20 +194,39 @@ test "a train that catches up is held, even if the late one has held another" {
 test "a train that's behind two late ones follows the later" {
   page = timetable_of([
     train(:stopper, [9_00, 0, 9_20, 0, 0, 9_55]),
+    train(:express, [9_05, 0, 9_25, 0, 0, 9_52]),
+    train(:express, [9_15, 0, 0, 0, 0, 9_56]),
+  ])
+  expect held_up(page, 9, 2) == [late(1, 6, 2, :stuck_behind(0)), late(2, 10, 5, :stuck_behind(0))]
+}
+
+test "a train that's printed to pass one late train is still held by another" {
+  page = timetable_of([
+    train(:stopper, [9_00, 0, 9_20, 0, 0, 9_55]),
     train(:express, [9_05, 0, 9_25, 0, 0, 9_45]),
     train(:express, [9_15, 0, 0, 0, 0, 9_50]),
   ])
-  expect held_up(page, 9, 2) == [late(1, 6, 2, :stuck_behind(0)), late(2, 16, 5, :stuck_behind(0))]
+  expect held_up(page, 9, 2) == [late(1, 6, 2, :stuck_behind(0)), late(2, 3, 5, :stuck_behind(1))]
 }
 
 test "two trains that are stuck at one station queue up, whichever column each is in" {
   local = train(:local, [23_24, 23_34, 23_43, 23_53, 0, 0])
+  express = train(:express, [23_30, 0, 23_48, 0, 0, 24_06])
+  stopper = train(:stopper, [23_23, 23_36, 23_48, 24_01, 24_10, 24_21])
+  expect held_up(timetable_of([local, stopper, express]), 13, 2)
+    == [late(1, 10, 2, :stuck_behind(0)), late(2, 12, 2, :stuck_behind(1))]
+  expect held_up(timetable_of([local, express, stopper]), 13, 2)
+    == [late(2, 10, 2, :stuck_behind(0)), late(1, 12, 2, :stuck_behind(2))]
+}
+
+test "of two trains that are stuck at one station, one that's printed to pass the other doesn't queue" {
+  local = train(:local, [23_24, 23_34, 23_43, 23_53, 0, 0])
   express = train(:express, [23_30, 0, 23_45, 0, 0, 24_03])
   stopper = train(:stopper, [23_23, 23_36, 23_48, 24_01, 24_10, 24_21])
   expect held_up(timetable_of([local, stopper, express]), 13, 2)
-    == [late(1, 10, 2, :stuck_behind(0)), late(2, 15, 2, :stuck_behind(1))]
+    == [late(1, 10, 2, :stuck_behind(0)), late(2, 13, 2, :stuck_behind(0))]
   expect held_up(timetable_of([local, express, stopper]), 13, 2)
-    == [late(2, 10, 2, :stuck_behind(0)), late(1, 15, 2, :stuck_behind(2))]
+    == [late(1, 13, 2, :stuck_behind(0)), late(2, 10, 2, :stuck_behind(0))]
 }
 
 test "a mishap changes only what its notices say, and never the past" (seed: u32) {

@@ -52,14 +52,24 @@ pub spec fn is_in_front(train: Train, other: Train, station: Station) -> Bool {
   }
 }
 
-// Otherwise it's behind if it left their last shared stop after the other did. It may be neither.
+// Whether `train` is printed to call at this station before `other`, with no delay added.
+spec fn is_printed_first(train: Train, other: Train, station: Station) -> Bool {
+  mine = train.printed[station] else return false
+  theirs = other.printed[station] else return false
+  mine < theirs
+}
+
+// A train that's neither in front nor printed first is behind if it left their last shared stop
+// after the other did.
 pub spec fn is_behind(train: Train, other: Train, station: Station) -> Bool {
-  not is_in_front(train, other, station) and any last_shared in 0..station {
-    leaves_first(other, last_shared, train, last_shared)
-      and every between in last_shared + 1..station {
-        train.printed[between] is none or other.printed[between] is none
-      }
-  }
+  not is_in_front(train, other, station)
+    and not is_printed_first(train, other, station)
+    and any last_shared in 0..station {
+      leaves_first(other, last_shared, train, last_shared)
+        and every between in last_shared + 1..station {
+          train.printed[between] is none or other.printed[between] is none
+        }
+    }
 }
 
 pub fn Train.minutes_late(self, station: Station) -> Size {
@@ -84,6 +94,13 @@ pub fn Train.calls_after(self, station: Station) -> Bool {
 // Whether the table shows that this train is behind the other on the way into a station.
 pub fn Train.follows(self, other: Train, station: Station) -> Bool {
   claim result == is_behind(self, other, station)
+
+  // The table doesn't show where one train passes another, so one that's printed first gets past.
+  if @printed[station] is some(due)
+      and other.printed[station] is some(other_due)
+      and due < other_due {
+    return false
+  }
 
   previous = @printed[..station].find_last_where(time => time is not none) else return false
   leaves = @time_at(previous) else panic("it stops there")
