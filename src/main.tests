@@ -33,6 +33,28 @@ test "the README's answer for --seed 7 is right" {
   expect main() == 0 and Stdout.out.contains("You sent 1 of 1 traveler")
 }
 
+test "a q in the middle of an answer loses none of it" {
+  run_as_written()
+  Env.arguments = ["--seed", "7"]
+  Stdin.after(1s, "b08q")
+  Stdin.after(2s, "2q7\r")
+  Stdin.after(3s, "qq")
+  expect main() == 0 and Stdout.out.contains("You sent 1 of 1 traveler")
+}
+
+test "a q at a verdict loses no practice, and q and Q quit with the score" {
+  run_as_written()
+  Env.arguments = ["--seed", "7"]
+  Stdin.after(1s, "e0839\rq\r")
+  Stdin.after(2s, "qQ")
+  expect main() == 0 and Stdout.out.contains("Practice on changing time")
+  expect Stdout.out.ends_with("""
+    You sent 0 of 1 traveler the fastest way.
+      1 slip on changing time. A change needs the full minutes.
+
+    """)
+}
+
 test "Ctrl-C isn't a success" {
   run_as_written()
   Stdin.after(1s, "\x03")

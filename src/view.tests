@@ -5,10 +5,14 @@ import ./samples { right_answer }
 import ./timetable { station_count }
 import ./tracing { Miss, trace_answer }
 
-fn screen_after(edit app: App, keys: Str, size: (Int, Int) = (80, 24)) -> Text {
-  var session = ui.Session.new(size)
+fn press(edit session: ui.Session, edit app: App, keys: Str) -> Text {
   session.send_keys(keys)
   session.render((edit provider) => with ui.View = edit provider { show(edit app) }).text()
+}
+
+fn screen_after(edit app: App, keys: Str, size: (Int, Int) = (80, 24)) -> Text {
+  var session = ui.Session.new(size)
+  press(edit session, edit app, keys)
 }
 
 test "the drill opens with the goats" {
@@ -187,6 +191,19 @@ test "nothing is answered while the window is too small to see it" {
   var app = App.new(1)
   _ = screen_after(edit app, "a0000\r", (40, 10))
   expect app.drill.answered_count() == 0
+}
+
+fn asks_to_quit(screen: Str) -> Bool { screen.lines()[23].trim() == "Press q again to quit." }
+
+test "a q in the middle of an answer only asks for another, and the answer can be finished" {
+  var session = ui.Session.new((80, 24)), app = App.new(7)
+  asking = press(edit session, edit app, "b08q")
+  expect not session.has_quit() and asks_to_quit(asking)
+  expect asking.contains("train  B  first, and you'll arrive at  08:__")
+
+  marked = press(edit session, edit app, "2q7\r")
+  expect not session.has_quit() and not asks_to_quit(marked)
+  expect marked.contains("Right!") and marked.contains("Right 1 of 1")
 }
 
 // Each step picks a train, and a time that's printed for the destination or that some train is
