@@ -206,6 +206,47 @@ test "a q in the middle of an answer only asks for another, and the answer can b
   expect marked.contains("Right!") and marked.contains("Right 1 of 1")
 }
 
+// Anything but a q that she might type, whether or not the drill has a use for it.
+table Stroke | bytes: Str {
+  train      | "a"
+  digit      | "1"
+  answer     | "b0827\r"
+  enter      | "\r"
+  space      | " "
+  backspace  | "\x7f"
+  help       | "?"
+  arrow      | "\x1b[B"
+  tab        | "\t"
+  escape     | "\x1b"
+  f5         | "\x1b[15~"
+  ctrl_q     | "\x11"
+  redraw     | "\x0c"
+  paste      | "\x1b[200~q\x1b[201~"
+}
+
+type Strokes = List<Stroke> where it.size <= 12
+
+test "a single q, before any other key on any screen, only asks and then loses nothing" (
+  seed: u64,
+  strokes: Strokes,
+) {
+  var careful = ui.Session.new((80, 24)), careful_app = App.new(seed)
+  var clumsy = ui.Session.new((80, 24)), clumsy_app = copy careful_app
+  var screen = press(edit careful, edit careful_app, "")
+  stray = each("q", "Q")
+  for stroke in strokes {
+    asking = press(edit clumsy, edit clumsy_app, stray)
+    expect not clumsy.has_quit() and asks_to_quit(asking)
+    expect asking.lines()[..23] == screen.lines()[..23]
+
+    screen = press(edit careful, edit careful_app, stroke.bytes)
+    expect press(edit clumsy, edit clumsy_app, stroke.bytes) == screen
+    expect not clumsy.has_quit() and clumsy_app.entry == careful_app.entry
+    expect clumsy_app.drill.owed == careful_app.drill.owed
+    expect clumsy_app.drill.slips == careful_app.drill.slips
+  }
+}
+
 // Each step picks a train, and a time that's printed for the destination or that some train is
 // really there, since those are the answers that people give.
 type Guess { train: u8, last_train: u8, adds_delay: Bool }
