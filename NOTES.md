@@ -26,6 +26,8 @@
    reach that station before, on either side of midnight.
 8. Any other train that catches up with a late one is held, within the limits below, and every notice
    agrees with the table.
+9. A single q, followed by any other key, loses nothing: my typing, my score and the practice that
+   I'm owed are as if I hadn't pressed it.
 
 ## Other rules
 - The train to take is the first train. The changes are worked out from it and from the typed time.

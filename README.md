@@ -9,7 +9,9 @@ to take first, and the earliest time that they can arrive.
     tmp/main --seed 7    # the same number and the same answers give the same drill
 
 Type the train's letter, the time and Enter: `b0827` answers the first traveler of `--seed 7`.
-Backspace corrects, `?` explains the timetable, and `q` quits and prints your score. Nothing is saved.
+Backspace corrects, and `?` explains the timetable. `q` twice in a row quits and prints your score.
+After one `q`, any other key carries on as usual. Ctrl-C quits at once, and so does `q` in a window
+that's too small. Nothing is saved.
 
 The program traces your answer, and shows any connection that it misses. Type `e0839` instead:
 
@@ -114,4 +116,5 @@ isn't proved, but a test runs every case that can arise.
 Inventing timetables, choosing mishaps, naming the slip, the score, reading keys and drawing the
 screen. In generated play, tests read the times, the notices, the traced journey and the advice back
 off the screen, and compare them with what's proved. Another test compares the marking with a
-minute-by-minute model, and two more act as a trainee who keeps making one slip.
+minute-by-minute model, and two more act as a trainee who keeps making one slip. One hits `q` before
+every key of a generated drill, and checks that nothing is lost.

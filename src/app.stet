@@ -28,6 +28,8 @@ pub type App {
   pub readonly entry: Entry = Entry.new(),
   pub readonly problem: Problem? = none,
   pub is_help_open: Bool = false,
+  // Whether the last key was a q, so that another would quit.
+  pub is_asking_to_quit: Bool = false,
   // The first is at the desk, and goes to the back when she's been answered.
   queue: List<Text>,
 }

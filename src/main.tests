@@ -10,10 +10,10 @@ with Env = FakeEnv.new(),
   Stdout, Console = FakeStdout.new(),
   Terminal = FakeTerminal.new()
 
-test "q quits, and the terminal is put back" {
-  // If the q were lost, the program would rightly keep running.
+test "q twice quits, and the terminal is put back" {
+  // If a q were lost, the program would rightly keep running.
   run_as_written()
-  Stdin.after(2s, "q")
+  Stdin.after(2s, "qq")
   expect main() == 0 and Terminal.mode is :normal
   expect Stdout.out.contains("Connection")
 }
@@ -21,7 +21,7 @@ test "q quits, and the terminal is put back" {
 test "the score is printed at the end" {
   run_as_written()
   Stdin.after(1s, "a1200\r")
-  Stdin.after(2s, "q")
+  Stdin.after(2s, "qq")
   expect main() == 0 and Stdout.out.contains("You sent 0 of 1 traveler the fastest way.")
 }
 
@@ -29,7 +29,7 @@ test "the README's answer for --seed 7 is right" {
   run_as_written()
   Env.arguments = ["--seed", "7"]
   Stdin.after(1s, "b0827\r")
-  Stdin.after(2s, "q")
+  Stdin.after(2s, "qq")
   expect main() == 0 and Stdout.out.contains("You sent 1 of 1 traveler")
 }
 
@@ -55,9 +55,9 @@ test "a q at a verdict loses no practice, and q and Q quit with the score" {
     """)
 }
 
-test "Ctrl-C isn't a success" {
+test "Ctrl-C quits at once, and isn't a success" {
   run_as_written()
-  Stdin.after(1s, "\x03")
+  Stdin.after(1s, each("\x03", "q\x03"))
   expect main() == 130
 }
 

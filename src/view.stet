@@ -17,17 +17,34 @@ const min_rows = 24
 const muted = Style { dim: true }
 
 pub fn show(edit app: App) {
-  if ui.is_pressed(:char('q')) or ui.is_pressed(:char('Q')) { ui.quit() }
-
   ui.with_size((columns, rows) => {
-    if columns < min_columns or rows < min_rows {
+    is_too_small = columns < min_columns or rows < min_rows
+    handle_quitting(edit app, at_once: is_too_small)
+    if is_too_small {
       ui.text("Please make the window at least {min_columns} by {min_rows}, or press q to quit.")
     } else {
       handle_keys(edit app)
       ui.column(width: :fixed(min_columns), height: :fixed(min_rows), () => {
-        if app.is_help_open { help_screen() } else { desk_screen(app) }
+        if app.is_help_open { help_screen(app) } else { desk_screen(app) }
       })
     }
+  })
+}
+
+// The q key is next to a, so it takes two in a row to quit. This has to see every key first, since
+// any other withdraws the question, and then goes on to do what it usually does.
+fn handle_quitting(edit app: App, at_once: Bool) {
+  ui.intercept_keys(event => {
+    is_q = plain_key(event) is some(:char('q' | 'Q'))
+    if is_q and (at_once or app.is_asking_to_quit) { ui.quit() }
+    app.is_asking_to_quit = is_q
+    is_q
+  })
+
+  // A key that has no name, such as the keypad's 5 without Num Lock, is never intercepted.
+  ui.on_event(event => {
+    if event is :unknown(_) { app.is_asking_to_quit = false }
+    false
   })
 }
 
@@ -35,7 +52,6 @@ fn handle_keys(edit app: App) {
   ui.intercept_keys(event => {
     pressed = plain_key(event) else return false
     match pressed {
-      :char('q' | 'Q') => return false
       _ if app.is_help_open => app.is_help_open = false
       :char('?') => app.is_help_open = true
       :char(key) => app.type_char(key)
@@ -73,9 +89,9 @@ const help = """
   Any journey that arrives at the earliest possible time is right. After a slip, you'll get questions of the same sort until two of them are right.
   """
 
-fn help_screen() {
+fn help_screen(app: App) {
   ui.panel("How it works", height: :fill, padding: (2, 1), () => ui.text(help))
-  ui.label(" Enter back to the desk   q quit", style: muted)
+  bottom_line(app, "Enter back to the desk")
 }
 
 fn desk_screen(app: App) {
@@ -94,7 +110,15 @@ fn desk_screen(app: App) {
     }
   })
 
-  ui.label(" {key_hints(app)}   ? help   q quit", style: muted)
+  bottom_line(app, "{key_hints(app)}   ? help")
+}
+
+fn bottom_line(app: App, hints: Str) {
+  if app.is_asking_to_quit {
+    ui.label(" Press q again to quit.", style: Style { bold: true })
+  } else {
+    ui.label(" {hints}   q quit", style: muted)
+  }
 }
 
 fn key_hints(app: App) -> Text {

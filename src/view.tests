@@ -206,6 +206,27 @@ test "a q in the middle of an answer only asks for another, and the answer can b
   expect marked.contains("Right!") and marked.contains("Right 1 of 1")
 }
 
+test "a second q quits, at a question, a verdict or the help" {
+  var session = ui.Session.new((80, 24)), app = App.new(7)
+  _ = press(edit session, edit app, each("", "b0827\r", "?") + each("qq", "qQ", "Qq", "QQ"))
+  expect session.has_quit()
+}
+
+test "one q quits in a window that's too small" {
+  var session = ui.Session.new(each((79, 24), (80, 23))), app = App.new(7)
+  _ = press(edit session, edit app, each("q", "Q"))
+  expect session.has_quit()
+}
+
+test "a key that's pressed while the window is too small still comes between two q's" {
+  var session = ui.Session.new((80, 24)), app = App.new(7)
+  _ = press(edit session, edit app, "q")
+  session.resize((40, 10))
+  _ = press(edit session, edit app, "a")
+  session.resize((80, 24))
+  expect asks_to_quit(press(edit session, edit app, "q")) and not session.has_quit()
+}
+
 // Anything but a q that she might type, whether or not the drill has a use for it.
 table Stroke | bytes: Str {
   train      | "a"
@@ -219,9 +240,17 @@ table Stroke | bytes: Str {
   tab        | "\t"
   escape     | "\x1b"
   f5         | "\x1b[15~"
+  keypad_5   | "\x1b[E"
   ctrl_q     | "\x11"
   redraw     | "\x0c"
   paste      | "\x1b[200~q\x1b[201~"
+}
+
+test "any other key takes the message away, at a question, a verdict or the help" {
+  var session = ui.Session.new((80, 24)), app = App.new(7)
+  expect asks_to_quit(press(edit session, edit app, each("b08", "b0827\r", "?") + "q"))
+  expect not asks_to_quit(press(edit session, edit app, each(Stroke.all).bytes))
+  expect asks_to_quit(press(edit session, edit app, "q")) and not session.has_quit()
 }
 
 type Strokes = List<Stroke> where it.size <= 12

@@ -36,6 +36,8 @@ fn main() {
   terminal.add("\r".bytes)
   wait_for(terminal, edit screen, "Practice on")
   terminal.add("q".bytes)
+  wait_for(terminal, edit screen, "Press q again to quit.")
+  terminal.add("q".bytes)
   wait_for(terminal, edit screen, "You sent 0 of 1 traveler")
 
   // Read to the end, since it can't end while the terminal's buffer is full.
