@@ -1,16 +1,7 @@
 # Notes
 
 ## Open questions about the spec
-- Should a train that's already late be held again when it catches up with another? We keep one delay
-  to a train, so it isn't. On about half of screens, one late train passes another.
-- Should a train that's held for passengers still arrive on time? It arrives and leaves in the same
-  minute, so those who get off there are late too.
-- Which slip should be practiced when two could give the same answer? We name one, the likeliest. A
-  trainee who ignores delays is given another slip 7% of the time, and one who takes the next train
-  about a quarter. We could prefer the slip that she's practicing, or set both.
-- Which journey should be traced when the typed time is a late train's printed time, and also when
-  a change that's too short would arrive? We show the missed change. So 2% of answers that ignore
-  delays are shown a miss on a journey that she didn't mean. We could show both.
+None.
 
 ## Rules that must always hold
 1. If my train starts any journey that arrives at the earliest possible time, and I give that time,

@@ -54,8 +54,15 @@ the station, with delays added:
 - In any other case, such as a tie or no shared stop, the table doesn't show which is first, and the
   train isn't stuck behind the late one. It may still wait for its passengers.
 
-One mishap delays three trains at most. A train is delayed only once, and never at a call that it has
-already made.
+## Limits
+- One mishap delays three trains at most, and none at a call that it has already made.
+- A train that's already late isn't held again, so one late train may pass another.
+- A train that's held for passengers is late for those who get off there too, since it arrives and
+  leaves in the same minute.
+- Where two slips could give the same answer, one is named, and it's a guess. You practice that one.
+- Where two journeys fit your answer, one is traced, and it's a guess. If your time is a late train's
+  printed time, and also when a change that's too short would arrive, you're shown the missed change,
+  though you may not have meant that journey.
 
 ## What's proved
 For any timetable and any delays:
