@@ -1,11 +1,16 @@
 # Notes
 
 ## Open questions about the spec
-None.
+- With `--changes`, which slip is it if she misses a train and also gives her last train's printed
+  time, without its delay? The ticket says to blame the first thing that goes wrong, and to name slips
+  as today. For now the trace blames the miss, and the practice is on delays, as without the option.
+- Should a verdict that's too long name the keys that scroll it without `--changes` too? The ticket
+  says "whenever", and also that every seed plays as today. For now it does, and that bottom line is
+  all that differs.
 
 ## Rules that must always hold
-1. If my train starts any journey that arrives at the earliest possible time, and I give that time,
-   I'm marked right. Otherwise I'm not.
+1. Without `--changes`, if my train starts any journey that arrives at the earliest possible time,
+   and I give that time, I'm marked right. Otherwise I'm not.
 2. A connection counts only if the full changing time is there, with the delays added. Exactly
    enough is enough.
 3. Times are right to the minute across midnight.
@@ -19,9 +24,16 @@ None.
    agrees with the table.
 9. A single q, followed by any other key, loses nothing: my typing, my score and the practice that
    I'm owed are as if I hadn't pressed it.
+10. With `--changes`, every journey that works and arrives at the earliest possible time is accepted
+    with its time, and nothing else is, on either side of midnight.
+11. With `--changes`, the journey that's traced is the one that I typed, and what's blamed is the
+    first thing in it that goes wrong.
+12. With `--changes`, I can type every journey that works, and can read all of my answer and its
+    verdict.
 
 ## Other rules
-- The train to take is the first train. The changes are worked out from it and from the typed time.
+- Without `--changes`, the train to take is the first train. The changes are worked out from it and
+  from the typed time.
 - Each station has one changing time. Staying aboard needs none, and nor does boarding the first
   train.
 - Every train on a timetable runs the same way, so no journey doubles back.
@@ -35,13 +47,20 @@ None.
   station, one that would be stuck behind another comes after it. Otherwise they go left to right.
 - A shift has one timetable and five travelers. Shifts go morning, night, afternoon. One ends early
   if it has no suitable question, and practice on midnight goes straight to a night.
-- The trace follows the journey that best fits the typed time, even if that's a printed time with no
-  delay added. Where the time fits both a late train as printed and a train that leaves before the
-  traveler's is in, the journey that's nearer to working is shown. If none fits, it follows the best
-  journey on the typed train.
+- Without `--changes`, the trace follows the journey that best fits the typed time, even if that's a
+  printed time with no delay added. Where the time fits both a late train as printed and a train that
+  leaves before the traveler's is in, the journey that's nearer to working is shown. If none fits, it
+  follows the best journey on the typed train.
 - The newest slip is practiced first. Making it again puts what's owed for it back to two.
 - If two trains leave together, the next train is the one further left on the page.
-- Backspace undoes the last key that changed the time, and then clears the train. Another letter
-  replaces the train at any point.
+- Backspace undoes the last key that changed the time, and then the journey from its end, one train
+  or station at a time. A letter replaces the train or station that ends the journey, even after
+  digits.
+- With `--changes`, these are refused with a hint, change nothing and aren't counted: a station before
+  any train, a station that isn't strictly between the last boarding and the destination, a change to
+  the train that's being left, and Enter while the journey ends in a station. A train that was left
+  earlier can be boarded again.
+- Whether a train stops somewhere, or can be caught, is never given away before marking.
+- There's advice on the way on after a miss, but none after a train that doesn't stop.
 - An unfinished answer, or a time such as 24:05, is refused with a hint and isn't counted.
 - There's no time limit, and a question can't be skipped.
