@@ -1,7 +1,7 @@
 // The whole drill: asking, marking, and choosing what to practice next.
 import random { Rng }
-import ./journey { Journey }
-import ./question { Answer, Question, describes, is_earliest }
+import ./journey { Journey, is_earliest }
+import ./question { Answer, Question, describes }
 import ./shift { Period, Shift }
 import ./slip { Slip, diagnose, matters_in }
 import ./tracing { Trace, trace_answer }

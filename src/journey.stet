@@ -37,6 +37,22 @@ pub spec fn is_journey(timetable: Timetable, trip: Trip, legs: [Leg]) -> Bool {
     and (every i in 1..legs.size { connects(timetable, legs[i - 1], legs[i]) })
 }
 
+pub spec fn is_earliest(timetable: Timetable, trip: Trip, legs: [Leg]) -> Bool {
+  is_journey(timetable, trip, legs) and every other: List<Leg> {
+    if is_journey(timetable, trip, other) {
+      legs[legs.size - 1].arrives <= other[other.size - 1].arrives
+    }
+  }
+}
+
+pub spec fn is_best_left(recovery: Journey?, timetable: Timetable, rest: Trip) -> Bool {
+  if recovery is some(journey) {
+    is_earliest(timetable, rest, journey.legs)
+  } else {
+    every legs: List<Leg> { not is_journey(timetable, rest, legs) }
+  }
+}
+
 // Whether a journey was found, and it arrives no later than these legs do.
 pub spec fn is_as_early(found: Journey?, legs: [Leg]) -> Bool {
   found is some(journey)

@@ -1,18 +1,10 @@
 // A traveler's question, and which answers to it are right.
 import ./clock { ClockTime, clock_time, shows }
-import ./journey { Journey, Leg, Trip, fastest, fastest_on, is_journey }
+import ./journey { Journey, Leg, Trip, fastest, fastest_on, is_earliest, is_journey }
 import ./timetable { Timetable, TrainId }
 
 // The first train to take, and the time of arrival at the end of the trip.
 pub data Answer { train: TrainId, time: ClockTime }
-
-pub spec fn is_earliest(timetable: Timetable, trip: Trip, legs: [Leg]) -> Bool {
-  is_journey(timetable, trip, legs) and every other: List<Leg> {
-    if is_journey(timetable, trip, other) {
-      legs[legs.size - 1].arrives <= other[other.size - 1].arrives
-    }
-  }
-}
 
 pub spec fn describes(answer: Answer, legs: [Leg]) -> Bool {
   legs.size > 0

@@ -1,6 +1,7 @@
 // Timetables for the other tests, written as they'd be printed.
 import ./clock { Minute, clock_time }
 import ./journey { Trip }
+import ./plan { Change }
 import ./question { Answer, Question }
 import ./timetable { Delay, Service, Station, Stop, Timetable, Train, station_count }
 
@@ -59,6 +60,11 @@ pub fn ask(page: Timetable, from: Station, ready: Int, to: Station) -> Question 
 
 pub fn answer(letter: Char, time: Int) -> Answer {
   Answer { train: Int(letter) - Int('A'), time: clock_time(at(time)) }
+}
+
+// The changes in a route such as B2E, which takes B and changes at station 2 to E.
+pub fn changes_in(route: Str) -> List<Change> {
+  route.bytes[1..].chunks(2).map(pair => Change { station: pair[0] - '0', train: pair[1] - 'A' })
 }
 
 pub fn right_answer(question: Question) -> Answer {

@@ -2,8 +2,10 @@
 part proofs/tracing
 
 import ./clock { ClockTime, Minute, clock_time, shows }
-import ./journey { Journey, Leg, Trip, connects, fastest, is_as_early, is_journey, is_ride, ride }
-import ./question { Answer, Question, describes, is_earliest }
+import ./journey {
+  Journey, Leg, Trip, connects, fastest, is_as_early, is_best_left, is_journey, is_ride, ride,
+}
+import ./question { Answer, Question, describes }
 import ./timetable { Timetable, TrainId, station_count }
 
 // The traveler can't board the leg at this position, since she isn't on its platform until `ready`.
@@ -52,14 +54,6 @@ spec fn is_what_happens(attempt: Attempt, timetable: Timetable, trip: Trip) -> B
 spec fn on_platform(timetable: Timetable, trip: Trip, legs: [Leg], i: Int) -> Int {
   before = legs.get(i - 1) else return trip.ready
   before.arrives + timetable.stops[before.to].minutes_to_change
-}
-
-spec fn is_best_left(recovery: Journey?, timetable: Timetable, rest: Trip) -> Bool {
-  if recovery is some(journey) {
-    is_earliest(timetable, rest, journey.legs)
-  } else {
-    every legs: List<Leg> { not is_journey(timetable, rest, legs) }
-  }
 }
 
 // Whether the typed time is when these legs arrive, or when their last train is printed to.

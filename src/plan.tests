@@ -1,0 +1,43 @@
+import ./clock { clock_time }
+import ./samples { at, changes_in, morning, night }
+import ./timetable { letter }
+
+// Follows a route such as B2E, and says how it ends.
+fn ending(page: Timetable, ready: Int, to: Station, route: Str) -> Text {
+  trip = Trip { from: 0, ready: at(ready), to }
+  found = match follow(page, trip, stages(trip, route[0] - 'A', changes_in(route))) {
+    :arrived(hers) => return "arrives at {clock_time(hers.arrival())}"
+    :broke_down(breakdown) => breakdown
+  }
+
+  snag = match found.snag {
+    :no_stop(station) => "skips {page.name(station)}"
+    :missed(missed) => {
+      onward = missed.recovery.map(rest => "{clock_time(rest.arrival())}") else "stranded"
+      "missed by {missed.ready - missed.departs}, {onward}"
+    }
+  }
+
+  "{letter(found.failed.train)} {snag}, {found.unreached.size} unreached"
+}
+
+test "a plan works with exactly the changing time, and not with a minute less" {
+  expect ending(morning(), 7_40, 3, "B2E") == "arrives at 08:19"
+  expect ending(morning(), 7_40, 3, "B2D") == "D missed by 1, 08:19, 0 unreached"
+  expect ending(morning(), 7_41, 3, "B2E") == "B missed by 1, stranded, 1 unreached"
+}
+
+test "a plan is followed across midnight" {
+  expect ending(night(), 23_30, 3, "A2C") == "arrives at 00:15"
+  expect ending(night(), 23_30, 3, "A2B") == "B missed by 9, 00:15, 0 unreached"
+}
+
+test "a train has to stop where she boards, then be caught, then stop where she gets off" {
+  expect ending(morning(), 7_30, 5, "A1C") == "C skips Birch, 0 unreached"
+  expect ending(morning(), 7_30, 5, "B2C") == "C missed by 9, 08:50, 0 unreached"
+  expect ending(morning(), 7_30, 5, "B2E") == "E skips Fir, 0 unreached"
+}
+
+test "only the first stage that goes wrong is blamed" {
+  expect ending(morning(), 7_30, 5, "B1C2D3E") == "B skips Birch, 3 unreached"
+}
