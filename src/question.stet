@@ -1,15 +1,24 @@
 // A traveler's question, and which answers to it are right.
 import ./clock { ClockTime, clock_time, shows }
 import ./journey { Journey, Leg, Trip, fastest, fastest_on, is_earliest, is_journey }
+import ./plan { Change, covers, follow, stages }
 import ./timetable { Timetable, TrainId }
 
-// The first train to take, and the time of arrival at the end of the trip.
-pub data Answer { train: TrainId, time: ClockTime }
+// The first train to take, and the time of arrival at the end of the trip. `changes` is none if she
+// isn't asked for them, and empty if she says to stay on that train.
+pub data Answer { train: TrainId, changes: List<Change>? = none, time: ClockTime }
 
 pub spec fn describes(answer: Answer, legs: [Leg]) -> Bool {
   legs.size > 0
     and legs[0].train == answer.train
     and shows(answer.time, legs[legs.size - 1].arrives)
+    and if answer.changes is some(changes) { makes_changes(legs, changes) }
+}
+
+spec fn makes_changes(legs: [Leg], changes: [Change]) -> Bool {
+  legs.size == changes.size + 1 and every i in 1..legs.size {
+    legs[i].from == changes[i - 1].station and legs[i].train == changes[i - 1].train
+  }
 }
 
 pub type Question {
@@ -30,9 +39,15 @@ pub fn Question.of(timetable: Timetable, trip: Trip) -> Question? {
   Question { timetable, trip, best: try fastest(timetable, trip) }
 }
 
+// Whether the answer's trains exist, and its changes come in order between the ends of the trip.
+pub fn Question.can_mark(self, answer: Answer) -> Bool {
+  changes = answer.changes else return answer.train < @timetable.trains.size
+  covers(@timetable, @trip, stages(@trip, answer.train, changes))
+}
+
 // Returns the journey that the answer describes, if the answer is right.
 pub fn Question.accept(self, answer: Answer) -> Journey? {
-  require answer.train < @timetable.trains.size
+  require @can_mark(answer)
 
   // Any journey that arrives at the earliest possible time is accepted, and nothing else is.
   claim every legs: List<Leg> {
@@ -51,7 +66,14 @@ pub fn Question.accept(self, answer: Answer) -> Journey? {
     }
   }
 
-  hers = try fastest_on(@timetable, @trip, answer.train)
+  hers = try @journey_for(answer)
   is_right = hers.arrival() == @best.arrival() and clock_time(hers.arrival()) == answer.time
   if is_right { hers } else { none }
+}
+
+// The journey that she gave, if it works. If she gave only a train, it's the best on that train.
+fn Question.journey_for(self, answer: Answer) -> Journey? {
+  changes = answer.changes else return fastest_on(@timetable, @trip, answer.train)
+  :arrived(hers) = follow(@timetable, @trip, stages(@trip, answer.train, changes)) else return none
+  hers
 }

@@ -1,6 +1,8 @@
 import random
 import ./clock { Minute }
-import ./samples { answer, ask, at, morning, night, timetable_of, train }
+import ./samples {
+  all_changes, answer, ask, at, morning, night, side_by_side, timetable_of, train, whole_answer,
+}
 import ./timetable { Delay, Train, station_count }
 
 test "only the earliest arrival is accepted, to the minute" {
@@ -25,6 +27,18 @@ test "an arrival after midnight is given as the clock shows it" {
   asked = ask(night(), 0, 23_30, 1)
   expect asked.accept(answer('D', 24_04)) is not none
   expect asked.accept(answer('D', each(23_04, 12_04, 23_55))) is none
+}
+
+test "a whole journey is accepted only if its own changes work" {
+  asked = ask(side_by_side(), 0, 23_40, 5)
+  for route in ["C", "A1B", "A2B"] {
+    expect asked.accept(whole_answer(route, 24_25)) is not none
+    expect asked.accept(whole_answer(route, 23_25)) is none
+  }
+
+  expect asked.accept(whole_answer("A3B", 24_25)) is none  // That change is a minute short.
+  expect asked.accept(whole_answer("A", 24_25)) is none    // A doesn't go all the way.
+  expect asked.accept(answer('A', 24_25)) is not none
 }
 
 // A crowded page around midnight, full of ties and of connections that barely work.
@@ -86,6 +100,46 @@ test "marking agrees with a minute-by-minute model" (seed: u32) {
       time = ClockTime { hour: minute / 60 % 24, minute: minute % 60 }
       is_accepted = asked.accept(Answer { train: first, time }) is not none
       expect is_accepted == (arrival == minute and earliest == minute)
+    }
+  }
+}
+
+fn is_calling(running: Train, station: Int, minute: Int) -> Bool {
+  late = if running.delay is some(delay) and station >= delay.from { delay.minutes } else { 0 }
+  running.printed[station] == minute - late
+}
+
+// The same sort of model, for a traveler who does just as she's told.
+fn told_arrival(page: Timetable, trip: Trip, first: Int, changes: [Change]) -> Int? {
+  var wanted = first, platform: Int? = trip.from, free = trip.ready, made = 0
+  for minute in trip.ready..1500 {
+    if platform is some(station) {
+      if minute >= free and is_calling(page.trains[wanted], station, minute) { platform = none }
+    } else if is_calling(page.trains[wanted], changes.get(made)?.station else trip.to, minute) {
+      change = changes.get(made) else return minute
+      (wanted, platform, made) = (change.train, change.station, made + 1)
+      free = minute + page.stops[change.station].minutes_to_change
+    }
+  }
+
+  none
+}
+
+test "marking agrees with the model on every whole journey" (seed: u32) {
+  page = crowded_page(seed)
+  trip = Trip { from: seed % 2, ready: 1425, to: 3 + seed % 3 }
+  asked = Question.of(page, trip) else return
+  arrivals = List.filled_by(page.trains.size, first => first_arrival(page, trip, first))
+  earliest = arrivals.filter_map(arrival => arrival).min() else panic("the trip can be made")
+
+  for first in 0..page.trains.size {
+    for changes in all_changes(page.trains.size, first, trip.from, trip.to) {
+      arrival = told_arrival(page, trip, first, changes)
+      for minute in [earliest, earliest + 1, arrival else (earliest - 60)] {
+        time = ClockTime { hour: minute / 60 % 24, minute: minute % 60 }
+        is_accepted = asked.accept(Answer { train: first, changes, time }) is not none
+        expect is_accepted == (arrival == minute and earliest == minute)
+      }
     }
   }
 }

@@ -54,6 +54,19 @@ pub fn night() -> Timetable {
   ])
 }
 
+// A and B run side by side across midnight, and C arrives with B. Every change needs 5 minutes.
+pub fn side_by_side() -> Timetable {
+  var page = timetable_of([
+    train(:local, [23_40, 23_48, 23_58, 24_08, 0, 0]),
+    train(:local, [0, 23_55, 24_03, 24_12, 0, 24_25]),
+    train(:express, [23_50, 0, 0, 0, 0, 24_25]),
+  ])
+
+  names = ["Pimlow", "Marl Cross", "Thistle Jn", "Oxcombe", "Nether Sop", "Wend Quay"]
+  for station, name in names { page.stops[station] = Stop { name, minutes_to_change: 5 } }
+  page
+}
+
 pub fn ask(page: Timetable, from: Station, ready: Int, to: Station) -> Question {
   Question.of(page, Trip { from, ready: at(ready), to }) else panic("the trip can't be made")
 }
@@ -65,6 +78,31 @@ pub fn answer(letter: Char, time: Int) -> Answer {
 // The changes in a route such as B2E, which takes B and changes at station 2 to E.
 pub fn changes_in(route: Str) -> List<Change> {
   route.bytes[1..].chunks(2).map(pair => Change { station: pair[0] - '0', train: pair[1] - 'A' })
+}
+
+pub fn whole_answer(route: Str, time: Int) -> Answer {
+  Answer { ..answer(Char(route[0]), time), changes: changes_in(route) }
+}
+
+// Every list of changes between these stations, among this many trains, for a traveler who's
+// `aboard` one.
+pub fn all_changes(
+  train_count: Size,
+  aboard: Size,
+  from: Station,
+  to: Station,
+) -> List<List<Change>> {
+  var found: List<List<Change>> = [[]]
+  for station in from + 1..to {
+    for next in 0..train_count {
+      if next == aboard { continue }
+      for rest in all_changes(train_count, next, station, to) {
+        found.push([Change { station, train: next }] + rest)
+      }
+    }
+  }
+
+  found
 }
 
 pub fn right_answer(question: Question) -> Answer {
