@@ -60,6 +60,15 @@ pub spec fn is_as_early(found: Journey?, legs: [Leg]) -> Bool {
     and journey.legs[journey.legs.size - 1].arrives <= legs[legs.size - 1].arrives
 }
 
+// The same, and if it arrives with them, it has no more changes.
+spec fn is_as_good(found: Journey?, legs: [Leg]) -> Bool {
+  is_as_early(found, legs)
+    and found is some(journey)
+    and if journey.legs[journey.legs.size - 1].arrives == legs[legs.size - 1].arrives {
+      journey.legs.size <= legs.size
+    }
+}
+
 // The ride on this train between two stations, if it stops at both.
 pub fn ride(timetable: Timetable, train: TrainId, from: Station, to: Station) -> Leg? {
   require train < timetable.trains.size, from < to
@@ -74,12 +83,12 @@ pub fn Trip.after(self, timetable: Timetable, leg: Leg) -> Trip {
   Trip { from: leg.to, ready: leg.arrives + timetable.stops[leg.to].minutes_to_change, to: @to }
 }
 
-// Returns a journey that arrives first, or none if the trip can't be made. It tries every journey,
-// and a page only has a few hundred.
+// Returns a journey that arrives first, with the fewest changes, or none if the trip can't be made.
+// It tries every journey, and a page only has a few hundred.
 pub fn fastest(timetable: Timetable, trip: Trip) -> Journey? {
   claim if result is some(found) { is_journey(timetable, trip, found.legs) }
   claim every legs: List<Leg> {
-    if is_journey(timetable, trip, legs) { is_as_early(result, legs) }
+    if is_journey(timetable, trip, legs) { is_as_good(result, legs) }
   }
 
   decreases (station_count - trip.from, 2)
@@ -87,7 +96,7 @@ pub fn fastest(timetable: Timetable, trip: Trip) -> Journey? {
   var best: Journey? = none
   for train in 0..timetable.trains.size {
     invariant every legs: List<Leg> {
-      if is_journey(timetable, trip, legs) and legs[0].train < train { is_as_early(best, legs) }
+      if is_journey(timetable, trip, legs) and legs[0].train < train { is_as_good(best, legs) }
     }
 
     best = better(best, fastest_on(timetable, trip, train))
@@ -104,7 +113,7 @@ pub fn fastest_on(timetable: Timetable, trip: Trip, train: TrainId) -> Journey? 
   }
 
   claim every legs: List<Leg> {
-    if is_journey(timetable, trip, legs) and legs[0].train == train { is_as_early(result, legs) }
+    if is_journey(timetable, trip, legs) and legs[0].train == train { is_as_good(result, legs) }
   }
 
   decreases (station_count - trip.from, 1)
@@ -113,7 +122,7 @@ pub fn fastest_on(timetable: Timetable, trip: Trip, train: TrainId) -> Journey? 
   for stop in trip.from + 1..station_count {
     invariant every legs: List<Leg> {
       if is_journey(timetable, trip, legs) and legs[0].train == train and legs[0].to < stop {
-        is_as_early(best, legs)
+        is_as_good(best, legs)
       }
     }
 
@@ -133,7 +142,7 @@ fn fastest_starting(timetable: Timetable, trip: Trip, first: Leg) -> Journey? {
   }
 
   claim every legs: List<Leg> {
-    if is_journey(timetable, trip, legs) and legs[0] == first { is_as_early(result, legs) }
+    if is_journey(timetable, trip, legs) and legs[0] == first { is_as_good(result, legs) }
   }
 
   decreases (station_count - trip.from, 0)

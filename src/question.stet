@@ -28,6 +28,10 @@ pub type Question {
 }
   // Every traveler can get there, and no journey beats the one that's shown as the best.
   claim is_earliest(@timetable, @trip, @best.legs)
+  // Nor does any arrive as soon with fewer changes.
+  claim every legs: List<Leg> {
+    if is_earliest(@timetable, @trip, legs) { @best.legs.size <= legs.size }
+  }
 
 // Returns none if the trip can't be made.
 pub fn Question.of(timetable: Timetable, trip: Trip) -> Question? {
