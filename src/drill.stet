@@ -67,7 +67,7 @@ pub fn Drill.answered_count(self) -> Size { @right_count + @slips.size }
 
 // Only the first answer to a question counts.
 pub fn Drill.submit(edit self, answer: Answer) {
-  require answer.train < @question.timetable.trains.size
+  require @question.can_mark(answer)
   claim terminates
   claim if old @marked is not none { identical(self, old self) }
   claim if old @marked is none {

@@ -26,6 +26,11 @@ pub type Outcome = arrived(Journey) | broke_down(Breakdown)
 
 // The stages of a trip that starts on `first` and makes these changes.
 pub fn stages(trip: Trip, first: TrainId, changes: [Change]) -> List<Stage> {
+  claim result.size == changes.size + 1 and result[0].train == first
+  claim every i, change in changes {
+    result[i].to == change.station and result[i + 1].train == change.train
+  }
+
   List.filled_by(changes.size + 1, i => Stage {
     train: if i == 0 { first } else { changes[i - 1].train },
     from: if i == 0 { trip.from } else { changes[i - 1].station },

@@ -15,7 +15,7 @@ pub spec fn describes(answer: Answer, legs: [Leg]) -> Bool {
     and if answer.changes is some(changes) { makes_changes(legs, changes) }
 }
 
-spec fn makes_changes(legs: [Leg], changes: [Change]) -> Bool {
+pub spec fn makes_changes(legs: [Leg], changes: [Change]) -> Bool {
   legs.size == changes.size + 1 and every i in 1..legs.size {
     legs[i].from == changes[i - 1].station and legs[i].train == changes[i - 1].train
   }

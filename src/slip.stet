@@ -1,9 +1,10 @@
 // The sorts of slip: which one explains a wrong answer, and which questions invite each of them.
 import ./clock { ClockTime, Minute, clock_time, is_same_day }
 import ./journey { Journey, Leg, Trip, fastest, fastest_on, is_journey, is_ride }
+import ./plan { Breakdown }
 import ./question { Answer, Question, describes }
 import ./timetable { Timetable, TrainId, station_count }
-import ./tracing { Attempt, Miss, Trace, printed_arrival, printed_departure }
+import ./tracing { Attempt, Trace, printed_arrival, printed_departure }
 
 pub table Slip | topic: Str              | advice: Str {
   delay        | "delays"                | "Add the delay to every time with a *."
@@ -28,32 +29,57 @@ pub fn diagnose(question: Question, answer: Answer, trace: Trace) -> Slip {
     could_have_planned(question, attempt.route, result)
   }
 
-  :attempted(attempt) = trace else return :misreading
-  route = attempt.route
-  is_her_time = clock_time(route.arrival()) == answer.time
-  is_printed_time = clock_time(printed_arrival(question.timetable, route.last_leg())) == answer.time
-
-  if is_printed_time and not is_her_time { return :delay }
-  if attempt.miss is some(miss) { return reason_for_miss(question, attempt, miss) }
-  if is_her_time {
-    reason_for_slowness(question, route)
-  } else {
-    reason_for_time(question, route, answer.time)
+  match trace {
+    :not_from_here | :dead_end => :misreading
+    :attempted(attempt) => reason_for_attempt(question, attempt, answer.time)
+    :broke_down(found) => reason_for_breakdown(question.timetable, found, answer.time)
   }
 }
 
-fn reason_for_miss(question: Question, attempt: Attempt, miss: Miss) -> Slip {
-  missed = attempt.route.legs[miss.leg]
-  if miss.leg == 0 {
-    return if is_same_day(missed.departs, miss.ready) { :departed } else { :midnight }
+fn reason_for_attempt(question: Question, attempt: Attempt, typed: ClockTime) -> Slip {
+  (timetable, route, last) = (question.timetable, attempt.route, attempt.route.last_leg())
+  late = timetable.trains[last.train].minutes_late(last.to)
+  if leaves_out_delay(typed, last.arrives, late) { return :delay }
+  if attempt.miss is some(miss) {
+    departs = route.legs[miss.leg].departs
+    return reason_for_miss(timetable, route.legs[..miss.leg], departs, miss.ready)
   }
 
-  before = attempt.route.legs[miss.leg - 1]
-  if before.arrives <= missed.departs { return :short_change }
+  if clock_time(route.arrival()) == typed {
+    reason_for_slowness(question, route)
+  } else {
+    reason_for_time(question, route, typed)
+  }
+}
+
+fn reason_for_breakdown(timetable: Timetable, found: Breakdown, typed: ClockTime) -> Slip {
+  :missed(missed) = found.snag else return :misreading
+  last = found.unreached.last() else found.failed
+  train = timetable.trains[last.train]
+  if train.time_at(last.to) is some(arrives)
+      and leaves_out_delay(typed, arrives, train.minutes_late(last.to)) {
+    return :delay
+  }
+
+  reason_for_miss(timetable, found.ridden, missed.departs, missed.ready)
+}
+
+// Whether she typed the printed time of a train that's late.
+fn leaves_out_delay(typed: ClockTime, arrives: Minute, minutes_late: Size) -> Bool {
+  clock_time(arrives - minutes_late) == typed and clock_time(arrives) != typed
+}
+
+// After the legs in `ridden`, the traveler isn't ready until her next train has departed.
+fn reason_for_miss(timetable: Timetable, ridden: [Leg], departs: Minute, ready: Minute) -> Slip {
+  before = ridden.last() else {
+    return if is_same_day(departs, ready) { :departed } else { :midnight }
+  }
+
+  if before.arrives <= departs { return :short_change }
 
   // The two trains don't even meet. Either 00:03 looked earlier than 23:59, or they would on time.
-  if not is_same_day(before.arrives, missed.departs) { return :midnight }
-  if printed_arrival(question.timetable, before) <= missed.departs { :delay } else { :short_change }
+  if not is_same_day(before.arrives, departs) { return :midnight }
+  if printed_arrival(timetable, before) <= departs { :delay } else { :short_change }
 }
 
 // Her journey works and her time is right for it, but there's an earlier one.

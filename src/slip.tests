@@ -1,9 +1,12 @@
-import ./samples { answer, ask, at, morning, night, timetable_of, train }
+import ./samples { answer, ask, at, morning, night, timetable_of, train, whole_answer }
 import ./timetable { Delay }
 import ./tracing { trace_answer }
 
 fn slip_in(question: Question, letter: Char, time: Int) -> Slip {
-  given = answer(letter, time)
+  slip_of(question, answer(letter, time))
+}
+
+fn slip_of(question: Question, given: Answer) -> Slip {
   expect question.accept(given) is none
   diagnose(question, given, trace_answer(question, given))
 }
@@ -83,6 +86,25 @@ test "midnight, in a connection, a first train or a sum" {
 test "the wrong row or column" {
   expect slip_in(ask(morning(), 0, 7_30, 3), 'C', 8_09) == :misreading
   expect slip_in(ask(race(none), 0, 9_00, 4), 'A', 9_30) == :misreading
+}
+
+test "with the whole journey, the slip is named from the one that she gave" {
+  asked = ask(morning(), 0, 7_30, 3)
+  expect slip_of(asked, whole_answer("B2D", 8_19)) == :short_change
+  expect slip_of(asked, whole_answer("B2C", 8_19)) == :delay
+  expect slip_of(asked, whole_answer("A", 8_20)) == :close_call
+  expect slip_of(asked, whole_answer(each("B", "A1E"), 8_19)) == :misreading
+  expect slip_of(ask(morning(), 0, 7_36, 3), whole_answer("A1E", 8_19)) == :departed
+  expect slip_of(ask(night(), 0, 23_30, 3), whole_answer("A2B", 24_15)) == :midnight
+}
+
+test "a printed time makes a miss a slip on delays, whether or not she gives her changes" {
+  var page = morning()
+  page.trains[3].delay = Delay { minutes: 1, from: 3 }
+  asked = ask(page, 0, 7_30, 3)
+  expect slip_of(asked, each(answer('B', 8_17), whole_answer("B2D", 8_17))) == :delay
+  expect slip_of(asked, whole_answer("B2D", 8_18)) == :short_change
+  expect slip_of(asked, whole_answer("B1D", 8_17)) == :misreading
 }
 
 test "a question invites just the slips that would matter in it" {

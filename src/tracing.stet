@@ -5,7 +5,8 @@ import ./clock { ClockTime, Minute, clock_time, shows }
 import ./journey {
   Journey, Leg, Trip, connects, fastest, is_as_early, is_best_left, is_journey, is_ride, ride,
 }
-import ./question { Answer, Question, describes }
+import ./plan { Breakdown, follow, is_first_snag, stages }
+import ./question { Answer, Question, describes, makes_changes }
 import ./timetable { Timetable, TrainId, station_count }
 
 // The traveler can't board the leg at this position, since she isn't on its platform until `ready`.
@@ -22,6 +23,7 @@ pub type Trace =
   | not_from_here  // The train doesn't stop where the traveler is.
   | dead_end       // No chain of trains leads from it to where she's going.
   | attempted(Attempt)
+  | broke_down(Breakdown)  // She gave the whole journey, and it doesn't work.
 
 // Whether these legs lead from this train to the end of the trip, whether or not they connect.
 spec fn is_chain(timetable: Timetable, trip: Trip, train: TrainId, legs: [Leg]) -> Bool {
@@ -71,7 +73,37 @@ spec fn trains_meet(legs: [Leg]) -> Bool {
 }
 
 pub fn trace_answer(question: Question, answer: Answer) -> Trace {
-  require answer.train < question.timetable.trains.size
+  require question.can_mark(answer)
+
+  // If she gave her changes, nothing is guessed.
+  claim if answer.changes is some(changes) {
+    match result {
+      :attempted(attempt) => attempt.miss is none
+        and is_journey(question.timetable, question.trip, attempt.route.legs)
+        and attempt.route.legs[0].train == answer.train
+        and makes_changes(attempt.route.legs, changes)
+      :broke_down(found) => is_first_snag(
+        question.timetable,
+        question.trip,
+        stages(question.trip, answer.train, changes),
+        found,
+      )
+      :not_from_here | :dead_end => false
+    }
+  } else {
+    result == guess_journey(question, answer)
+  }
+
+  changes = answer.changes else return guess_journey(question, answer)
+  match follow(question.timetable, question.trip, stages(question.trip, answer.train, changes)) {
+    :arrived(route) => :attempted(Attempt { route, miss: none, recovery: none })
+    :broke_down(found) => :broke_down(found)
+  }
+}
+
+// Traces an answer that has only the first train and the time.
+fn guess_journey(question: Question, answer: Answer) -> Trace {
+  require answer.train < question.timetable.trains.size, answer.changes is none
   claim if result is :attempted(attempt) {
     is_chain(question.timetable, question.trip, answer.train, attempt.route.legs)
       and is_what_happens(attempt, question.timetable, question.trip)

@@ -4,6 +4,7 @@ import extra/tui { Run, Style }
 import ./clock { Minute, clock_time }
 import ./drill { Marked }
 import ./journey { Journey, Leg }
+import ./plan { Breakdown, Stage }
 import ./question { Answer, Question }
 import ./timetable { Station, Timetable, TrainId, letter }
 import ./tracing { Attempt, Miss, Trace }
@@ -18,7 +19,7 @@ pub fn show(question: Question, marked: Marked) {
     :right(journey) => {
       headline("Right!", good, "You said {said}, and nothing gets there sooner.")
       ui.label("")
-      show_legs(question, journey, none)
+      show_legs(question, journey.legs, none)
     }
     :wrong(trace, slip) => {
       best = "{letter(question.best.legs[0].train)}, {clock_time(question.best.arrival())}"
@@ -30,13 +31,13 @@ pub fn show(question: Question, marked: Marked) {
       show_trace(question, marked.answer, trace)
       if not (trace is :attempted(attempt) and attempt.route == question.best) {
         ui.label("The fastest way", style: heading)
-        show_legs(question, question.best, none)
+        show_legs(question, question.best.legs, none)
       }
     }
   }
 }
 
-// The calls to pick out in the timetable: those of a fastest journey, and any that was missed.
+// The calls to pick out in the timetable: those of a fastest journey, and any that went wrong.
 pub fn highlights(question: Question, marked: Marked) -> Map<(TrainId, Station), Style> {
   var styles = Map<(TrainId, Station), Style>()
   journey = if marked.verdict is :right(hers) { hers } else { question.best }
@@ -51,6 +52,11 @@ pub fn highlights(question: Question, marked: Marked) -> Map<(TrainId, Station),
     styles[(missed.train, missed.from)] = Style { ..bad, reverse: true }
   }
 
+  if marked.verdict is :wrong(:broke_down(found), _) {
+    station = if found.snag is :no_stop(skipped) { skipped } else { found.failed.from }
+    styles[(found.failed.train, station)] = Style { ..bad, reverse: true }
+  }
+
   styles
 }
 
@@ -62,21 +68,19 @@ fn show_trace(question: Question, answer: Answer, trace: Trace) {
   (timetable, trip, train) = (question.timetable, question.trip, letter(answer.train))
   ui.label("Your way", style: heading)
   match trace {
-    :not_from_here => ui.label("  {train} doesn't stop at {timetable.name(trip.from)}.", style: bad)
+    :not_from_here => show_no_stop(timetable, answer.train, trip.from)
     :dead_end => ui.label("  Nothing leads from {train} to {timetable.name(trip.to)}.", style: bad)
     :attempted(attempt) => {
-      show_legs(question, attempt.route, attempt.miss)
+      show_legs(question, attempt.route.legs, attempt.miss)
       ui.label("  {outcome(question, answer, attempt)}")
     }
+    :broke_down(found) => show_breakdown(question, found)
   }
 }
 
 fn outcome(question: Question, answer: Answer, attempt: Attempt) -> Text {
   if attempt.miss is some(miss) {
-    station = question.timetable.name(attempt.route.legs[miss.leg].from)
-    rest = attempt.recovery else return "The traveler is stranded at {station}."
-    train = letter(rest.legs[0].train)
-    return "Left at {station}, the traveler takes {train} and arrives at {clock_time(rest.arrival())}."
+    return advice(question.timetable, attempt.route.legs[miss.leg].from, attempt.recovery)
   }
 
   arrival = attempt.route.arrival()
@@ -87,45 +91,74 @@ fn outcome(question: Question, answer: Answer, attempt: Attempt) -> Text {
   "That works, but it's {arrival - question.best.arrival()} min slower than it need be."
 }
 
-fn show_legs(question: Question, journey: Journey, miss: Miss?) {
-  for i, leg in journey.legs {
-    ride = "  {leg_text(question.timetable, leg)}"
-    if miss is some(missed) and i > missed.leg {
-      ui.label("{ride}never reached", style: Style { dim: true })
-      continue
-    }
+fn advice(timetable: Timetable, left_at: Station, recovery: Journey?) -> Text {
+  station = timetable.name(left_at)
+  rest = recovery else return "The traveler is stranded at {station}."
+  train = letter(rest.legs[0].train)
+  "Left at {station}, the traveler takes {train} and arrives at {clock_time(rest.arrival())}."
+}
 
-    note = if i == 0 {
-      "ready at {clock_time(question.trip.ready)}"
-    } else {
-      change_note(question.timetable, journey.legs[i - 1], leg)
-    }
+fn show_breakdown(question: Question, found: Breakdown) {
+  (timetable, failed) = (question.timetable, found.failed)
+  show_legs(question, found.ridden, none)
+  remark = match found.snag {
+    :no_stop(station) => "NO STOP at {timetable.name(station)}"
+    :missed(missed) => "MISSED: {boarding_note(question, found.ridden, missed.departs)}"
+  }
 
-    remark = if miss?.leg == i {
-      Run { text: "MISSED: {note}", style: bad }
-    } else {
-      Run { text: note, style: Style { color: :green } }
-    }
+  show_stage(timetable, failed, remark, bad)
+  for stage in found.unreached { show_unreached(timetable, stage) }
 
-    ui.styled_text([Run { text: ride }, remark])
+  match found.snag {
+    :no_stop(station) => show_no_stop(timetable, failed.train, station)
+    :missed(missed) => ui.label("  {advice(timetable, failed.from, missed.recovery)}")
   }
 }
 
-fn leg_text(timetable: Timetable, leg: Leg) -> Text {
-  departure = call_text(timetable, leg.train, leg.from, leg.departs)
-  arrival = call_text(timetable, leg.train, leg.to, leg.arrives)
-  "{letter(leg.train)}  {departure} → {arrival} "
+fn show_no_stop(timetable: Timetable, train: TrainId, station: Station) {
+  ui.label("  {letter(train)} doesn't stop at {timetable.name(station)}.", style: bad)
 }
 
-// Such as "Oxcombe    08:25 (+11)". The time includes the delay.
-fn call_text(timetable: Timetable, train: TrainId, station: Station, at: Minute) -> Text {
+fn show_legs(question: Question, legs: [Leg], miss: Miss?) {
+  for i, leg in legs {
+    stage = Stage { train: leg.train, from: leg.from, to: leg.to }
+    note = boarding_note(question, legs[..i], leg.departs)
+    if miss is some(missed) and i > missed.leg {
+      show_unreached(question.timetable, stage)
+    } else if miss?.leg == i {
+      show_stage(question.timetable, stage, "MISSED: {note}", bad)
+    } else {
+      show_stage(question.timetable, stage, note, Style { color: :green })
+    }
+  }
+}
+
+fn show_stage(timetable: Timetable, stage: Stage, remark: Str, style: Style) {
+  ui.styled_text([Run { text: stage_text(timetable, stage) }, Run { text: remark, style }])
+}
+
+fn show_unreached(timetable: Timetable, stage: Stage) {
+  ui.label("{stage_text(timetable, stage)}never reached", style: Style { dim: true })
+}
+
+fn stage_text(timetable: Timetable, stage: Stage) -> Text {
+  departure = call_text(timetable, stage.train, stage.from)
+  arrival = call_text(timetable, stage.train, stage.to)
+  "  {letter(stage.train)}  {departure} → {arrival} "
+}
+
+// Such as "Oxcombe    08:25 (+11)". The time includes the delay, and is blank if there's no stop.
+fn call_text(timetable: Timetable, train: TrainId, station: Station) -> Text {
   late = timetable.trains[train].minutes_late(station)
   delay = if late > 0 { "(+{late})" } else { "" }
-  "{timetable.name(station).pad_end(10)} {clock_time(at)}{delay.pad_end(5)}"
+  time = timetable.trains[train].time_at(station).map(at => "{clock_time(at)}{delay}") else ""
+  "{timetable.name(station).pad_end(10)} {time.pad_end(10)}"
 }
 
-fn change_note(timetable: Timetable, before: Leg, after: Leg) -> Text {
-  gap = after.departs - before.arrives
+// How the traveler stands for a train that departs then, after the legs in `ridden`.
+fn boarding_note(question: Question, ridden: [Leg], departs: Minute) -> Text {
+  before = ridden.last() else return "ready at {clock_time(question.trip.ready)}"
+  gap = departs - before.arrives
   if gap < 0 { return "left {-gap} min before" }
-  "has {gap} min, needs {timetable.stops[after.from].minutes_to_change}"
+  "has {gap} min, needs {question.timetable.stops[before.to].minutes_to_change}"
 }

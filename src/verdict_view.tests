@@ -1,4 +1,4 @@
-import ./samples { answer, ask, morning, night }
+import ./samples { answer, ask, morning, night, side_by_side, whole_answer }
 import ./slip { diagnose }
 import ./tracing { trace_answer }
 
@@ -8,7 +8,16 @@ fn marked_wrong(question: Question, given: Answer) -> Marked {
 }
 
 fn shown(question: Question, train: Char, time: Int) -> Text {
-  marked = marked_wrong(question, answer(train, time))
+  rendered(question, marked_wrong(question, answer(train, time)))
+}
+
+fn shown_whole(question: Question, route: Str, time: Int) -> Text {
+  given = whole_answer(route, time)
+  hers = question.accept(given) else return rendered(question, marked_wrong(question, given))
+  rendered(question, Marked { answer: given, verdict: :right(hers) })
+}
+
+fn rendered(question: Question, marked: Marked) -> Text {
   var session = ui.Session.new((78, 11))
   frame = session.render((edit provider) => with ui.View = edit provider { show(question, marked) })
   frame.text().lines().map(line => "{line.trim_end()}").join("\n").trim_end()
@@ -54,4 +63,29 @@ test "the timetable picks out the fastest way in green, and the missed train in 
   styles = highlights(asked, marked_wrong(asked, answer('B', 8_17)))
   expect styles.keys() == [(1, 0), (1, 2), (4, 2), (4, 3), (3, 2)]
   expect styles.values().map(style => style.color) == [:green, :green, :green, :green, :red]
+}
+
+test "her own change is shown to be missed, though another between those trains would work" {
+  screen = shown_whole(ask(side_by_side(), 0, 23_40, 5), "A3B", 24_25)
+  expect screen.contains("""
+    Your way
+      A  Pimlow     23:40      → Oxcombe    00:08      ready at 23:40
+      B  Oxcombe    00:12      → Wend Quay  00:25      MISSED: has 4 min, needs 5
+      The traveler is stranded at Oxcombe.
+    """)
+}
+
+test "a train that doesn't stop is named with the station, and picked out in red" {
+  asked = ask(morning(), 0, 7_30, 3)
+  expect shown_whole(asked, "B1C2E", 8_19).contains("""
+    More questions on reading the table next. Check where each train stops.
+    Your way
+      B  Ash        07:40      → Birch                 NO STOP at Birch
+      C  Birch                 → Cedar      08:02      never reached
+      E  Cedar      08:11      → Damson     08:19      never reached
+      B doesn't stop at Birch.
+    """)
+
+  styles = highlights(asked, marked_wrong(asked, whole_answer("B1C2E", 8_19)))
+  expect styles.filter((_, style) => style.color == :red).keys() == [(1, 1)]
 }
