@@ -4,7 +4,8 @@ import extra/tui { Run, Style }
 import ./clock { Minute, clock_time }
 import ./drill { Marked }
 import ./journey { Journey, Leg }
-import ./plan { Breakdown, Stage }
+import ./phrase_view { Phrase, fits_one_row, plain, show_phrases }
+import ./plan { Breakdown, Change, Stage }
 import ./question { Answer, Question }
 import ./timetable { Station, Timetable, TrainId, letter }
 import ./tracing { Attempt, Miss, Trace }
@@ -14,16 +15,20 @@ const bad = Style { color: :red, bold: true }
 const heading = Style { bold: true }
 
 pub fn show(question: Question, marked: Marked) {
-  said = "{letter(marked.answer.train)}, {marked.answer.time}"
+  answer = marked.answer
   match marked.verdict {
     :right(journey) => {
-      headline("Right!", good, "You said {said}, and nothing gets there sooner.")
+      said = answer_phrases(question.timetable, "You said", answer, ",")
+      show_phrases(headline("Right!", good) + said + [plain("and nothing gets there sooner.")])
       ui.label("")
       show_legs(question, journey.legs, none)
+      if answer.changes is not none and question.best.legs.size < journey.legs.size {
+        ui.label("A simpler way", style: heading)
+        show_legs(question, question.best.legs, none)
+      }
     }
     :wrong(trace, slip) => {
-      best = "{letter(question.best.legs[0].train)}, {clock_time(question.best.arrival())}"
-      headline("Not quite.", bad, "You said {said}. A right answer is {best}.")
+      show_correction(question, answer)
       ui.label("More questions on {slip.topic} next. {slip.advice}", style: Style {
         color: :magenta,
       })
@@ -60,8 +65,40 @@ pub fn highlights(question: Question, marked: Marked) -> Map<(TrainId, Station),
   styles
 }
 
-fn headline(verdict: Str, style: Style, rest: Str) {
-  ui.styled_text([Run { text: verdict, style }, Run { text: " {rest}" }])
+fn headline(verdict: Str, style: Style) -> List<Phrase> { [[Run { text: verdict, style }]] }
+
+fn show_correction(question: Question, answer: Answer) {
+  said = headline("Not quite.", bad) + answer_phrases(question.timetable, "You said", answer, ".")
+  right =
+    answer_phrases(question.timetable, "A right answer is", told_like(answer, question.best), ".")
+  if fits_one_row(said + right) { return show_phrases(said + right) }
+  show_phrases(said)
+  show_phrases(right)
+}
+
+// The journey as an answer, which has its changes if hers does.
+fn told_like(hers: Answer, journey: Journey) -> Answer {
+  changes = journey.legs[1..].map(leg => Change { station: leg.from, train: leg.train })
+  Answer {
+    train: journey.legs[0].train,
+    changes: if hers.changes is none { none } else { changes },
+    time: clock_time(journey.arrival()),
+  }
+}
+
+// Such as "You said B, change at Marl Cross to D, 08:27."
+fn answer_phrases(timetable: Timetable, opening: Str, answer: Answer, ending: Str) -> List<Phrase> {
+  var phrases: List<Phrase> = [plain("{opening} {letter(answer.train)},")]
+  phrases += change_phrases(timetable, "change", answer)
+  phrases + [plain("{answer.time}{ending}")]
+}
+
+fn change_phrases(timetable: Timetable, verb: Str, answer: Answer) -> List<Phrase> {
+  changes = answer.changes else return []
+  List.filled_by(changes.size, i => {
+    lead: Text = if i == 0 { "{verb} at" } else { "at" }
+    plain("{lead} {timetable.name(changes[i].station)} to {letter(changes[i].train)},")
+  })
 }
 
 fn show_trace(question: Question, answer: Answer, trace: Trace) {
@@ -72,18 +109,18 @@ fn show_trace(question: Question, answer: Answer, trace: Trace) {
     :dead_end => ui.label("  Nothing leads from {train} to {timetable.name(trip.to)}.", style: bad)
     :attempted(attempt) => {
       show_legs(question, attempt.route.legs, attempt.miss)
-      ui.label("  {outcome(question, answer, attempt)}")
+      if attempt.miss is some(miss) {
+        show_advice(timetable, answer, attempt.route.legs[miss.leg].from, attempt.recovery)
+      } else {
+        ui.label("  {shortfall(question, answer, attempt.route.arrival())}")
+      }
     }
-    :broke_down(found) => show_breakdown(question, found)
+    :broke_down(found) => show_breakdown(question, answer, found)
   }
 }
 
-fn outcome(question: Question, answer: Answer, attempt: Attempt) -> Text {
-  if attempt.miss is some(miss) {
-    return advice(question.timetable, attempt.route.legs[miss.leg].from, attempt.recovery)
-  }
-
-  arrival = attempt.route.arrival()
+// What's wrong with an answer whose journey works.
+fn shortfall(question: Question, answer: Answer, arrival: Minute) -> Text {
   if clock_time(arrival) != answer.time {
     return "That arrives at {clock_time(arrival)}, not {answer.time}."
   }
@@ -91,14 +128,19 @@ fn outcome(question: Question, answer: Answer, attempt: Attempt) -> Text {
   "That works, but it's {arrival - question.best.arrival()} min slower than it need be."
 }
 
-fn advice(timetable: Timetable, left_at: Station, recovery: Journey?) -> Text {
+fn show_advice(timetable: Timetable, answer: Answer, left_at: Station, recovery: Journey?) {
   station = timetable.name(left_at)
-  rest = recovery else return "The traveler is stranded at {station}."
-  train = letter(rest.legs[0].train)
-  "Left at {station}, the traveler takes {train} and arrives at {clock_time(rest.arrival())}."
+  rest = recovery else return ui.label("  The traveler is stranded at {station}.")
+  onward = told_like(answer, rest)
+  changes = change_phrases(timetable, "changes", onward)
+  comma = if changes.is_empty() { "" } else { "," }
+  takes: List<Phrase> = [
+    plain("Left at {station}, the traveler takes {letter(onward.train)}{comma}"),
+  ]
+  show_phrases(takes + changes + [plain("and arrives at {onward.time}.")], indent: "  ")
 }
 
-fn show_breakdown(question: Question, found: Breakdown) {
+fn show_breakdown(question: Question, answer: Answer, found: Breakdown) {
   (timetable, failed) = (question.timetable, found.failed)
   show_legs(question, found.ridden, none)
   remark = match found.snag {
@@ -111,7 +153,7 @@ fn show_breakdown(question: Question, found: Breakdown) {
 
   match found.snag {
     :no_stop(station) => show_no_stop(timetable, failed.train, station)
-    :missed(missed) => ui.label("  {advice(timetable, failed.from, missed.recovery)}")
+    :missed(missed) => show_advice(timetable, answer, failed.from, missed.recovery)
   }
 }
 

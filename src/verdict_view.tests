@@ -89,3 +89,45 @@ test "a train that doesn't stop is named with the station, and picked out in red
   styles = highlights(asked, marked_wrong(asked, whole_answer("B1C2E", 8_19)))
   expect styles.filter((_, style) => style.color == :red).keys() == [(1, 1)]
 }
+
+test "a needless change is right, and a simpler way is shown" {
+  asked = ask(side_by_side(), 0, 23_40, 5)
+  expect shown_whole(asked, "A1B", 24_25) == """
+    Right! You said A, change at Marl Cross to B, 00:25,
+    and nothing gets there sooner.
+
+      A  Pimlow     23:40      → Marl Cross 23:48      ready at 23:40
+      B  Marl Cross 23:55      → Wend Quay  00:25      has 7 min, needs 5
+    A simpler way
+      C  Pimlow     23:50      → Wend Quay  00:25      ready at 23:40
+    """
+  expect shown_whole(asked, "A2B", 24_25).contains("needs 5\nA simpler way\n  C  Pimlow")
+  expect shown_whole(asked, "C", 24_25) == """
+    Right! You said C, 00:25, and nothing gets there sooner.
+
+      C  Pimlow     23:50      → Wend Quay  00:25      ready at 23:40
+    """
+}
+
+test "the answers and the advice after a miss have their changes" {
+  expect shown_whole(ask(morning(), 0, 7_36, 3), "A2D", 8_17) == """
+    Not quite. You said A, change at Cedar to D, 08:17.
+    A right answer is B, change at Cedar to E, 08:19.
+    More questions on trains that have gone next. Check the boarding time.
+    Your way
+      A  Ash        07:35      → Cedar      08:08      MISSED: ready at 07:36
+      D  Cedar      08:10      → Damson     08:17      never reached
+      Left at Ash, the traveler takes B, changes at Cedar to E,
+      and arrives at 08:19.
+    The fastest way
+      B  Ash        07:40      → Cedar      08:06(+11) ready at 07:36
+      E  Cedar      08:11      → Damson     08:19      has 5 min, needs 5
+    """
+}
+
+test "if she isn't asked for changes, there's no simpler way, and the advice is just a train" {
+  (asked, given) = (ask(side_by_side(), 0, 23_40, 5), answer('A', 24_25))
+  hers = asked.accept(given) else panic("it's right")
+  expect not rendered(asked, Marked { answer: given, verdict: :right(hers) }).contains("simpler")
+  expect shown(ask(morning(), 0, 7_36, 3), 'A', 8_20).contains("takes B and arrives at 08:19.")
+}
