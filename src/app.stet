@@ -49,6 +49,10 @@ pub fn App.type_char(edit self, key: Char) {
   }
 
   @problem = none
+  @add_to_entry(key) catch problem { @problem = problem }
+}
+
+fn App.add_to_entry(edit self, key: Char) {
   if key.to_digit(10) is some(digit) {
     @entry.type_digit(digit)
   } else if key is ':' | '.' {
@@ -56,7 +60,7 @@ pub fn App.type_char(edit self, key: Char) {
   } else if @drill.question.timetable.train_with_letter(key) is some(train) {
     @entry.choose(train)
   } else if key.lower_ascii() is 'a'..='z' {
-    @problem = :unknown_train
+    fail Problem.unknown_train
   }
 }
 

@@ -4,6 +4,9 @@ import ./journey { Journey, Leg, Trip, fastest, fastest_on, is_earliest, is_jour
 import ./plan { Change, covers, follow, stages }
 import ./timetable { Timetable, TrainId }
 
+// How much of the journey the trainee is asked for.
+pub type Mode = first_train | whole_journey
+
 // The first train to take, and the time of arrival at the end of the trip. `changes` is none if she
 // isn't asked for them, and empty if she says to stay on that train.
 pub data Answer { train: TrainId, changes: List<Change>? = none, time: ClockTime }
