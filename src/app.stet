@@ -2,6 +2,7 @@
 import random
 import ./drill { Drill }
 import ./entry { Entry, Problem }
+import ./question { Mode }
 
 const travelers: List<Text> = [
   "A beekeeper with a humming suitcase",
@@ -25,7 +26,7 @@ const travelers: List<Text> = [
 
 pub type App {
   pub readonly drill: Drill,
-  pub readonly entry: Entry = Entry.new(),
+  pub readonly entry: Entry,
   pub readonly problem: Problem? = none,
   pub is_help_open: Bool = false,
   // Whether the last key was a q, so that another would quit.
@@ -34,10 +35,10 @@ pub type App {
   queue: List<Text>,
 }
 
-pub fn App.new(seed: u64) -> App {
+pub fn App.new(seed: u64, mode: Mode = :first_train) -> App {
   var queue = copy travelers, rng = random.new(seed)
   rng.shuffle(edit queue)
-  App { drill: Drill.new(seed), queue }
+  App { drill: Drill.new(seed, mode), entry: Entry.new(mode), queue }
 }
 
 pub fn App.traveler(self) -> Str { @queue[0] }
@@ -53,14 +54,18 @@ pub fn App.type_char(edit self, key: Char) {
 }
 
 fn App.add_to_entry(edit self, key: Char) {
+  takes_stations = @drill.mode is :whole_journey
   if key.to_digit(10) is some(digit) {
     @entry.type_digit(digit)
   } else if key is ':' | '.' {
     @entry.type_colon()
   } else if @drill.question.timetable.train_with_letter(key) is some(train) {
     @entry.choose(train)
+  } else if takes_stations
+      and @drill.question.timetable.station_with_initial(key) is some(station) {
+    @entry.change_at(station, @drill.question.trip)
   } else if key.lower_ascii() is 'a'..='z' {
-    fail Problem.unknown_train
+    fail if takes_stations { Problem.unknown_letter } else { Problem.unknown_train }
   }
 }
 
@@ -84,5 +89,5 @@ pub fn App.enter(edit self) {
 fn App.call_next(edit self) {
   @drill.call_next()
   @queue.push(@queue.remove(0))
-  (@entry, @problem) = (Entry.new(), none)
+  (@entry, @problem) = (Entry.new(@drill.mode), none)
 }

@@ -1,7 +1,7 @@
 // The whole drill: asking, marking, and choosing what to practice next.
 import random { Rng }
 import ./journey { Journey, is_earliest }
-import ./question { Answer, Question, describes }
+import ./question { Answer, Mode, Question, describes }
 import ./shift { Period, Shift }
 import ./slip { Slip, diagnose, matters_in }
 import ./tracing { Trace, trace_answer }
@@ -22,6 +22,7 @@ pub data Marked { answer: Answer, verdict: Verdict }
 
 pub type Drill {
   rng: Rng,
+  pub readonly mode: Mode,
   pub readonly shift: Shift,
   pub readonly question: Question,
   // The slip that this question was set to practice.
@@ -54,20 +55,20 @@ pub type Drill {
     }
   }
 
-pub fn Drill.new(seed: u64) -> Drill {
+pub fn Drill.new(seed: u64, mode: Mode = :first_train) -> Drill {
   claim terminates
   claim result.marked is none and result.owed.is_empty()
 
   var rng = random.new(seed)
   (shift, question) = open_shift(edit rng, :with_goats, :delay)
-  Drill { rng, shift, question }
+  Drill { rng, mode, shift, question }
 }
 
 pub fn Drill.answered_count(self) -> Size { @right_count + @slips.size }
 
 // Only the first answer to a question counts.
 pub fn Drill.submit(edit self, answer: Answer) {
-  require @question.can_mark(answer)
+  require @question.can_mark(answer), (answer.changes is none) == (@mode is :first_train)
   claim terminates
   claim if old @marked is not none { identical(self, old self) }
   claim if old @marked is none {

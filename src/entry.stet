@@ -11,6 +11,7 @@ type Digit = Int where 0 <= it <= 9
 pub table Problem | message: Str {
   no_train        | "Type the letter of the first train."
   unknown_train   | "No train has that letter."
+  unknown_letter  | "No train or station has that letter."
   train_first     | "Type the first train before a station."
   off_the_way     | "Change somewhere between the last boarding and the destination."
   same_train      | "That's the train that's being left. Change to another."

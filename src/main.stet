@@ -13,6 +13,8 @@ import ./view
 // A timetable drill for station staff.
 data Options {
   seed: u64?,  // the same number gives the same drill
+  // give the whole journey: bmd0827 is B, change at Marl Cross to D, arrive at 08:27
+  changes: Bool,
 }
 
 Options is cli.Cli { seed as "--seed N" }
@@ -36,7 +38,8 @@ fn run_on_screen(edit app: App) -> ui.Ending {
 
 fn main() -> u8 {
   options = cli.read<Options>("connection") catch e { return cli.report(e) }
-  var app = App.new(options.seed else Random.bytes(8).load_le64(0))
+  seed = options.seed else Random.bytes(8).load_le64(0)
+  var app = App.new(seed, if options.changes { :whole_journey } else { :first_train })
   ending = run_on_screen(edit app) catch e {
     return io.report(1, "connection: can't use the terminal: {e}")
   }

@@ -33,6 +33,15 @@ test "the README's answer for --seed 7 is right" {
   expect main() == 0 and Stdout.out.contains("You sent 1 of 1 traveler")
 }
 
+test "with --changes, an answer is right only with its change" {
+  run_as_written()
+  Env.arguments = ["--seed", "7", "--changes"]
+  (keys, right) = each(("bmd0827\r", 1), ("b0827\r", 0))
+  Stdin.after(1s, keys)
+  Stdin.after(2s, "qq")
+  expect main() == 0 and Stdout.out.contains("You sent {right} of 1 traveler")
+}
+
 test "a q in the middle of an answer loses none of it" {
   run_as_written()
   Env.arguments = ["--seed", "7"]

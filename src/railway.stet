@@ -3,6 +3,8 @@ import random { Rng }
 import ./clock { Minute }
 import ./timetable { Service, Station, Stop, Timetable, Train, station_count }
 
+// A station is typed by its initial, so that has to differ from the others, the trains' letters and
+// q.
 const station_names: [Str; station_count] = [
   "Pimlow",
   "Marl Cross",

@@ -126,4 +126,15 @@ pub fn Timetable.train_with_letter(self, typed: Char) -> TrainId? {
   none
 }
 
+// Stations are known by their initials.
+pub fn Timetable.initial(self, station: Station) -> Char { Char(@name(station)[0]) }
+
+pub fn Timetable.station_with_initial(self, typed: Char) -> Station? {
+  for station in 0..station_count {
+    if @initial(station).lower_ascii() == typed.lower_ascii() { return station }
+  }
+
+  none
+}
+
 pub fn Timetable.name(self, station: Station) -> Str { @stops[station].name }

@@ -6,8 +6,9 @@ import ./board_view
 import ./clock { clock_time }
 import ./delays { max_notices }
 import ./drill { Drill }
+import ./phrase_view { Phrase, plain, show_phrases }
 import ./shift { desk }
-import ./timetable { letter }
+import ./timetable { Station, TrainId, letter, station_count }
 import ./verdict_view
 
 // With less room than this, part of the timetable or the question would be cut off.
@@ -123,8 +124,15 @@ fn bottom_line(app: App, hints: Str) {
 
 fn key_hints(app: App) -> Text {
   if app.drill.marked is not none { return "Enter next traveler" }
-  last = letter(app.drill.question.timetable.trains.size - 1)
-  "A-{last} train   0-9 time   Backspace undo   Enter answer"
+  timetable = app.drill.question.timetable
+  last = letter(timetable.trains.size - 1)
+  if app.drill.mode is :first_train {
+    return "A-{last} train   0-9 time   Backspace undo   Enter answer"
+  }
+
+  var initials = ""
+  for station in 1..station_count - 1 { initials.push_char(timetable.initial(station)) }
+  "A-{last} train   {initials} change   0-9 time   Bksp undo   Enter answer"
 }
 
 fn title_bar(drill: Drill) {
@@ -153,19 +161,36 @@ fn traveler(app: App) {
 }
 
 fn answer_box(app: App) {
-  field = Style { reverse: true, bold: true }
-  train = if app.entry.train is some(chosen) { letter(chosen) } else { '_' }
   ui.label("")
-  ui.styled_text([
-    Run { text: "Take train " },
-    Run { text: " {train} ", style: field },
-    Run { text: " first, and you'll arrive at " },
-    Run { text: " {app.entry.time_text()} ", style: field },
-  ])
-
+  show_phrases(entry_phrases(app))
   if app.problem is some(problem) {
     ui.label(problem.message, style: Style { color: :red, bold: true })
   } else if app.drill.practicing is some(slip) {
     ui.label("Practice on {slip.topic}. {slip.advice}", style: Style { color: :magenta })
   }
+}
+
+// The answer so far, as a sentence.
+fn entry_phrases(app: App) -> List<Phrase> {
+  (entry, timetable) = (app.entry, app.drill.question.timetable)
+  after_train = if app.drill.mode is :first_train { " first," } else { "," }
+  var phrases: List<Phrase> = [plain("Take train ") + train_field(entry.train) + plain(after_train)]
+
+  var changes: List<(Station, TrainId?)> =
+    entry.changes.map(change => (change.station, some(change.train)))
+  if entry.changing_at is some(station) { changes.push((station, none)) }
+  for i, (station, train) in changes {
+    place = plain(if i == 0 { "change at " } else { "at " }) + field(timetable.name(station))
+    phrases.push(place + plain(" to ") + train_field(train) + plain(","))
+  }
+
+  phrases + [plain("and you'll arrive at ") + field(entry.time_text())]
+}
+
+fn train_field(train: TrainId?) -> Phrase {
+  field("{if train is some(chosen) { letter(chosen) } else { '_' }}")
+}
+
+fn field(text: Str) -> Phrase {
+  [Run { text: " {text} ", style: Style { reverse: true, bold: true } }]
 }

@@ -359,3 +359,96 @@ test "any answer is traced in full, and a miss is shown only for a wrong one" (
     expect_all_the_facts(screen_after(edit app, " "), app)
   }
 }
+
+// The screen after these keys, with --seed 7 --changes.
+fn with_changes(keys: Str) -> Text {
+  var app = App.new(7, :whole_journey)
+  screen_after(edit app, keys)
+}
+
+fn trains_marked(screen: Str, remark: Str) -> Text {
+  screen.lines().filter(row => row.contains(remark)).map(row => "{row.trim()[..1]}").join("")
+}
+
+test "with --changes, the first train alone is no longer enough" {
+  right = with_changes(each("bmd0827\r", "BMD0827\r"))
+  expect right.contains("Right! You said B, change at Marl Cross to D, 08:27,")
+  expect not right.contains("A simpler way")
+
+  wrong = with_changes("b0827\r")
+  expect wrong.contains("A right answer is B, change at Marl Cross to D, 08:27.")
+  expect wrong.contains("B doesn't stop at Wend Quay.") and wrong.contains("on reading the table")
+}
+
+test "with --changes, a change that's too short is blamed" {
+  screen = with_changes("emd0827\r")
+  expect screen.contains("E  Pimlow     07:52      → Marl Cross 08:01")
+  expect trains_marked(screen, "MISSED: has 3 min, needs 7") == "D"
+  expect screen.contains("takes H and arrives at 08:53.") and screen.contains("on changing time")
+}
+
+test "with --changes, two answers with the same first train and time are traced apart" {
+  missed = with_changes("bocng0839\r")
+  expect missed.contains("B  Pimlow     07:50      → Oxcombe    08:10")
+  expect trains_marked(missed, "MISSED: has 4 min, needs 7") == "C"
+  expect trains_marked(missed, "never reached") == "G"
+  expect missed.contains("takes A and arrives at 08:31.")
+
+  slow = with_changes("bog0839\r")
+  expect not slow.contains("MISSED") and slow.contains("That works, but it's 12 min slower")
+}
+
+test "with --changes, a printed time is still a slip on delays" {
+  screen = with_changes("a0820\r")
+  expect screen.contains("That arrives at 08:31, not 08:20.") and screen.contains("on delays")
+}
+
+test "with --changes, a train that doesn't stop is blamed unless it's missed first" {
+  skipped = with_changes("btd0827\r")
+  expect skipped.contains("B  Pimlow     07:50      → Thistle Jn 08:04")
+  expect skipped.contains("D doesn't stop at Thistle Jn.")
+    and skipped.contains("on reading the table")
+
+  missed = with_changes("emdog0839\r")
+  expect trains_marked(missed, "MISSED") == "D" and trains_marked(missed, "never reached") == "G"
+  expect missed.contains("Left at Marl Cross") and missed.contains("on changing time")
+  expect not missed.contains("at Oxcombe.") and not missed.contains("NO STOP")
+}
+
+test "with --changes, a key that's refused gives a hint, and changes nothing" {
+  var app = App.new(7, :whole_journey)
+  for (accepted, refused, hint) in [
+    ("", "m", "Type the first train before a station."),
+    ("b", "w", "between the last boarding and the destination."),
+    ("om", "b", "That's the train that's being left."),
+    ("0827", "\r", "Type the letter of the train to change to."),
+    ("f", "x", "No train or station has that letter."),
+  ] {
+    _ = screen_after(edit app, accepted)
+    before = app.entry
+    expect screen_after(edit app, refused).contains(hint) and app.entry == before
+  }
+
+  expect screen_after(edit app, "d\r").contains("Right 1 of 1")
+}
+
+test "without --changes, a station's initial is still just a letter that no train has" {
+  var app = App.new(7)
+  expect screen_after(edit app, "bm").contains("No train has that letter.")
+  expect screen_after(edit app, "0827\r").contains("Right! You said B, 08:27, and nothing")
+}
+
+test "with --changes, the journey is spelled out as it's typed and taken back" {
+  screen = with_changes("bmd08\x7f\x7f\x7f")
+  expect screen.contains("train  B , change at  Marl Cross  to  _ , and you'll arrive at  __:__")
+  expect screen.contains("MTON change") and screen.contains("q quit")
+}
+
+test "four changes fit beside the question and a hint" {
+  var app = App.new(7, :whole_journey)
+  screen = screen_after(edit app, "bmethognd0827w")
+  expect screen.contains("Take train  B , change at  Marl Cross  to  E , at  Thistle Jn  to  H ,")
+  expect screen.contains("at  Oxcombe  to  G , at  Nether Sop  to  D , and you'll arrive at  08:27")
+  expect screen.contains("between the last boarding and the destination.")
+  expect_all_the_facts(screen, app)
+}
