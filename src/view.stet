@@ -100,10 +100,11 @@ fn desk_screen(app: App) {
   question = app.drill.question
   highlights = app.drill.marked.map(marked => verdict_view.highlights(question, marked)) else Map()
   board_view.show_timetable(app.drill.shift, question.trip, highlights)
+  var has_more = false
   ui.column(height: :fill, padding: (1, 0), () => {
     if app.drill.marked is some(marked) {
-      // Only a wrong answer with several changes is long enough to need scrolling.
-      ui.scroll("verdict", () => verdict_view.show(question, marked))
+      // Only an answer with several changes is long enough to need scrolling.
+      has_more = scrolling("verdict", () => verdict_view.show(question, marked))
     } else {
       ui.column(height: :fixed(max_notices + 1), () => board_view.show_notices(app.drill.shift))
       traveler(app)
@@ -111,14 +112,32 @@ fn desk_screen(app: App) {
     }
   })
 
-  bottom_line(app, "{key_hints(app)}   ? help")
+  bottom_line(app, "{key_hints(app)}   ? help", has_more)
 }
 
-fn bottom_line(app: App, hints: Str) {
+// Draws something that scrolls, and returns whether it has more than fits.
+fn scrolling(name: Str, content: fn()) -> Bool {
+  var has_more = false
+  ui.component(name, () => ui.with_size((_, room) => {
+    ui.scroll(name, () => ui.with_size(height: :fit, (_, rows) => {
+      has_more = rows > room
+      content()
+    }))
+  }))
+
+  has_more
+}
+
+fn bottom_line(app: App, hints: Str, has_more: Bool = false) {
   if app.is_asking_to_quit {
     ui.label(" Press q again to quit.", style: Style { bold: true })
   } else {
-    ui.label(" {hints}   q quit", style: muted)
+    scroll_hint = Run {
+      text: if has_more { " Up/Down scroll  " } else { "" },
+      style: Style { bold: true },
+    }
+
+    ui.styled_text([scroll_hint, Run { text: " {hints}   q quit", style: muted }], wraps: false)
   }
 }
 

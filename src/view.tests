@@ -1,7 +1,8 @@
 // A Session runs the view with no terminal.
 import ./journey { Leg }
+import ./plan { Change }
 import ./question { Answer, Question }
-import ./samples { right_answer }
+import ./samples { all_changes, right_answer }
 import ./timetable { station_count }
 import ./tracing { Miss, trace_answer }
 
@@ -451,4 +452,157 @@ test "four changes fit beside the question and a hint" {
   expect screen.contains("at  Oxcombe  to  G , at  Nether Sop  to  D , and you'll arrive at  08:27")
   expect screen.contains("between the last boarding and the destination.")
   expect_all_the_facts(screen, app)
+}
+
+const down = "\x1b[B"
+
+fn offers_to_scroll(screen: Str) -> Bool { screen.lines()[23].contains("Up/Down scroll") }
+
+// The rows below the timetable, without the scroll bar's column.
+fn verdict_rows(screen: Str) -> List<Text> {
+  screen.lines()[12..23]
+    .map(row => "{row.char_list().first_items(78).map(c => "{c}").join("").trim()}")
+}
+
+// Gives an answer, and reads all of its verdict with the Down key. Expects the bottom line to name
+// that key exactly when it's needed.
+fn read_verdict(edit session: ui.Session, edit app: App, keys: Str) -> Text {
+  var screen = press(edit session, edit app, keys), rows = verdict_rows(screen)
+  loop {
+    next = press(edit session, edit app, down)
+    if verdict_rows(next) == verdict_rows(screen) { break }
+    expect offers_to_scroll(screen)
+    rows.push(verdict_rows(next)[10])
+    screen = next
+  }
+
+  expect offers_to_scroll(screen) == (rows.size > 11)
+  rows.join("\n")
+}
+
+test "all of the verdict on four changes can be read" {
+  var session = ui.Session.new((80, 24)), app = App.new(7, :whole_journey)
+  expect read_verdict(edit session, edit app, "bmethognd0827\r") == """
+    Not quite. You said B, change at Marl Cross to E, at Thistle Jn to H,
+    at Oxcombe to G, at Nether Sop to D, 08:27.
+    A right answer is B, change at Marl Cross to D, 08:27.
+    More questions on changing time next. A change needs the full minutes.
+    Your way
+    B  Pimlow     07:50      → Marl Cross 07:56      ready at 07:50
+    E  Marl Cross 08:01      → Thistle Jn 08:12      MISSED: has 5 min, needs 7
+    H  Thistle Jn 08:30      → Oxcombe    08:36      never reached
+    G  Oxcombe    08:22      → Nether Sop 08:30      never reached
+    D  Nether Sop 08:20      → Wend Quay  08:27      never reached
+    Left at Marl Cross, the traveler takes D and arrives at 08:27.
+    The fastest way
+    B  Pimlow     07:50      → Marl Cross 07:56      ready at 07:50
+    D  Marl Cross 08:04      → Wend Quay  08:27      has 8 min, needs 7
+    """
+
+  // The next verdict starts from its top, even if she types too fast to see the question.
+  expect press(edit session, edit app, "\rambtcod0000\r").contains("Not quite. You said A,")
+}
+
+// Its journey is one of all those that can be typed.
+type WholeGuess { train: u8, change_count: u8, journey: u16, minutes_late: Int where 0 <= it <= 1 }
+type WholeGuesses = List<WholeGuess> where it.size <= 6
+
+fn keys_for(asked: Question, given: Answer) -> Text {
+  changes = (given.changes else []).map(
+    change => "{asked.timetable.name(change.station)[..1]}{letter(change.train)}"
+  )
+  "{letter(given.train)}{changes.join("")}{given.time}"
+}
+
+// Such as "B, change at Marl Cross to D,".
+fn in_words(asked: Question, first: Size, changes: [Change], verb: Str = "change") -> Text {
+  places =
+    changes.map(change => " at {asked.timetable.name(change.station)} to {letter(change.train)},")
+  if changes.is_empty() { "{letter(first)}," } else { "{letter(first)}, {verb}{places.join("")}" }
+}
+
+fn legs_in_words(asked: Question, legs: [Leg], verb: Str = "change") -> Text {
+  in_words(
+    asked,
+    legs[0].train,
+    legs[1..].map(leg => Change { station: leg.from, train: leg.train }),
+    verb,
+  )
+}
+
+// Expects the verdict to show the trace that the claims are about, and the fastest way in full.
+fn expect_the_whole_trace(verdict: Str, asked: Question, given: Answer) {
+  (prose, best) = (verdict.replace("\n", " "), asked.best.legs)
+  if asked.accept(given) is some(hers) {
+    expect_legs(rows_below(verdict, "sooner.")[1..], asked, hers.legs, none)
+    expect verdict.contains("A simpler way") == (best.size < hers.legs.size)
+    return
+  }
+
+  expect prose.contains(
+    "A right answer is {legs_in_words(asked, best)} {right_answer(asked).time}."
+  )
+  rows = rows_below(verdict, "Your way")
+  traced = trace_answer(asked, given)
+  is_the_best = traced is :attempted(attempt) and attempt.route.legs == best
+  if not is_the_best {
+    expect_legs(rows_below(verdict, "The fastest way"), asked, best, none)
+  }
+
+  if traced is :attempted(attempt) { return expect_legs(rows, asked, attempt.route.legs, none) }
+
+  :broke_down(found) = traced else panic("it was guessed")
+  expect_legs(rows, asked, found.ridden, none)
+  expect trains_marked(verdict, "never reached")
+    == found.unreached.map(stage => "{letter(stage.train)}").join("")
+  blamed = letter(found.failed.train)
+  expect trains_marked(verdict, "MISSED") == if found.snag is :missed(_) { "{blamed}" } else { "" }
+  ending = match found.snag {
+    :no_stop(station) => "{blamed} doesn't stop at {asked.timetable.name(station)}."
+    :missed(missed) => if missed.recovery is some(rest) {
+      way = if rest.legs.size == 1 {
+        "{letter(rest.legs[0].train)}"
+      } else {
+        legs_in_words(asked, rest.legs, "changes")
+      }
+
+      "takes {way} and arrives at {clock_time(rest.arrival())}."
+    } else {
+      "stranded at {asked.timetable.name(found.failed.from)}."
+    }
+  }
+
+  expect prose.contains(ending)
+}
+
+test "any whole journey can be read before Enter, and all of its verdict after" (
+  seed: u64,
+  guesses: WholeGuesses,
+) {
+  var session = ui.Session.new((80, 24)), app = App.new(seed, :whole_journey)
+  for guess in guesses {
+    asked = app.drill.question
+    train = Int(guess.train % 8)
+    count = guess.change_count % (asked.trip.to - asked.trip.from)
+    choices =
+      all_changes(8, train, asked.trip.from, asked.trip.to).filter(list => list.size == count)
+    changes = choices[guess.journey % choices.size]
+    given = Answer { train, changes, time: clock_time(asked.best.arrival() + guess.minutes_late) }
+
+    typing = press(edit session, edit app, keys_for(asked, given))
+    expect_all_the_facts(typing, app)
+    said = in_words(asked, train, changes)
+    expect typing.words()
+      .list()
+      .join(" ")
+      .replace(" ,", ",")
+      .contains("Take train {said} and you'll arrive at {given.time}")
+    expect not offers_to_scroll(typing)
+
+    verdict = read_verdict(edit session, edit app, "\r")
+    expect verdict.replace("\n", " ").contains("You said {said} {given.time}")
+      and not verdict.contains("…")
+    expect_the_whole_trace(verdict, asked, given)
+    _ = press(edit session, edit app, "\r")
+  }
 }
