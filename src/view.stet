@@ -53,6 +53,9 @@ fn handle_keys(edit app: App) {
   ui.intercept_keys(event => {
     pressed = plain_key(event) else return false
     match pressed {
+      // Only the help on the whole journey is long enough to scroll. Any other key closes it.
+      :up | :down | :page_up | :page_down | :home | :end if app.drill.mode is :whole_journey =>
+        return false
       _ if app.is_help_open => app.is_help_open = false
       :char('?') => app.is_help_open = true
       :char(key) => app.type_char(key)
@@ -76,9 +79,21 @@ fn plain_key(event: tui.Event) -> tui.Key? {
   }
 }
 
-const help = """
+const first_train_help = """
   You're at the information desk at Pimlow. Tell each traveler which train to take first, and the earliest time that they can arrive. Type the train's letter, then the time, then Enter. For train C and 08:25, that's c0825.
+  """
 
+const whole_journey_help = """
+  You're at the information desk at Pimlow. With --changes, you tell each traveler the whole journey, and the earliest time that they can arrive.
+
+  Type the first train's letter, then a station's initial and a train for each change, then the time, then Enter. So bmd0827 means: take B, change at Marl Cross to D, arrive at 08:27.
+
+  Another train or station replaces the one that ends the journey. Backspace undoes the time, and then the journey from its end.
+
+  Every train has to stop where you say, and every change has to work. A needless change is still right.
+  """
+
+const general_help = """
   Read each train down its column. It arrives and leaves in the same minute, and can be boarded in that minute.
 
   A time with a * is running late. Add the minutes at the foot of its column.
@@ -91,8 +106,17 @@ const help = """
   """
 
 fn help_screen(app: App) {
-  ui.panel("How it works", height: :fill, padding: (2, 1), () => ui.text(help))
-  bottom_line(app, "Enter back to the desk")
+  answering = match app.drill.mode {
+    :first_train => first_train_help
+    :whole_journey => whole_journey_help
+  }
+
+  var has_more = false
+  ui.panel("How it works", height: :fill, padding: (2, 1), () => {
+    has_more = scrolling("help", () => ui.text("{answering}\n\n{general_help}"))
+  })
+
+  bottom_line(app, "Enter back to the desk", has_more)
 }
 
 fn desk_screen(app: App) {
@@ -128,7 +152,7 @@ fn scrolling(name: Str, content: fn()) -> Bool {
   has_more
 }
 
-fn bottom_line(app: App, hints: Str, has_more: Bool = false) {
+fn bottom_line(app: App, hints: Str, has_more: Bool) {
   if app.is_asking_to_quit {
     ui.label(" Press q again to quit.", style: Style { bold: true })
   } else {

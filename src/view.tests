@@ -606,3 +606,20 @@ test "any whole journey can be read before Enter, and all of its verdict after" 
     _ = press(edit session, edit app, "\r")
   }
 }
+
+test "the help with --changes explains it, and scrolls" {
+  var session = ui.Session.new((80, 24)), app = App.new(7, :whole_journey)
+  before = press(edit session, edit app, each("bm", "bmethognd0827\r"))
+  top = press(edit session, edit app, "?")
+  expect top.contains("With --changes") and top.contains("bmd0827") and offers_to_scroll(top)
+  expect press(edit session, edit app, down.repeat(12)).contains("two of them are right.")
+  expect press(edit session, edit app, "\x1b[A".repeat(12)) == top
+  expect press(edit session, edit app, "d") == before
+  expect (press(edit session, edit app, down) != before) == offers_to_scroll(before)
+}
+
+test "the help without --changes doesn't scroll, so an arrow closes it" {
+  var app = App.new(7)
+  expect not offers_to_scroll(screen_after(edit app, "?"))
+  expect not screen_after(edit app, down).contains("How it works")
+}
