@@ -60,7 +60,7 @@ pub fn Drill.new(seed: u64, mode: Mode = :first_train) -> Drill {
   claim result.marked is none and result.owed.is_empty()
 
   var rng = random.new(seed)
-  (shift, question) = open_shift(edit rng, :with_goats, :delay)
+  (shift, question) = open_shift(edit rng, mode, :with_goats, :delay)
   Drill { rng, mode, shift, question }
 }
 
@@ -125,7 +125,7 @@ pub fn Drill.call_next(edit self) {
     return
   }
 
-  (opened, question) = open_shift(edit @rng, opening_after(@shift.period, wanted), wanted)
+  (opened, question) = open_shift(edit @rng, @mode, opening_after(@shift.period, wanted), wanted)
   (@shift, @question, @practicing, @marked) = (opened, question, wanted, none)
 }
 
@@ -138,26 +138,33 @@ fn opening_after(period: Period, wanted: Slip?) -> Opening {
 // Returns a new shift and its first question, which invites `wanted`.
 fn open_shift(
   edit rng: Rng,
+  mode: Mode,
   opening: Opening,
   wanted: Slip?,
   tries: Size = shifts_to_try,
 ) -> (Shift, Question) {
-  if search(edit rng, opening, wanted, tries) is some(found) { return found }
+  if search(edit rng, mode, opening, wanted, tries) is some(found) { return found }
 
   var reserve = random.new(reserve_seed)
-  search(edit reserve, opening, wanted, shifts_to_try)
+  search(edit reserve, mode, opening, wanted, shifts_to_try)
     else panic("the reserve seed finds a question")
 }
 
-fn search(edit rng: Rng, opening: Opening, wanted: Slip?, tries: Size) -> (Shift, Question)? {
+fn search(
+  edit rng: Rng,
+  mode: Mode,
+  opening: Opening,
+  wanted: Slip?,
+  tries: Size,
+) -> (Shift, Question)? {
   claim if result is some((shift, question)) {
     question.timetable == shift.timetable and if wanted is some(slip) { matters_in(question, slip) }
   }
 
   for _ in 0..tries {
     var shift = match opening {
-      :with_goats => Shift.first(edit rng)
-      :during(period) => Shift.open(edit rng, period)
+      :with_goats => Shift.first(edit rng, mode)
+      :during(period) => Shift.open(edit rng, mode, period)
     }
 
     question = shift.next_question(edit rng, wanted) else continue

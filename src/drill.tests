@@ -5,27 +5,27 @@ import ./slip { invites }
 import ./timetable { Timetable }
 
 fn Drill.answer_correctly(edit self) {
-  @submit(right_answer(@question))
+  @submit(right_answer(@question, @mode))
   @call_next()
 }
 
 // Answers this question, and calls the next as if she had just made this slip.
 fn Drill.practice(edit self, slip: Slip) {
-  @submit(right_answer(@question))
+  @submit(right_answer(@question, @mode))
   @owed = [slip, slip]
   @call_next()
 }
 
 // No journey arrives at the minute when the traveler sets out.
 fn Drill.answer_wrongly(edit self) -> Slip {
-  @submit(Answer { ..right_answer(@question), time: clock_time(@question.trip.ready) })
+  @submit(Answer { ..right_answer(@question, @mode), time: clock_time(@question.trip.ready) })
   slip = @slips[@slips.size - 1]
   @call_next()
   slip
 }
 
 test "a slip is practiced until two questions about it are answered correctly" (seed: u64) {
-  var drill = Drill.new(seed)
+  var drill = Drill.new(seed, each(Mode.all))
   slip = drill.answer_wrongly()
   for _ in 0..2 {
     expect drill.practicing == slip and invites(drill.question, slip)
@@ -49,7 +49,7 @@ test "a newer slip is practiced first, and the older one isn't forgotten" {
 }
 
 test "there's always another question for every slip" (seed: u64, slip: Slip) {
-  var drill = Drill.new(seed)
+  var drill = Drill.new(seed, each(Mode.all))
   for _ in 0..7 {
     drill.practice(slip)
     expect drill.practicing == slip and invites(drill.question, slip)
@@ -59,12 +59,14 @@ test "there's always another question for every slip" (seed: u64, slip: Slip) {
 // The reserve depends on nothing but the opening and the slip, so these two tests try all of it.
 test "when no random shift has the question that's wanted, the reserve has" {
   set_time_limit(120s)
+  mode = each(Mode.all)
   var rng = random.new(1), wants: List<Slip?> = [none]
   for slip in Slip.all { wants.push(slip) }
 
   for period in Period.all {
     for wanted in wants {
-      (shift, question) = open_shift(edit rng, opening_after(period, wanted), wanted, tries: 0)
+      (shift, question) =
+        open_shift(edit rng, mode, opening_after(period, wanted), wanted, tries: 0)
       expect shift.period == if wanted == :midnight { :night } else { period.next }
       if wanted is some(slip) { expect invites(question, slip) }
     }
@@ -73,7 +75,7 @@ test "when no random shift has the question that's wanted, the reserve has" {
 
 test "the reserve has a first question too, with the goats" {
   var rng = random.new(1)
-  (shift, question) = open_shift(edit rng, :with_goats, :delay, tries: 0)
+  (shift, question) = open_shift(edit rng, each(Mode.all), :with_goats, :delay, tries: 0)
   expect shift.notices[0].cause == :mishap(:goats) and invites(question, :delay)
 }
 
@@ -109,6 +111,31 @@ test "the night shift follows the morning" {
   }
 
   expect periods == [:morning, :night, :afternoon]
+}
+
+test "a seed's first traveler and first timetable are the same with --changes" (seed: u64) {
+  (usual, whole) = (Drill.new(seed), Drill.new(seed, :whole_journey))
+  expect whole.question == usual.question
+  expect whole.shift.now == usual.shift.now and whole.shift.notices == usual.shift.notices
+}
+
+// The first timetable seldom has a trip with two changes, so a short drill is the hard case.
+test "with --changes, one traveler in ten needs two changes or more, and one in ten needs none" {
+  set_time_limit(120s)
+  (seeds, travelers) = each((40, 10), (10, 40))
+  var needed = List<Int>()
+  for seed in 0..seeds {
+    var drill = Drill.new(u64(seed), :whole_journey)
+    for _ in 0..travelers {
+      needed.push(drill.question.best.legs.size - 1)
+      drill.answer_correctly()
+    }
+
+    expect drill.right_count == travelers
+  }
+
+  expect needed.count(changes => changes >= 2) * 10 >= needed.size
+  expect needed.count(changes => changes == 0) * 10 >= needed.size
 }
 
 // The slips for which there's just one answer that a trainee who makes them would give.

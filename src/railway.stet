@@ -46,10 +46,30 @@ pub fn invent(edit rng: Rng, opens: Minute) -> Timetable {
   trains.push(line.connection(:local, every_station[junction..], express, rng.between(8, 14)))
   trains.push(line.connection(:express, [rng.between(1, 2), 4, 5], feeder, rng.between(-2, 3)))
   trains.push(line.connection(:local, [1, 3, rng.between(4, 5)], stopper, rng.between(-2, 3)))
+  line.timetable(trains)
+}
 
-  // The columns go in the order that the trains pass the middle of the line.
-  trains.sort_by(train => line.passes(train, 2))
-  Timetable { stops: line.stops, trains }
+// The same, but six of the trains are in two relays of three, so that many trips need two changes.
+pub fn invent_relays(edit rng: Rng, opens: Minute) -> Timetable {
+  line = random_line(edit rng)
+
+  stopper = line.train(:stopper, every_station, opens + rng.between(6, 16))
+  feeder = line.train(:local, every_station[..3], opens + rng.between(10, 22))
+  express = line.train(:express, [0, 2], opens + rng.between(14, 26))
+  last = line.train(:local, every_station, opens + rng.between(36, 42))
+  upper_link = line.connection(:express, [1, 3], feeder, rng.between(-1, 3))
+  lower_link = line.connection(:local, [2, 3, 4], express, rng.between(0, 4))
+
+  var trains: List<Train> = [stopper, feeder, express, last, upper_link, lower_link]
+  trains.push(line.connection(:local, [3, 4, 5], upper_link, rng.between(-1, 3)))
+  trains.push(line.connection(:express, [rng.between(3, 4), 5], lower_link, rng.between(-1, 3)))
+  line.timetable(trains)
+}
+
+// The columns go in the order that the trains pass the middle of the line.
+fn Line.timetable(self, take trains: List<Train>) -> Timetable {
+  trains.sort_by(train => @passes(train, 2))
+  Timetable { stops: @stops, trains }
 }
 
 fn random_line(edit rng: Rng) -> Line {

@@ -4,7 +4,7 @@ test "every train calls at least twice, later each time, and not before the desk
   seed: u32,
 ) {
   var rng = random.new(seed)
-  page = invent(edit rng, 1400)
+  page = each(invent(edit rng, 1400), invent_relays(edit rng, 1400))
   expect page.trains.size == 8
   for train in page.trains {
     times = train.printed.filter_map(time => time)
@@ -15,7 +15,7 @@ test "every train calls at least twice, later each time, and not before the desk
 
 test "a traveler who comes in the first half hour can get anywhere" (seed: u32) {
   var rng = random.new(seed)
-  page = invent(edit rng, 450)
+  page = each(invent(edit rng, 450), invent_relays(edit rng, 450))
   for to in 1..station_count {
     expect fastest(page, Trip { from: 0, ready: 480, to }) is not none
   }

@@ -2,7 +2,7 @@
 import ./clock { Minute, clock_time }
 import ./journey { Trip }
 import ./plan { Change }
-import ./question { Answer, Question }
+import ./question { Answer, Mode, Question }
 import ./timetable { Delay, Service, Station, Stop, Timetable, Train, station_count }
 
 // Reads a time such as 7_42. Hours go on past 23, so 24_06 is six minutes past midnight.
@@ -105,6 +105,11 @@ pub fn all_changes(
   found
 }
 
-pub fn right_answer(question: Question) -> Answer {
-  Answer { train: question.best.legs[0].train, time: clock_time(question.best.arrival()) }
+pub fn right_answer(question: Question, mode: Mode = :first_train) -> Answer {
+  changes = question.best.legs[1..].map(leg => Change { station: leg.from, train: leg.train })
+  Answer {
+    train: question.best.legs[0].train,
+    changes: if mode is :whole_journey { changes } else { none },
+    time: clock_time(question.best.arrival()),
+  }
 }

@@ -3,7 +3,7 @@ import random { Rng }
 import ./clock { Minute }
 import ./delays { Notice, agrees_with, blames_a_later_train, can_strike, has_run_its_course }
 import ./journey { Trip }
-import ./question { Question }
+import ./question { Mode, Question }
 import ./railway
 import ./slip { Slip, invites, matters_in }
 import ./timetable { Station, Timetable, station_count }
@@ -26,7 +26,11 @@ const enough_late_trains = 5
 const mishaps_to_try = 8
 const trips_to_try = 80
 
+// When she gives the whole journey, this is how often we look for a trip that needs two changes.
+const chance_of_hard_trip = 0.6
+
 pub type Shift {
+  mode: Mode,
   pub readonly period: Period,
   pub readonly now: Minute,
   pub readonly timetable: Timetable,
@@ -45,21 +49,31 @@ pub type Shift {
   // No train is left on time that the latest mishap should have held.
   claim has_run_its_course(@notices, @timetable, @now)
 
-pub fn Shift.first(edit rng: Rng) -> Shift {
-  var shift = Shift.on_time(edit rng, :morning)
+// A seed's first timetable is the same in either mode.
+pub fn Shift.first(edit rng: Rng, mode: Mode) -> Shift {
+  var shift = Shift.on_time(edit rng, mode, :morning, railway.invent)
   shift.report(delays.goats(shift.timetable))
   shift
 }
 
-pub fn Shift.open(edit rng: Rng, period: Period) -> Shift {
-  var shift = Shift.on_time(edit rng, period)
+pub fn Shift.open(edit rng: Rng, mode: Mode, period: Period) -> Shift {
+  var shift = match mode {
+    :first_train => Shift.on_time(edit rng, mode, period, railway.invent)
+    :whole_journey => Shift.on_time(edit rng, mode, period, railway.invent_relays)
+  }
+
   shift.add_mishap(edit rng)
   shift
 }
 
-fn Shift.on_time(edit rng: Rng, period: Period) -> Shift {
+fn Shift.on_time(
+  edit rng: Rng,
+  mode: Mode,
+  period: Period,
+  invent: fn(edit Rng, Minute) -> Timetable,
+) -> Shift {
   now = period.opens + rng.below(25)
-  Shift { period, now, timetable: railway.invent(edit rng, now), notices: [] }
+  Shift { mode, period, now, timetable: invent(edit rng, now), notices: [] }
 }
 
 pub fn Shift.travelers_seen(self) -> Size { @arrivals.size }
@@ -101,10 +115,18 @@ fn Shift.report(edit self, mishap: Notice) {
 }
 
 fn Shift.find_question(edit self, edit rng: Rng, wanted: Slip?) -> Question? {
+  if @mode is :whole_journey and wanted is none and rng.chance(chance_of_hard_trip) {
+    if @try_trips(edit rng, wanted, min_changes: 2) is some(question) { return question }
+  }
+
+  @try_trips(edit rng, wanted, min_changes: 0)
+}
+
+fn Shift.try_trips(edit self, edit rng: Rng, wanted: Slip?, min_changes: Size) -> Question? {
   for _ in 0..trips_to_try {
     question = Question.of(@timetable, random_trip(edit rng, @now)) else continue
     arrival = (question.trip.to, question.best.arrival())
-    if @arrivals.has(arrival) { continue }
+    if @arrivals.has(arrival) or question.best.legs.size - 1 < min_changes { continue }
 
     // It's a drill about connections, so most trips that don't need one are passed over.
     if question.best.legs.size == 1 and rng.chance(0.9) { continue }

@@ -1,6 +1,6 @@
 test "the first shift has the goats" (seed: u32) {
   var rng = random.new(seed)
-  shift = Shift.first(edit rng)
+  shift = Shift.first(edit rng, each(Mode.all))
   held = shift.notices[0]
   expect held.cause == :mishap(:goats) and held.delay.minutes == 11 and shift.period is :morning
   expect shift.timetable.trains[held.train].service is :express
@@ -11,7 +11,7 @@ test "a shift has up to five travelers, none of whom wants to leave in the past"
   period: Period,
 ) {
   var rng = random.new(seed)
-  var shift = Shift.open(edit rng, period), answers = Set<(Station, Minute)>()
+  var shift = Shift.open(edit rng, each(Mode.all), period), answers = Set<(Station, Minute)>()
   while shift.next_question(edit rng, none) is some(question) {
     expect question.timetable == shift.timetable and question.trip.ready > shift.now
     answers.add((question.trip.to, question.best.arrival()))
@@ -24,10 +24,10 @@ test "a shift has up to five travelers, none of whom wants to leave in the past"
 // be slow, and would keep falling back on the same question.
 test "half of night shifts have a question for each slip, or two in five for a tight connection" {
   set_time_limit(120s)
-  slip = each(Slip.all)
+  (slip, mode) = (each(Slip.all), each(Mode.all))
   var rng = random.new(1), found = 0
   for _ in 0..200 {
-    var shift = Shift.open(edit rng, :night)
+    var shift = Shift.open(edit rng, mode, :night)
     if shift.next_question(edit rng, slip) is not none { found += 1 }
   }
 

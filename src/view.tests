@@ -1,7 +1,7 @@
 // A Session runs the view with no terminal.
 import ./journey { Leg }
 import ./plan { Change }
-import ./question { Answer, Question }
+import ./question { Answer, Mode, Question }
 import ./samples { all_changes, right_answer }
 import ./timetable { station_count }
 import ./tracing { Miss, trace_answer }
@@ -111,12 +111,11 @@ fn expect_the_notices(screen: Str, app: App) {
 }
 
 fn right_keys(app: App) -> Text {
-  right = right_answer(app.drill.question)
-  "{letter(right.train)}{right.time}\r"
+  keys_for(app.drill.question, right_answer(app.drill.question, app.drill.mode)) + "\r"
 }
 
 test "through three shifts, the screen has all that's needed for each question" (seed: u64) {
-  var app = App.new(seed), screen = screen_after(edit app, "")
+  var app = App.new(seed, each(Mode.all)), screen = screen_after(edit app, "")
   for _ in 0..11 {
     expect_all_the_facts(screen, app)
     screen = screen_after(edit app, right_keys(app) + "\r")
@@ -580,6 +579,10 @@ test "any whole journey can be read before Enter, and all of its verdict after" 
   guesses: WholeGuesses,
 ) {
   var session = ui.Session.new((80, 24)), app = App.new(seed, :whole_journey)
+
+  // Start near the end of the first shift, so as to meet both sorts of timetable.
+  for _ in 0..4 { _ = press(edit session, edit app, right_keys(app) + "\r") }
+
   for guess in guesses {
     asked = app.drill.question
     train = Int(guess.train % 8)
