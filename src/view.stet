@@ -106,14 +106,12 @@ const general_help = """
   """
 
 fn help_screen(app: App) {
-  answering = match app.drill.mode {
-    :first_train => first_train_help
-    :whole_journey => whole_journey_help
-  }
-
   var has_more = false
-  ui.panel("How it works", height: :fill, padding: (2, 1), () => {
-    has_more = scrolling("help", () => ui.text("{answering}\n\n{general_help}"))
+  ui.panel("How it works", height: :fill, padding: (2, 1), () => match app.drill.mode {
+    :first_train => ui.text("{first_train_help}\n\n{general_help}")
+    :whole_journey => {
+      has_more = scrolling("help", () => ui.text("{whole_journey_help}\n\n{general_help}"))
+    }
   })
 
   bottom_line(app, "Enter back to the desk", has_more)

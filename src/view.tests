@@ -45,6 +45,15 @@ test "--seed 7 opens with B on time, and traces the README's wrong answer as sho
   for line in shown.lines() { expect screen.contains(line) }
 }
 
+test "without --changes, --seed 7 keeps its travelers through three shifts" {
+  var app = App.new(7)
+  for keys in "b0827 a0831 b0820 a0836 h0853 a0013 b0025 b0017 b0001 a0013 b1630 b1633".words() {
+    _ = screen_after(edit app, "{keys}\r\r")
+  }
+
+  expect app.drill.right_count == 12
+}
+
 test "a window that's too small says so, and shows no half timetable" {
   var app = App.new(1)
   screen = screen_after(edit app, "", each((79, 24), (80, 23)))
