@@ -83,6 +83,7 @@ pub fn App.enter(edit self) {
     return
   }
 
+  // allow(slow-guard): an answer has five trains at most
   @drill.submit(answer)
 }
 

@@ -229,9 +229,13 @@ test "of two trains that are stuck at one station, one that's printed to pass th
     == [late(1, 13, 2, :stuck_behind(0)), late(2, 10, 2, :stuck_behind(0))]
 }
 
+fn invented(edit rng: Rng, opens: Minute, has_relays: Bool) -> Timetable {
+  if has_relays { railway.invent_relays(edit rng, opens) } else { railway.invent(edit rng, opens) }
+}
+
 test "a mishap changes only what its notices say, and never the past" (seed: u32) {
   var rng = random.new(seed)
-  var page = railway.invent(edit rng, 450)
+  var page = invented(edit rng, 450, has_relays: each(false, true))
   for now in 450..600 by 15 {
     mishap = random_mishap(edit rng, page, now) else continue
     var expected = copy page
@@ -259,9 +263,9 @@ test "no train is left catching up with a late one, unless the mishap has delaye
   seed: u32,
 ) {
   var rng = random.new(seed)
-  opens = at(each(7_30, 23_30))
+  (opens, has_relays) = (at(each(7_30, 23_30)), each(false, true))
   for now in opens..opens + 60 by 3 {
-    var page = railway.invent(edit rng, opens)
+    var page = invented(edit rng, opens, has_relays)
     notices = spread(edit page, random_mishap(edit rng, page, now) else continue, now)
     expect notices.size <= 3
     if notices.size == 3 { continue }
@@ -281,9 +285,9 @@ test "of two trains that a mishap holds at one station, the one behind is two mi
   seed: u32,
 ) {
   var rng = random.new(seed)
-  opens = at(each(7_30, 23_30))
+  (opens, has_relays) = (at(each(7_30, 23_30)), each(false, true))
   for _ in 0..100 {
-    var page = railway.invent(edit rng, opens)
+    var page = invented(edit rng, opens, has_relays)
     notices = spread(edit page, random_mishap(edit rng, page, opens) else continue, opens)
     for held in notices[1..] {
       (train, station) = (page.trains[held.train], held.delay.from)

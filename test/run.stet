@@ -3,7 +3,6 @@
 // Keep this to starting, a key or two and quitting. Test whole screens with a ui.Session.
 import exec
 import net
-import settings
 import tasks
 import extra/tui
 
@@ -15,8 +14,8 @@ fn wait_for(terminal: net.Conn, edit screen: tui.Pane, text: Str) {
   }
 }
 
-fn main() {
-  program = settings.program("PROGRAM") else panic("PROGRAM isn't set")
+// Each step has some keys, and the text to wait for after them. The last step quits.
+fn play(program: exec.Command, steps: [(Str, Str)]) {
   options = exec.Start {
     input: :terminal,
     output: :terminal,
@@ -29,18 +28,31 @@ fn main() {
   terminal = Exec.stream(child, :input) else panic("it has no terminal")
   var screen = tui.Pane.new(80, 24, 0)
   wait_for(terminal, edit screen, "goats on the line")
-  terminal.add("a1200".bytes)
-  wait_for(terminal, edit screen, "arrive at  12:00")
-  terminal.add("\r".bytes)
-  wait_for(terminal, edit screen, "Not quite. You said A, 12:00.")
-  terminal.add("\r".bytes)
-  wait_for(terminal, edit screen, "Practice on")
-  terminal.add("q".bytes)
-  wait_for(terminal, edit screen, "Press q again to quit.")
-  terminal.add("q".bytes)
-  wait_for(terminal, edit screen, "You sent 0 of 1 traveler")
+  for (keys, text) in steps {
+    terminal.add(keys.bytes)
+    wait_for(terminal, edit screen, text)
+  }
 
   // Read to the end, since it can't end while the terminal's buffer is full.
   while tasks.limit_waits(10s, () => terminal.next()) is not none {}
   if not exec.wait_for_end(child) is :exited(0) { panic("it didn't end cleanly") }
+}
+
+fn main() {
+  program = Env.get("PROGRAM") else panic("PROGRAM isn't set")
+  play("{program}", [
+    ("a1200", "arrive at  12:00"),
+    ("\r", "Not quite. You said A, 12:00."),
+    ("\r", "Practice on"),
+    ("q", "Press q again to quit."),
+    ("q", "You sent 0 of 1 traveler"),
+  ])
+
+  // The longest answer that there is.
+  play("{program} --seed 7 --changes", [
+    ("bmethognd0827", "Nether Sop  to  D , and you'll arrive at  08:27"),
+    ("\r", "Up/Down scroll"),
+    ("\x1b[B\x1b[B\x1b[B", "has 8 min, needs 7"),
+    ("qq", "1 slip on changing time"),
+  ])
 }
