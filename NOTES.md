@@ -51,6 +51,9 @@
   printed time with no delay added. Where the time fits both a late train as printed and a train that
   leaves before the traveler's is in, the journey that's nearer to working is shown. If none fits, it
   follows the best journey on the typed train.
+- With `--changes`, over many seeds of right answers, at least one traveler in ten needs two changes
+  or more, and at least one in ten needs none. Practice questions aren't chosen for their changes.
+- With `--changes`, Up, Down, Page Up, Page Down, Home and End scroll the help, and don't close it.
 - The newest slip is practiced first. Making it again puts what's owed for it back to two.
 - If two trains leave together, the next train is the one further left on the page.
 - Backspace undoes the last key that changed the time, and then the journey from its end, one train

@@ -7,6 +7,7 @@ to take first, and the earliest time that they can arrive.
     stet build
     tmp/main             # needs a window of at least 80 by 24
     tmp/main --seed 7    # the same number and the same answers give the same drill
+    tmp/main --changes   # give the whole journey, with its changes
 
 Type the train's letter, the time and Enter: `b0827` answers the first traveler of `--seed 7`.
 Backspace corrects, and `?` explains the timetable. `q` twice in a row quits and prints your score.
@@ -40,6 +41,24 @@ got two of them right. A question is of that sort if the slip matters in it:
 | Midnight | she's ready on one day, and arrives on another |
 | Reading the table | the next train doesn't stop where she's going |
 
+## Giving the whole journey
+With `--changes`, type the first train, then a station's initial and a train for each change, and the
+time. `bmd0827` means "take B, change at Marl Cross to D, arrive at 08:27", and answers the first
+traveler of `--seed 7 --changes`. Either case will do, and the screen spells it out as you type.
+Another train or station replaces the one that ends the journey. Backspace undoes the time, and then
+the journey from its end.
+
+You're right if the journey that you typed works, arrives at the earliest possible time, and you give
+that time. A needless change is still right, and you're shown a simpler way. Otherwise your own
+journey is traced, and the first thing that goes wrong is blamed: a train doesn't stop where the
+traveler boards, can't be caught, or doesn't stop where she gets off. A train that doesn't stop is a
+slip on reading the table. After a miss, the advice gives the whole way on. If a verdict or the help
+has more than fits, the bottom line says that Up and Down scroll it.
+
+A seed's first traveler and first timetable are the same as without the option. Later timetables have
+more short runs, so harder travelers start with the second shift. Over the first 40 travelers of 500
+seeds, all answered rightly, 26% needed two changes and 22% needed none.
+
 ## Which train is in front
 **A train that is printed to call at a station before a late train is never stuck behind it there.**
 That goes by the printed times, with no delay added, on either side of midnight. If both are stuck
@@ -60,20 +79,27 @@ the station, with delays added:
 - A train that's held for passengers is late for those who get off there too, since it arrives and
   leaves in the same minute.
 - Where two slips could give the same answer, one is named, and it's a guess. You practice that one.
-- Where two journeys fit your answer, one is traced, and it's a guess. If your time is a late train's
-  printed time, and also when a change that's too short would arrive, you're shown the missed change,
-  though you may not have meant that journey.
+- Without `--changes`, where two journeys fit your answer, one is traced, and it's a guess. If your
+  time is a late train's printed time, and also when a change that's too short would arrive, you're
+  shown the missed change, though you may not have meant that journey.
 
 ## What's proved
 For any timetable and any delays:
 - An answer is marked right exactly when its train starts a journey that arrives at the earliest
-  possible time, and its time is what a clock shows then, on either side of midnight.
+  possible time, and its time is what a clock shows then, on either side of midnight. With
+  `--changes`, that journey also has to make just the changes that the answer gives.
 - Such a journey has the full changing time at every change, with the delays added. Exactly enough
   counts.
 - Every traveler who is asked about can get there, and no journey beats the one that's kept as the
-  fastest.
+  fastest, or arrives as soon with fewer changes.
 
-Of the trace after a wrong answer:
+Of the trace after a wrong answer, with `--changes`:
+- It follows your trains and your stations, and finds a fault exactly when that journey doesn't work.
+- The fault is real, and it's the first in travel order.
+- The advice after a miss is the earliest journey from that platform, once the traveler has changed.
+  She's said to be stranded only if there's none.
+
+Of the trace without it:
 - It's a chain of real trains from yours to the destination. You're told that your train doesn't stop
   where the traveler is, or leads nowhere, exactly when that's so.
 - The miss is the first train in it that can't be caught, and there's none if all can be.
@@ -125,3 +151,7 @@ screen. In generated play, tests read the times, the notices, the traced journey
 off the screen, and compare them with what's proved. Another test compares the marking with a
 minute-by-minute model, and two more act as a trainee who keeps making one slip. One hits `q` before
 every key of a generated drill, and checks that nothing is lost.
+
+With `--changes`, so are typing the journey, scrolling, the share of harder travelers, and that a
+seed starts as it does without the option. One test types every journey that eight trains allow, and
+another marks every journey on crowded timetables around midnight against a minute-by-minute model.
