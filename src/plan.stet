@@ -44,7 +44,7 @@ pub fn covers(timetable: Timetable, trip: Trip, plan: [Stage]) -> Bool {
   plan.size > 0
     and plan[0].from == trip.from
     and plan[plan.size - 1].to == trip.to
-    and (plan.all(stage => stage.train < timetable.trains.size and stage.from < stage.to))
+    and plan.all(stage => stage.train < timetable.trains.size and stage.from < stage.to)
     and (every i in 1..plan.size { plan[i - 1].to == plan[i].from })
 }
 

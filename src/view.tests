@@ -239,8 +239,10 @@ test "a key that's pressed while the window is too small still comes between two
 // Anything but a q that she might type, whether or not the drill has a use for it.
 table Stroke | bytes: Str {
   train      | "a"
+  station    | "t"
   digit      | "1"
   answer     | "b0827\r"
+  journey    | "bmethognd0827\r"
   enter      | "\r"
   space      | " "
   backspace  | "\x7f"
@@ -268,7 +270,7 @@ test "a single q, before any other key on any screen, only asks and then loses n
   seed: u64,
   strokes: Strokes,
 ) {
-  var careful = ui.Session.new((80, 24)), careful_app = App.new(seed)
+  var careful = ui.Session.new((80, 24)), careful_app = App.new(seed, each(Mode.all))
   var clumsy = ui.Session.new((80, 24)), clumsy_app = copy careful_app
   var screen = press(edit careful, edit careful_app, "")
   stray = each("q", "Q")
