@@ -1,12 +1,7 @@
 # Notes
 
 ## Open questions about the spec
-- With `--changes`, which slip is it if she misses a train and also gives her last train's printed
-  time, without its delay? The ticket says to blame the first thing that goes wrong, and to name slips
-  as today. For now the trace blames the miss, and the practice is on delays, as without the option.
-- Should a verdict that's too long name the keys that scroll it without `--changes` too? The ticket
-  says "whenever", and also that every seed plays as today. For now it does, and that bottom line is
-  all that differs.
+None.
 
 ## Rules that must always hold
 1. Without `--changes`, if my train starts any journey that arrives at the earliest possible time,
@@ -30,12 +25,20 @@
     first thing in it that goes wrong.
 12. With `--changes`, I can type every journey that works, and can read all of my answer and its
     verdict.
+13. A traveler with heavy luggage needs exactly 3 minutes more at every change, and nobody else does.
+    For her, that's the full changing time in the rules above.
+14. Without `--luggage`, every seed plays exactly as it did before there was that option.
 
 ## Other rules
 - Without `--changes`, the train to take is the first train. The changes are worked out from it and
   from the typed time.
 - Each station has one changing time. Staying aboard needs none, and nor does boarding the first
   train.
+- With `--luggage`, the first, third, fifth traveler and so on have heavy luggage. The count runs on
+  across shifts, and takes in practice questions and wrong answers.
+- The Change column and the trains that wait go by the station's own minutes, whoever is asking.
+- Every verdict for a traveler with luggage says once that "needs" includes her 3 minutes, even if it
+  shows no change. The advice after a miss allows for them too.
 - Every train on a timetable runs the same way, so no journey doubles back.
 - A train arrives and leaves in the same minute, and can be boarded in that minute.
 - A train has one delay at most, from one station to the end of its run. A new delay never changes
@@ -54,6 +57,9 @@
 - With `--changes`, over many seeds of right answers, at least one traveler in ten needs two changes
   or more, and at least one in ten needs none. Practice questions aren't chosen for their changes.
 - With `--changes`, Up, Down, Page Up, Page Down, Home and End scroll the help, and don't close it.
+- A verdict that has more than fits names the keys that scroll it, with any options or none.
+- A miss that comes with the last train's printed time is practiced as delays. The trace still blames
+  the miss.
 - The newest slip is practiced first. Making it again puts what's owed for it back to two.
 - If two trains leave together, the next train is the one further left on the page.
 - Backspace undoes the last key that changed the time, and then the journey from its end, one train
