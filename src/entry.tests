@@ -62,7 +62,7 @@ test "an answer needs a train, and a time that exists" {
   expect typed("0760").answer() fails Problem.no_such_minute
 }
 
-const down_the_line = Trip { from: 0, ready: 0, to: 5 }
+const down_the_line = Trip { from: 0, ready: 0, to: 5, has_luggage: false }
 
 // Trains are capitals, stations are their initials in lower case, and < is Backspace.
 fn journey_typed(keys: Str, trip: Trip = down_the_line) -> Entry {
@@ -100,6 +100,7 @@ test "a change is to another train, strictly between the last boarding and the d
     from: 1,
     ready: 0,
     to: 3,
+    has_luggage: false,
   }) fails Problem.off_the_way
 
   expect journey_typed(each("BmB", "BmDB", "BmDtD", "BmDtED")) fails Problem.same_train

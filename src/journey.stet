@@ -2,8 +2,11 @@
 import ./clock { Minute }
 import ./timetable { Station, Timetable, TrainId, calls_at, station_count }
 
+// Heavy luggage adds this to every change.
+pub const luggage_minutes = 3
+
 // What a traveler wants. She can board any train that leaves at `ready` or later.
-pub data Trip { from: Station, ready: Minute, to: Station }
+pub data Trip { from: Station, ready: Minute, to: Station, has_luggage: Bool }
 
 // A ride on one train, with the times at which it really runs.
 pub data Leg { train: TrainId, from: Station, departs: Minute, to: Station, arrives: Minute }
@@ -21,10 +24,16 @@ pub spec fn is_ride(timetable: Timetable, leg: Leg) -> Bool {
     and calls_at(timetable.trains[leg.train], leg.to, leg.arrives)
 }
 
+// A traveler with luggage needs exactly 3 minutes more at every change, and nobody else does.
+pub spec fn full_changing_time(timetable: Timetable, trip: Trip, station: Station) -> Int {
+  posted = timetable.stops[station].minutes_to_change
+  if trip.has_luggage { posted + 3 } else { posted }
+}
+
 // A connection counts only if the full changing time is available.
-pub spec fn connects(timetable: Timetable, before: Leg, after: Leg) -> Bool {
+pub spec fn connects(timetable: Timetable, trip: Trip, before: Leg, after: Leg) -> Bool {
   before.to == after.from
-    and after.departs - before.arrives >= timetable.stops[before.to].minutes_to_change
+    and after.departs - before.arrives >= full_changing_time(timetable, trip, before.to)
 }
 
 // Whether a traveler could really make this trip by these legs.
@@ -34,7 +43,7 @@ pub spec fn is_journey(timetable: Timetable, trip: Trip, legs: [Leg]) -> Bool {
     and legs[0].departs >= trip.ready
     and legs[legs.size - 1].to == trip.to
     and (every leg in legs { is_ride(timetable, leg) })
-    and (every i in 1..legs.size { connects(timetable, legs[i - 1], legs[i]) })
+    and (every i in 1..legs.size { connects(timetable, trip, legs[i - 1], legs[i]) })
 }
 
 pub spec fn is_earliest(timetable: Timetable, trip: Trip, legs: [Leg]) -> Bool {
@@ -78,9 +87,16 @@ pub fn ride(timetable: Timetable, train: TrainId, from: Station, to: Station) ->
   Leg { train, from, departs, to, arrives }
 }
 
+// How long this traveler takes to change platforms at a station.
+pub fn Trip.minutes_to_change(self, timetable: Timetable, station: Station) -> Int {
+  claim result == full_changing_time(timetable, self, station)
+
+  timetable.stops[station].minutes_to_change + (if @has_luggage { luggage_minutes } else { 0 })
+}
+
 // What's left of a trip after this leg, and after changing platforms.
 pub fn Trip.after(self, timetable: Timetable, leg: Leg) -> Trip {
-  Trip { from: leg.to, ready: leg.arrives + timetable.stops[leg.to].minutes_to_change, to: @to }
+  Trip { ..self, from: leg.to, ready: leg.arrives + @minutes_to_change(timetable, leg.to) }
 }
 
 // Returns a journey that arrives first, with the fewest changes, or none if the trip can't be made.

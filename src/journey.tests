@@ -2,8 +2,14 @@ import ./clock { clock_time }
 import ./samples { at, morning, night }
 import ./timetable { letter }
 
-fn plan(page: Timetable, from: Station, ready: Int, to: Station) -> Text {
-  found = fastest(page, Trip { from, ready: at(ready), to }) else return "no way"
+fn plan(
+  page: Timetable,
+  from: Station,
+  ready: Int,
+  to: Station,
+  has_luggage: Bool = false,
+) -> Text {
+  found = fastest(page, Trip { from, ready: at(ready), to, has_luggage }) else return "no way"
   trains = found.legs.map(leg => "{letter(leg.train)}").join("")
   "{trains} {clock_time(found.arrival())}"
 }
@@ -18,6 +24,10 @@ test "a train can be boarded in the minute that it leaves" {
 }
 
 test "staying aboard takes no changing time" { expect plan(morning(), 1, 7_30, 3) == "A 08:20" }
+
+test "luggage adds nothing to boarding the first train, or to staying aboard" {
+  expect plan(morning(), 0, 7_35, 3, has_luggage: true) == "A 08:20"
+}
 
 test "23:59 is before 00:03" { expect plan(night(), 0, 23_30, 4) == "AC 00:22" }
 

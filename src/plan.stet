@@ -1,6 +1,8 @@
 // A journey as the trainee gives it, and what happens to a traveler who follows it.
 import ./clock { Minute }
-import ./journey { Journey, Leg, Trip, connects, fastest, is_best_left, is_journey, is_ride }
+import ./journey {
+  Journey, Leg, Trip, connects, fastest, full_changing_time, is_best_left, is_journey, is_ride,
+}
 import ./timetable { Station, Timetable, TrainId, calls_at }
 
 // Get off at this station, and board this train.
@@ -63,13 +65,13 @@ pub spec fn carries_out(plan: [Stage], legs: [Leg]) -> Bool {
 spec fn works_so_far(timetable: Timetable, trip: Trip, legs: [Leg]) -> Bool {
   (if legs.size > 0 { legs[0].departs >= trip.ready })
     and (every leg in legs { is_ride(timetable, leg) })
-    and (every i in 1..legs.size { connects(timetable, legs[i - 1], legs[i]) })
+    and (every i in 1..legs.size { connects(timetable, trip, legs[i - 1], legs[i]) })
 }
 
 // When the traveler can board another train, after these legs.
 spec fn free_after(timetable: Timetable, trip: Trip, legs: [Leg]) -> Int {
   last = legs.last() else return trip.ready
-  last.arrives + timetable.stops[last.to].minutes_to_change
+  last.arrives + full_changing_time(timetable, trip, last.to)
 }
 
 // Whether the breakdown is of this plan, and blames the first thing in it that goes wrong.
@@ -97,9 +99,9 @@ pub spec fn is_first_snag(
         and missed.departs < ready
         and missed.ready == ready
         and is_best_left(missed.recovery, timetable, Trip {
+          ..trip,
           from: stage.from,
           ready: missed.ready,
-          to: trip.to,
         })
     }
 }

@@ -1,10 +1,10 @@
 import ./clock { clock_time }
-import ./samples { at, changes_in, morning, night }
+import ./samples { a_minute_apart, at, changes_in, morning, night, train }
 import ./timetable { letter }
 
 // Follows a route such as B2E, and says how it ends.
-fn ending(page: Timetable, ready: Int, to: Station, route: Str) -> Text {
-  trip = Trip { from: 0, ready: at(ready), to }
+fn ending(page: Timetable, ready: Int, to: Station, route: Str, has_luggage: Bool = false) -> Text {
+  trip = Trip { from: 0, ready: at(ready), to, has_luggage }
   found = match follow(page, trip, stages(trip, route[0] - 'A', changes_in(route))) {
     :arrived(hers) => return "arrives at {clock_time(hers.arrival())}"
     :broke_down(breakdown) => breakdown
@@ -40,4 +40,15 @@ test "a train has to stop where she boards, then be caught, then stop where she 
 
 test "only the first stage that goes wrong is blamed" {
   expect ending(morning(), 7_30, 5, "B1C2D3E") == "B skips Birch, 3 unreached"
+}
+
+test "luggage counts at a second change too, and in the advice after a miss" {
+  var page = a_minute_apart()
+  page.trains[2].printed[2] = at(24_06)
+  page.trains.push(train(:express, [0, 0, 24_13, 0, 0, 24_22]))
+  page.trains.push(train(:express, [0, 0, 24_14, 0, 0, 24_23]))
+  expect ending(page, 23_40, 5, "A1C2D") == "arrives at 00:22"
+  expect ending(page, 23_40, 5, "A1C2D", has_luggage: true) == "D missed by 1, 00:23, 0 unreached"
+  expect ending(page, 23_40, 5, "A1C2E", has_luggage: true) == "arrives at 00:23"
+  expect ending(page, 23_40, 5, "A1B", has_luggage: true) == "B missed by 1, 00:23, 0 unreached"
 }

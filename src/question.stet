@@ -73,6 +73,14 @@ pub fn Question.accept(self, answer: Answer) -> Journey? {
     }
   }
 
+  // Nor is one who's slowed down by her luggage.
+  claim if result is some(hers) and @trip.has_luggage {
+    every i in 1..hers.legs.size {
+      hers.legs[i - 1].arrives + @timetable.stops[hers.legs[i].from].minutes_to_change + 3
+        <= hers.legs[i].departs
+    }
+  }
+
   hers = try @journey_for(answer)
   is_right = hers.arrival() == @best.arrival() and clock_time(hers.arrival()) == answer.time
   if is_right { hers } else { none }

@@ -1,7 +1,8 @@
 import random
 import ./clock { Minute }
 import ./samples {
-  all_changes, answer, ask, at, morning, night, side_by_side, timetable_of, train, whole_answer,
+  a_minute_apart, all_changes, answer, ask, at, morning, night, side_by_side, timetable_of, train,
+  whole_answer,
 }
 import ./timetable { Delay, Train, station_count }
 
@@ -41,6 +42,13 @@ test "a whole journey is accepted only if its own changes work" {
   expect asked.accept(answer('A', 24_25)) is not none
 }
 
+test "luggage needs exactly 3 minutes more, across midnight too" {
+  has_luggage = each(false, true)
+  asked = ask(a_minute_apart(), 0, 23_40, 5, has_luggage)
+  expect (asked.accept(answer('A', 24_25)) is not none) == has_luggage
+  expect (asked.accept(answer('A', 24_20)) is none) == has_luggage
+}
+
 // A crowded page around midnight, full of ties and of connections that barely work.
 fn crowded_page(seed: u32) -> Timetable {
   var rng = random.new(seed), trains = List<Train>()
@@ -59,6 +67,10 @@ fn crowded_page(seed: u32) -> Timetable {
   timetable_of(trains)
 }
 
+fn minutes_on_foot(page: Timetable, trip: Trip, station: Int) -> Int {
+  page.stops[station].minutes_to_change + (if trip.has_luggage { 3 } else { 0 })
+}
+
 // A model that shares nothing with the planner. It lets the minutes go by, and keeps track of every
 // train and platform that a traveler who starts on `first` could have reached.
 fn first_arrival(page: Timetable, trip: Trip, first: Int) -> Int? {
@@ -75,7 +87,7 @@ fn first_arrival(page: Timetable, trip: Trip, first: Int) -> Int? {
         if printed != minute - late { continue }
         if aboard.has(id) {
           if station == trip.to { return minute }
-          _ = platforms.get_or_insert(station, minute + page.stops[station].minutes_to_change)
+          _ = platforms.get_or_insert(station, minute + minutes_on_foot(page, trip, station))
         }
 
         if station == trip.from and id == first { aboard.add(id) }
@@ -89,7 +101,7 @@ fn first_arrival(page: Timetable, trip: Trip, first: Int) -> Int? {
 
 test "marking agrees with a minute-by-minute model" (seed: u32) {
   page = crowded_page(seed)
-  trip = Trip { from: seed % 2, ready: 1425, to: 3 + seed % 3 }
+  trip = Trip { from: seed % 2, ready: 1425, to: 3 + seed % 3, has_luggage: each(false, true) }
   arrivals = List.filled_by(page.trains.size, first => first_arrival(page, trip, first))
   earliest = arrivals.filter_map(arrival => arrival).min()
   expect Question.of(page, trip).map(made => made.best.arrival()) == earliest
@@ -118,7 +130,7 @@ fn told_arrival(page: Timetable, trip: Trip, first: Int, changes: [Change]) -> I
     } else if is_calling(page.trains[wanted], changes.get(made)?.station else trip.to, minute) {
       change = changes.get(made) else return minute
       (wanted, platform, made) = (change.train, change.station, made + 1)
-      free = minute + page.stops[change.station].minutes_to_change
+      free = minute + minutes_on_foot(page, trip, change.station)
     }
   }
 
@@ -127,7 +139,7 @@ fn told_arrival(page: Timetable, trip: Trip, first: Int, changes: [Change]) -> I
 
 test "marking agrees with the model on every whole journey" (seed: u32) {
   page = crowded_page(seed)
-  trip = Trip { from: seed % 2, ready: 1425, to: 3 + seed % 3 }
+  trip = Trip { from: seed % 2, ready: 1425, to: 3 + seed % 3, has_luggage: each(false, true) }
   asked = Question.of(page, trip) else return
   arrivals = List.filled_by(page.trains.size, first => first_arrival(page, trip, first))
   earliest = arrivals.filter_map(arrival => arrival).min() else panic("the trip can be made")

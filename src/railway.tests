@@ -16,7 +16,8 @@ test "every train calls at least twice, later each time, and not before the desk
 test "a traveler who comes in the first half hour can get anywhere" (seed: u32) {
   var rng = random.new(seed)
   page = each(invent(edit rng, 450), invent_relays(edit rng, 450))
+  has_luggage = each(false, true)
   for to in 1..station_count {
-    expect fastest(page, Trip { from: 0, ready: 480, to }) is not none
+    expect fastest(page, Trip { from: 0, ready: 480, to, has_luggage }) is not none
   }
 }

@@ -54,21 +54,41 @@ pub fn night() -> Timetable {
   ])
 }
 
-// A and B run side by side across midnight, and C arrives with B. Every change needs 5 minutes.
+// A and B run side by side across midnight, and C arrives with B.
 pub fn side_by_side() -> Timetable {
-  var page = timetable_of([
+  valley_timetable([
     train(:local, [23_40, 23_48, 23_58, 24_08, 0, 0]),
     train(:local, [0, 23_55, 24_03, 24_12, 0, 24_25]),
     train(:express, [23_50, 0, 0, 0, 0, 24_25]),
   ])
+}
 
+// At Marl Cross, there are 7 minutes from A to B, and 8 from A to C.
+pub fn a_minute_apart() -> Timetable {
+  valley_timetable([
+    train(:local, [23_40, 23_55, 0, 0, 0, 0]),
+    train(:local, [0, 24_02, 0, 0, 0, 24_20]),
+    train(:local, [0, 24_03, 0, 0, 0, 24_25]),
+  ])
+}
+
+// Every station's changing time is 5 minutes.
+fn valley_timetable(take trains: List<Train>) -> Timetable {
+  var page = timetable_of(trains)
   names = ["Pimlow", "Marl Cross", "Thistle Jn", "Oxcombe", "Nether Sop", "Wend Quay"]
   for station, name in names { page.stops[station] = Stop { name, minutes_to_change: 5 } }
   page
 }
 
-pub fn ask(page: Timetable, from: Station, ready: Int, to: Station) -> Question {
-  Question.of(page, Trip { from, ready: at(ready), to }) else panic("the trip can't be made")
+pub fn ask(
+  page: Timetable,
+  from: Station,
+  ready: Int,
+  to: Station,
+  has_luggage: Bool = false,
+) -> Question {
+  Question.of(page, Trip { from, ready: at(ready), to, has_luggage })
+    else panic("the trip can't be made")
 }
 
 pub fn answer(letter: Char, time: Int) -> Answer {

@@ -142,5 +142,10 @@ fn Shift.try_trips(edit self, edit rng: Rng, wanted: Slip?, min_changes: Size) -
 fn random_trip(edit rng: Rng, now: Minute) -> Trip {
   from: Station = if rng.chance(0.8) { desk } else { 1 }
   latest = if from == desk { 18 } else { 28 }
-  Trip { from, ready: now + rng.between(1, latest), to: rng.between(from + 2, station_count - 1) }
+  Trip {
+    from,
+    ready: now + rng.between(1, latest),
+    to: rng.between(from + 2, station_count - 1),
+    has_luggage: false,
+  }
 }

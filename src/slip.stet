@@ -1,6 +1,8 @@
 // The sorts of slip: which one explains a wrong answer, and which questions invite each of them.
 import ./clock { ClockTime, Minute, clock_time, is_same_day }
-import ./journey { Journey, Leg, Trip, fastest, fastest_on, is_journey, is_ride }
+import ./journey {
+  Journey, Leg, Trip, fastest, fastest_on, full_changing_time, is_journey, is_ride,
+}
 import ./plan { Breakdown }
 import ./question { Answer, Question, describes }
 import ./timetable { Timetable, TrainId, station_count }
@@ -126,7 +128,9 @@ spec fn seems_to_work(timetable: Timetable, trip: Trip, legs: [Leg], slip: Slip)
     and legs[0].departs >= trip.ready - (if slip is :departed { 5 } else { 0 })
     and legs[legs.size - 1].to == trip.to
     and (every leg in legs { seems_to_run(timetable, leg, slip) })
-    and (every i in 1..legs.size { seems_to_connect(timetable, legs[i - 1], legs[i], slip) })
+    and (every i in 1..legs.size {
+      seems_to_connect(timetable, trip, legs[i - 1], legs[i], slip)
+    })
 }
 
 spec fn seems_to_run(timetable: Timetable, leg: Leg, slip: Slip) -> Bool {
@@ -137,9 +141,15 @@ spec fn seems_to_run(timetable: Timetable, leg: Leg, slip: Slip) -> Bool {
     and train.printed[leg.to] == leg.arrives
 }
 
-spec fn seems_to_connect(timetable: Timetable, before: Leg, after: Leg, slip: Slip) -> Bool {
+spec fn seems_to_connect(
+  timetable: Timetable,
+  trip: Trip,
+  before: Leg,
+  after: Leg,
+  slip: Slip,
+) -> Bool {
   gap = after.departs - before.arrives
-  needed = timetable.stops[before.to].minutes_to_change
+  needed = full_changing_time(timetable, trip, before.to)
   before.to == after.from and match slip {
     :short_change => gap >= 0
     :close_call => gap > needed
@@ -218,7 +228,9 @@ pub fn invites(question: Question, slip: Slip) -> Bool {
   (timetable, trip, earliest) = (question.timetable, question.trip, question.best.arrival())
   match slip {
     :delay => arrival(without_delays(timetable), trip) != earliest
-    :short_change => arrival(with_changes(timetable, _ => 0), trip) != earliest
+    :short_change => {
+      arrival(with_changes(timetable, _ => 0), Trip { ..trip, has_luggage: false }) != earliest
+    }
     :departed => arrival(timetable, Trip { ..trip, ready: trip.ready - just_gone }) != earliest
     :close_call => arrival(with_a_minute_to_spare(timetable), trip) != earliest
     :slower => {

@@ -1,4 +1,6 @@
-import ./samples { answer, ask, at, morning, night, timetable_of, train, whole_answer }
+import ./samples {
+  a_minute_apart, answer, ask, at, morning, night, timetable_of, train, whole_answer,
+}
 import ./timetable { Delay }
 import ./tracing { trace_answer }
 
@@ -116,4 +118,25 @@ test "a question invites just the slips that would matter in it" {
   // C has just gone, and the next train is the express, which doesn't stop at Damson.
   expect invited(ask(morning(), 2, 8_03, 3)) == [:departed, :misreading]
   expect invited(ask(night(), 0, 23_30, 3)) == [:close_call, :midnight, :misreading]
+}
+
+test "luggage that's forgotten is a slip on changing time" {
+  asked = ask(a_minute_apart(), 0, 23_40, 5, has_luggage: true)
+  expect slip_of(asked, each(answer('A', 24_20), whole_answer("A1B", 24_20))) == :short_change
+}
+
+test "a connection is short or tight by the time that the traveler needs" {
+  var page = a_minute_apart()
+  page.trains.push(train(:local, [0, 24_04, 0, 0, 0, 24_30]))
+  expect invited(ask(page, 0, 23_40, 5)) == [:midnight, :misreading]
+
+  laden = ask(page, 0, 23_40, 5, has_luggage: true)
+  expect invited(laden) == [:short_change, :close_call, :midnight, :misreading]
+  expect slip_in(laden, 'A', 24_30) == :close_call
+}
+
+test "a trainee who allows no time to change allows none for luggage either" {
+  var page = a_minute_apart()
+  page.trains[1].printed[1] = at(23_55)
+  expect invites(ask(page, 0, 23_40, 5, has_luggage: true), :short_change)
 }

@@ -3,7 +3,8 @@ part proofs/tracing
 
 import ./clock { ClockTime, Minute, clock_time, shows }
 import ./journey {
-  Journey, Leg, Trip, connects, fastest, is_as_early, is_best_left, is_journey, is_ride, ride,
+  Journey, Leg, Trip, connects, fastest, full_changing_time, is_as_early, is_best_left, is_journey,
+  is_ride, ride,
 }
 import ./plan { Breakdown, follow, is_first_snag, stages }
 import ./question { Answer, Question, describes, makes_changes }
@@ -46,16 +47,16 @@ spec fn is_what_happens(attempt: Attempt, timetable: Timetable, trip: Trip) -> B
     and not can_board(timetable, trip, legs, miss.leg)
     and miss.ready == on_platform(timetable, trip, legs, miss.leg)
     and is_best_left(attempt.recovery, timetable, Trip {
+      ..trip,
       from: legs[miss.leg].from,
       ready: miss.ready,
-      to: trip.to,
     })
 }
 
 // When the traveler is ready for the leg at this position.
 spec fn on_platform(timetable: Timetable, trip: Trip, legs: [Leg], i: Int) -> Int {
   before = legs.get(i - 1) else return trip.ready
-  before.arrives + timetable.stops[before.to].minutes_to_change
+  before.arrives + full_changing_time(timetable, trip, before.to)
 }
 
 // Whether the typed time is when these legs arrive, or when their last train is printed to.
@@ -167,18 +168,18 @@ fn guess_journey(question: Question, answer: Answer) -> Trace {
   candidates = routes(timetable, trip, answer.train)
   prove every legs: List<Leg> {
     if is_chain(timetable, trip, answer.train, legs) {
-      any candidate in candidates { stands_for(timetable, candidate.legs, legs) }
+      any candidate in candidates { stands_for(timetable, trip, candidate.legs, legs) }
     }
   } by {
     staying_aboard_loses_nothing(timetable, trip, answer.train, legs)
     prove lists(candidates, staying_aboard(legs))
   }
 
-  route =
-    candidates.min_by(route => unlikeliness(timetable, route, answer.time)) else return :dead_end
+  route = candidates.min_by(route => unlikeliness(timetable, trip, route, answer.time))
+    else return :dead_end
   miss = first_miss(timetable, trip, route.legs)
   recovery = if miss is some(missed) {
-    fastest(timetable, Trip { from: route.legs[missed.leg].from, ready: missed.ready, to: trip.to })
+    fastest(timetable, Trip { ..trip, from: route.legs[missed.leg].from, ready: missed.ready })
   } else {
     none
   }
@@ -191,7 +192,7 @@ spec fn can_board(timetable: Timetable, trip: Trip, legs: [Leg], i: Int) -> Bool
     and if i == 0 {
       legs[0].departs >= trip.ready
     } else {
-      connects(timetable, legs[i - 1], legs[i])
+      connects(timetable, trip, legs[i - 1], legs[i])
     }
 }
 
@@ -292,32 +293,37 @@ fn fit(timetable: Timetable, route: Journey, typed: ClockTime) -> Fit {
 
 // Of the routes that fit equally well, we give her the benefit of the doubt, and take the one
 // that's nearest to working.
-fn unlikeliness(timetable: Timetable, route: Journey, typed: ClockTime) -> (Int, Int, Minute, Int) {
+fn unlikeliness(
+  timetable: Timetable,
+  trip: Trip,
+  route: Journey,
+  typed: ClockTime,
+) -> (Int, Int, Minute, Int) {
   proved require is_ride(timetable, route.legs[route.legs.size - 1])
 
   (
     Int(fit(timetable, route, typed)),
-    minutes_short(timetable, route),
+    minutes_short(timetable, trip, route),
     route.arrival(),
     route.legs.size,
   )
 }
 
 // How many more minutes the route's connections would need, in all.
-fn minutes_short(timetable: Timetable, route: Journey) -> Int {
-  claim result >= 0 and (result == 0) == has_time_to_change(timetable, route.legs)
+fn minutes_short(timetable: Timetable, trip: Trip, route: Journey) -> Int {
+  claim result >= 0 and (result == 0) == has_time_to_change(timetable, trip, route.legs)
 
   var total = 0
   for i in 1..route.legs.size {
-    total += max(-minutes_to_spare(timetable, route.legs[i - 1], route.legs[i]), 0)
+    total += max(-minutes_to_spare(timetable, trip, route.legs[i - 1], route.legs[i]), 0)
   }
 
   total
 }
 
 // This is negative if the connection is missed.
-fn minutes_to_spare(timetable: Timetable, before: Leg, after: Leg) -> Int {
-  after.departs - before.arrives - timetable.stops[before.to].minutes_to_change
+fn minutes_to_spare(timetable: Timetable, trip: Trip, before: Leg, after: Leg) -> Int {
+  after.departs - before.arrives - trip.minutes_to_change(timetable, before.to)
 }
 
 pub fn printed_arrival(timetable: Timetable, leg: Leg) -> Minute {

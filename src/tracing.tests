@@ -1,5 +1,5 @@
 import ./drill { Drill }
-import ./samples { answer, ask, at, morning, night }
+import ./samples { answer, ask, at, morning, night, side_by_side }
 import ./timetable { Delay, letter }
 
 fn trains(route: Journey) -> Text { route.legs.map(leg => "{letter(leg.train)}").join("") }
@@ -52,6 +52,13 @@ test "a traveler can be stranded" {
   page.trains.push(samples.train(:stopper, [23_50, 24_00, 24_01, 24_30, 0, 0]))
   found = attempt(ask(page, 0, 23_30, 3), 'A', 24_06)
   expect found.miss is not none and found.recovery is none
+}
+
+test "a traveler with luggage is traced through the change that she has time for" {
+  var page = side_by_side()
+  page.trains[1].printed[3] = at(24_16)
+  found = attempt(ask(page, 0, 23_40, 5, has_luggage: true), 'A', 24_25)
+  expect found.miss is none and found.route.legs[0].to == 3
 }
 
 test "some trains are no use at all" {

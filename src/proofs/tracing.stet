@@ -12,20 +12,22 @@ spec fn lists(found: [Journey], legs: [Leg]) -> Bool {
   any route in found { route.legs == legs }
 }
 
-spec fn has_time_to_change(timetable: Timetable, legs: [Leg]) -> Bool {
+spec fn has_time_to_change(timetable: Timetable, trip: Trip, legs: [Leg]) -> Bool {
   every i in 1..legs.size {
-    legs[i - 1].arrives + timetable.stops[legs[i - 1].to].minutes_to_change <= legs[i].departs
+    legs[i - 1].arrives + full_changing_time(timetable, trip, legs[i - 1].to) <= legs[i].departs
   }
 }
 
 // Whether a route starts and ends as these legs do, and its changes are no worse.
-spec fn stands_for(timetable: Timetable, route: [Leg], legs: [Leg]) -> Bool {
+spec fn stands_for(timetable: Timetable, trip: Trip, route: [Leg], legs: [Leg]) -> Bool {
   last = legs.last() else return false
   end = route.last() else return false
   route[0].departs == legs[0].departs
     and (end.train == last.train and end.to == last.to and end.arrives == last.arrives)
     and (if trains_meet(legs) { trains_meet(route) })
-    and (if has_time_to_change(timetable, legs) { has_time_to_change(timetable, route) })
+    and (if has_time_to_change(timetable, trip, legs) {
+      has_time_to_change(timetable, trip, route)
+    })
 }
 
 spec fn staying_aboard(legs: [Leg]) -> [Leg] {
@@ -45,7 +47,7 @@ proof fn staying_aboard_loses_nothing(
 ) {
   require is_chain(timetable, trip, train, legs)
   claim is_route(timetable, trip, train, staying_aboard(legs))
-  claim stands_for(timetable, staying_aboard(legs), legs)
+  claim stands_for(timetable, trip, staying_aboard(legs), legs)
 
   if legs.size > 1 {
     staying_aboard_loses_nothing(
