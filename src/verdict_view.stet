@@ -3,7 +3,7 @@ import extra/term_ui as ui
 import extra/tui { Run, Style }
 import ./clock { Minute, clock_time }
 import ./drill { Marked }
-import ./journey { Journey, Leg }
+import ./journey { Journey, Leg, luggage_minutes }
 import ./phrase_view { Phrase, fits_one_row, plain, show_phrases }
 import ./plan { Breakdown, Change, Stage }
 import ./question { Answer, Question }
@@ -20,7 +20,7 @@ pub fn show(question: Question, marked: Marked) {
     :right(journey) => {
       said = answer_phrases(question.timetable, "You said", answer, ",")
       show_phrases(headline("Right!", good) + said + [plain("and nothing gets there sooner.")])
-      ui.label("")
+      if question.trip.has_luggage { show_luggage_note() } else { ui.label("") }
       show_legs(question, journey.legs, none)
       if answer.changes is not none and question.best.legs.size < journey.legs.size {
         ui.label("A simpler way", style: heading)
@@ -33,6 +33,7 @@ pub fn show(question: Question, marked: Marked) {
         color: :magenta,
       })
 
+      if question.trip.has_luggage { show_luggage_note() }
       show_trace(question, marked.answer, trace)
       if not (trace is :attempted(attempt) and attempt.route == question.best) {
         ui.label("The fastest way", style: heading)
@@ -66,6 +67,11 @@ pub fn highlights(question: Question, marked: Marked) -> Map<(TrainId, Station),
 }
 
 fn headline(verdict: Str, style: Style) -> List<Phrase> { [[Run { text: verdict, style }]] }
+
+fn show_luggage_note() {
+  note = "Heavy luggage: at any change, \"needs\" includes the {luggage_minutes} min more."
+  ui.label(note, style: Style { color: :cyan })
+}
 
 fn show_correction(question: Question, answer: Answer) {
   said = headline("Not quite.", bad) + answer_phrases(question.timetable, "You said", answer, ".")
@@ -202,5 +208,5 @@ fn boarding_note(question: Question, ridden: [Leg], departs: Minute) -> Text {
   before = ridden.last() else return "ready at {clock_time(question.trip.ready)}"
   gap = departs - before.arrives
   if gap < 0 { return "left {-gap} min before" }
-  "has {gap} min, needs {question.timetable.stops[before.to].minutes_to_change}"
+  "has {gap} min, needs {question.trip.minutes_to_change(question.timetable, before.to)}"
 }

@@ -1,4 +1,5 @@
-import ./samples { answer, ask, morning, night, side_by_side, whole_answer }
+import ./drill { Drill }
+import ./samples { a_minute_apart, answer, ask, morning, night, side_by_side, whole_answer }
 import ./slip { diagnose }
 import ./tracing { trace_answer }
 
@@ -12,7 +13,10 @@ fn shown(question: Question, train: Char, time: Int) -> Text {
 }
 
 fn shown_whole(question: Question, route: Str, time: Int) -> Text {
-  given = whole_answer(route, time)
+  verdict_on(question, whole_answer(route, time))
+}
+
+fn verdict_on(question: Question, given: Answer) -> Text {
   hers = question.accept(given) else return rendered(question, marked_wrong(question, given))
   rendered(question, Marked { answer: given, verdict: :right(hers) })
 }
@@ -130,4 +134,57 @@ test "if she isn't asked for changes, there's no simpler way, and the advice is 
   hers = asked.accept(given) else panic("it's right")
   expect not rendered(asked, Marked { answer: given, verdict: :right(hers) }).contains("simpler")
   expect shown(ask(morning(), 0, 7_36, 3), 'A', 8_20).contains("takes B and arrives at 08:19.")
+}
+
+// From Pimlow at 07:50 to Wend Quay, on the first timetable of --seed 7.
+fn laden_traveler() -> Question {
+  ask(Drill.new(7).question.timetable, 0, 7_50, 5, has_luggage: true)
+}
+
+test "with luggage, the late express beats a change that others can make" {
+  expect verdict_on(laden_traveler(), each(answer('A', 8_31), whole_answer("A", 8_31))) == """
+    Right! You said A, 08:31, and nothing gets there sooner.
+    Heavy luggage: at any change, "needs" includes the 3 min more.
+      A  Pimlow     08:04(+11) → Wend Quay  08:31(+11) ready at 07:50
+    """
+}
+
+test "with luggage, that change is shown to be missed" {
+  screen = verdict_on(laden_traveler(), each(answer('B', 8_27), whole_answer("B1D", 8_27)))
+  expect screen.ends_with("""
+    More questions on changing time next. A change needs the full minutes.
+    Heavy luggage: at any change, "needs" includes the 3 min more.
+    Your way
+      B  Pimlow     07:50      → Marl Cross 07:56      ready at 07:50
+      D  Marl Cross 08:04      → Wend Quay  08:27      MISSED: has 8 min, needs 10
+      Left at Marl Cross, the traveler takes F and arrives at 08:44.
+    The fastest way
+      A  Pimlow     08:04(+11) → Wend Quay  08:31(+11) ready at 07:50
+    """)
+}
+
+test "with luggage, one change at Oxcombe works and another is missed" {
+  slow = shown_whole(laden_traveler(), "B3G", 8_39)
+  expect slow.contains("has 12 min, needs 10") and not slow.contains("MISSED")
+  expect slow.contains("That works, but it's 8 min slower than it need be.")
+
+  missed = shown_whole(laden_traveler(), "B3A", 8_31)
+  expect missed.contains(
+    "A  Oxcombe    08:18(+11) → Wend Quay  08:31(+11) MISSED: has 8 min, needs 10"
+  )
+  expect missed.contains("Left at Oxcombe, the traveler takes G and arrives at 08:39.")
+}
+
+test "a verdict gives the time that this traveler needs, and says once if luggage adds to it" {
+  laden = ask(a_minute_apart(), 0, 23_40, 5, has_luggage: true)
+  (right, wrong) = (verdict_on(laden, answer('A', 24_25)), verdict_on(laden, answer('A', 24_20)))
+  expect right.starts_with("Right!") and right.contains("has 8 min, needs 8")
+  expect wrong.contains(
+    "B  Marl Cross 00:02      → Wend Quay  00:20      MISSED: has 7 min, needs 8"
+  )
+  expect right.count("luggage") == 1 and wrong.count("luggage") == 1
+
+  light = verdict_on(ask(a_minute_apart(), 0, 23_40, 5), answer('A', 24_20))
+  expect light.starts_with("Right!") and light.contains("has 7 min, needs 5")
+  expect not light.contains("luggage")
 }
