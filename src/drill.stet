@@ -13,7 +13,7 @@ const questions_per_slip = 2
 const shifts_to_try = 50
 
 // If they do, we search with this seed. A test runs it for every opening and slip that can be asked
-// for, so it's known to find a question.
+// for, with luggage and without, so it's known to find a question.
 const reserve_seed = 0
 
 pub type Verdict = right(Journey) | wrong(Trace, Slip)
@@ -23,6 +23,8 @@ pub data Marked { answer: Answer, verdict: Verdict }
 pub type Drill {
   rng: Rng,
   pub readonly mode: Mode,
+  // Whether every other traveler has heavy luggage.
+  pub readonly with_luggage: Bool,
   pub readonly shift: Shift,
   pub readonly question: Question,
   // The slip that this question was set to practice.
@@ -36,10 +38,19 @@ pub type Drill {
 }
   // A question is marked against the timetable that's on the screen.
   claim @question.timetable == @shift.timetable
+  // With the option, the first traveler has luggage, and the third, and so on. Nobody else has.
+  claim @question.trip.has_luggage == (@with_luggage and traveler_number(self) % 2 == 1)
   // While practice is owed, the open question is one in which the newest slip matters.
   claim if @marked is none { @practicing == @owed.last() }
   claim if @practicing is some(slip) { matters_in(@question, slip) }
   claim every slip: Slip { @owed.count_of(slip) <= 2 }
+  // Each traveler is counted once, when she's called, and the option lasts for the whole drill.
+  claim every method {
+    is_called = old @marked is not none and @marked is none
+    traveler_number(self) == traveler_number(old self) + (if is_called { 1 } else { 0 })
+      and (is_called or @question == old @question)
+      and @with_luggage == old @with_luggage
+  }
   // Nothing lets her off practice but a right answer, to a question in which that slip matters.
   claim every method {
     every slip: Slip {
@@ -55,13 +66,19 @@ pub type Drill {
     }
   }
 
-pub fn Drill.new(seed: u64, mode: Mode = :first_train) -> Drill {
+// Which traveler is at the desk, counting from 1 since the drill began.
+spec fn traveler_number(drill: Drill) -> Int {
+  drill.right_count + drill.slips.size + (if drill.marked is none { 1 } else { 0 })
+}
+
+pub fn Drill.new(seed: u64, mode: Mode = :first_train, with_luggage: Bool = false) -> Drill {
   claim terminates
   claim result.marked is none and result.owed.is_empty()
+  claim result.with_luggage == with_luggage and traveler_number(result) == 1
 
   var rng = random.new(seed)
-  (shift, question) = open_shift(edit rng, mode, :with_goats, :delay)
-  Drill { rng, mode, shift, question }
+  (shift, question) = open_shift(edit rng, mode, :with_goats, :delay, has_luggage: with_luggage)
+  Drill { rng, mode, with_luggage, shift, question }
 }
 
 pub fn Drill.answered_count(self) -> Size { @right_count + @slips.size }
@@ -119,13 +136,15 @@ pub fn Drill.call_next(edit self) {
 
   if @marked is none { return }
   wanted = @owed.last()
+  has_luggage = @with_luggage and @answered_count() % 2 == 0
   var shift = copy @shift
-  if shift.next_question(edit @rng, wanted) is some(question) {
+  if shift.next_question(edit @rng, wanted, has_luggage) is some(question) {
     (@shift, @question, @practicing, @marked) = (shift, question, wanted, none)
     return
   }
 
-  (opened, question) = open_shift(edit @rng, @mode, opening_after(@shift.period, wanted), wanted)
+  (opened, question) =
+    open_shift(edit @rng, @mode, opening_after(@shift.period, wanted), wanted, has_luggage)
   (@shift, @question, @practicing, @marked) = (opened, question, wanted, none)
 }
 
@@ -141,12 +160,13 @@ fn open_shift(
   mode: Mode,
   opening: Opening,
   wanted: Slip?,
+  has_luggage: Bool,
   tries: Size = shifts_to_try,
 ) -> (Shift, Question) {
-  if search(edit rng, mode, opening, wanted, tries) is some(found) { return found }
+  if search(edit rng, mode, opening, wanted, has_luggage, tries) is some(found) { return found }
 
   var reserve = random.new(reserve_seed)
-  search(edit reserve, mode, opening, wanted, shifts_to_try)
+  search(edit reserve, mode, opening, wanted, has_luggage, shifts_to_try)
     else panic("the reserve seed finds a question")
 }
 
@@ -155,10 +175,13 @@ fn search(
   mode: Mode,
   opening: Opening,
   wanted: Slip?,
+  has_luggage: Bool,
   tries: Size,
 ) -> (Shift, Question)? {
   claim if result is some((shift, question)) {
-    question.timetable == shift.timetable and if wanted is some(slip) { matters_in(question, slip) }
+    question.timetable == shift.timetable
+      and question.trip.has_luggage == has_luggage
+      and if wanted is some(slip) { matters_in(question, slip) }
   }
 
   for _ in 0..tries {
@@ -167,7 +190,7 @@ fn search(
       :during(period) => Shift.open(edit rng, mode, period)
     }
 
-    question = shift.next_question(edit rng, wanted) else continue
+    question = shift.next_question(edit rng, wanted, has_luggage) else continue
     return (shift, question)
   }
 

@@ -25,7 +25,7 @@ fn Drill.answer_wrongly(edit self) -> Slip {
 }
 
 test "a slip is practiced until two questions about it are answered correctly" (seed: u64) {
-  var drill = Drill.new(seed, each(Mode.all))
+  var drill = Drill.new(seed, each(Mode.all), with_luggage: each(false, true))
   slip = drill.answer_wrongly()
   for _ in 0..2 {
     expect drill.practicing == slip and invites(drill.question, slip)
@@ -49,24 +49,24 @@ test "a newer slip is practiced first, and the older one isn't forgotten" {
 }
 
 test "there's always another question for every slip" (seed: u64, slip: Slip) {
-  var drill = Drill.new(seed, each(Mode.all))
+  var drill = Drill.new(seed, each(Mode.all), with_luggage: each(false, true))
   for _ in 0..7 {
     drill.practice(slip)
     expect drill.practicing == slip and invites(drill.question, slip)
   }
 }
 
-// The reserve depends on nothing but the opening and the slip, so these two tests try all of it.
+// The reserve depends on nothing but what's asked of it, so these two tests try all of it.
 test "when no random shift has the question that's wanted, the reserve has" {
   set_time_limit(120s)
-  mode = each(Mode.all)
+  (mode, has_luggage) = (each(Mode.all), each(false, true))
   var rng = random.new(1), wants: List<Slip?> = [none]
   for slip in Slip.all { wants.push(slip) }
 
   for period in Period.all {
     for wanted in wants {
       (shift, question) =
-        open_shift(edit rng, mode, opening_after(period, wanted), wanted, tries: 0)
+        open_shift(edit rng, mode, opening_after(period, wanted), wanted, has_luggage, tries: 0)
       expect shift.period == if wanted == :midnight { :night } else { period.next }
       if wanted is some(slip) { expect invites(question, slip) }
     }
@@ -75,17 +75,25 @@ test "when no random shift has the question that's wanted, the reserve has" {
 
 test "the reserve has a first question too, with the goats" {
   var rng = random.new(1)
-  (shift, question) = open_shift(edit rng, each(Mode.all), :with_goats, :delay, tries: 0)
+  (shift, question) = open_shift(
+    edit rng,
+    each(Mode.all),
+    :with_goats,
+    :delay,
+    has_luggage: each(false, true),
+    tries: 0,
+  )
   expect shift.notices[0].cause == :mishap(:goats) and invites(question, :delay)
 }
 
 test "a trainee who ignores changing times is told so, and caught out again" {
-  var drill = Drill.new(u64(each(0..10)))
+  var drill = Drill.new(u64(each(0..10)), with_luggage: each(false, true))
   drill.practice(:short_change)
   for _ in 0..5 {
     var hasty = copy drill.question.timetable
     for edit stop in hasty.stops { stop.minutes_to_change = 0 }
-    hers = fastest(hasty, drill.question.trip) else panic("a shorter change loses no journey")
+    hers = fastest(hasty, Trip { ..drill.question.trip, has_luggage: false })
+      else panic("a shorter change loses no journey")
     drill.submit(Answer { train: hers.legs[0].train, time: clock_time(hers.arrival()) })
     expect drill.marked?.verdict is some(:wrong(:attempted(attempt), :short_change))
       and attempt.miss is not none
@@ -113,6 +121,15 @@ test "the night shift follows the morning" {
   expect periods == [:morning, :night, :afternoon]
 }
 
+test "every other traveler has luggage, through shifts, slips and practice" (seed: u64) {
+  with_luggage = each(false, true)
+  var drill = Drill.new(seed, each(Mode.all), with_luggage), rng = random.new(seed)
+  for number in 1..=7 {
+    expect drill.question.trip.has_luggage == (with_luggage and number is 1 | 3 | 5 | 7)
+    if rng.chance(0.3) { _ = drill.answer_wrongly() } else { drill.answer_correctly() }
+  }
+}
+
 test "a seed's first traveler and first timetable are the same with --changes" (seed: u64) {
   (usual, whole) = (Drill.new(seed), Drill.new(seed, :whole_journey))
   expect whole.question == usual.question
@@ -123,9 +140,10 @@ test "a seed's first traveler and first timetable are the same with --changes" (
 test "with --changes, one traveler in ten needs two changes or more, and one in ten needs none" {
   set_time_limit(120s)
   (seeds, travelers) = each((40, 10), (10, 40))
+  with_luggage = each(false, true)
   var needed = List<Int>()
   for seed in 0..seeds {
-    var drill = Drill.new(u64(seed), :whole_journey)
+    var drill = Drill.new(u64(seed), :whole_journey, with_luggage)
     for _ in 0..travelers {
       needed.push(drill.question.best.legs.size - 1)
       drill.answer_correctly()
@@ -146,7 +164,10 @@ fn slipped_answer(question: Question, slip: Slip) -> Answer? {
   var page = copy question.timetable, trip = question.trip
   match slip {
     :delay => for edit train in page.trains { train.delay = none }
-    :short_change => for edit stop in page.stops { stop.minutes_to_change = 0 }
+    :short_change => {
+      for edit stop in page.stops { stop.minutes_to_change = 0 }
+      trip.has_luggage = false
+    }
     :close_call => for edit stop in page.stops { stop.minutes_to_change += 1 }
     :departed => trip.ready -= 5
     :slower => {}
@@ -164,7 +185,7 @@ fn by_first_train(page: Timetable, trip: Trip) -> Journey? {
 }
 
 test "a trainee who repeats her slip never gets a practice question right" (seed: u64) {
-  var drill = Drill.new(seed)
+  var drill = Drill.new(seed, with_luggage: each(false, true))
   for slip in habits {
     drill.practice(slip)
     drill.submit(slipped_answer(drill.question, slip) else continue)
@@ -177,7 +198,7 @@ test "a trainee who repeats her slip never gets a practice question right" (seed
 test "at least three times in four, the slip that's named is the one that she made" {
   set_time_limit(120s)
   slip = each(habits)
-  var drill = Drill.new(1)
+  var drill = Drill.new(1, with_luggage: each(false, true))
   for _ in 0..100 {
     drill.practice(slip)
     drill.submit(slipped_answer(drill.question, slip) else continue)

@@ -82,19 +82,27 @@ pub fn Shift.travelers_waiting(self) -> Int { queue_length - @arrivals.size }
 
 // Moves on to the next traveler, whose question invites `wanted`, or else some slip or other.
 // Returns none if the queue is empty, or if this timetable has no such question.
-pub fn Shift.next_question(edit self, edit rng: Rng, wanted: Slip?) -> Question? {
-  claim if result is some(question) { question.timetable == @timetable }
+pub fn Shift.next_question(
+  edit self,
+  edit rng: Rng,
+  wanted: Slip?,
+  has_luggage: Bool,
+) -> Question? {
+  claim if result is some(question) {
+    question.timetable == @timetable and question.trip.has_luggage == has_luggage
+  }
+
   claim if result is some(question) and wanted is some(slip) { matters_in(question, slip) }
 
   if @travelers_waiting() <= 0 { return none }
-  if @arrivals.is_empty() { return @find_question(edit rng, wanted) }
+  if @arrivals.is_empty() { return @find_question(edit rng, wanted, has_luggage) }
 
   @now += rng.between(1, 3)
   @has_news = false
   for attempt in 0..mishaps_to_try {
     var trial = copy self
     if attempt > 0 or rng.chance(0.4) { trial.add_mishap(edit rng) }
-    question = trial.find_question(edit rng, wanted) else continue
+    question = trial.find_question(edit rng, wanted, has_luggage) else continue
     self = trial
     return question
   }
@@ -114,17 +122,25 @@ fn Shift.report(edit self, mishap: Notice) {
   @has_news = true
 }
 
-fn Shift.find_question(edit self, edit rng: Rng, wanted: Slip?) -> Question? {
+fn Shift.find_question(edit self, edit rng: Rng, wanted: Slip?, has_luggage: Bool) -> Question? {
   if @mode is :whole_journey and wanted is none and rng.chance(chance_of_hard_trip) {
-    if @try_trips(edit rng, wanted, min_changes: 2) is some(question) { return question }
+    if @try_trips(edit rng, wanted, has_luggage, min_changes: 2) is some(question) {
+      return question
+    }
   }
 
-  @try_trips(edit rng, wanted, min_changes: 0)
+  @try_trips(edit rng, wanted, has_luggage, min_changes: 0)
 }
 
-fn Shift.try_trips(edit self, edit rng: Rng, wanted: Slip?, min_changes: Size) -> Question? {
+fn Shift.try_trips(
+  edit self,
+  edit rng: Rng,
+  wanted: Slip?,
+  has_luggage: Bool,
+  min_changes: Size,
+) -> Question? {
   for _ in 0..trips_to_try {
-    question = Question.of(@timetable, random_trip(edit rng, @now)) else continue
+    question = Question.of(@timetable, random_trip(edit rng, @now, has_luggage)) else continue
     arrival = (question.trip.to, question.best.arrival())
     if @arrivals.has(arrival) or question.best.legs.size - 1 < min_changes { continue }
 
@@ -139,13 +155,13 @@ fn Shift.try_trips(edit self, edit rng: Rng, wanted: Slip?, min_changes: Size) -
   none
 }
 
-fn random_trip(edit rng: Rng, now: Minute) -> Trip {
+fn random_trip(edit rng: Rng, now: Minute, has_luggage: Bool) -> Trip {
   from: Station = if rng.chance(0.8) { desk } else { 1 }
   latest = if from == desk { 18 } else { 28 }
   Trip {
     from,
     ready: now + rng.between(1, latest),
     to: rng.between(from + 2, station_count - 1),
-    has_luggage: false,
+    has_luggage,
   }
 }

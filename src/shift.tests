@@ -9,10 +9,11 @@ test "the first shift has the goats" (seed: u32) {
 test "a shift has up to five travelers, none of whom wants to leave in the past" (
   seed: u32,
   period: Period,
+  has_luggage: Bool,
 ) {
   var rng = random.new(seed)
   var shift = Shift.open(edit rng, each(Mode.all), period), answers = Set<(Station, Minute)>()
-  while shift.next_question(edit rng, none) is some(question) {
+  while shift.next_question(edit rng, none, has_luggage) is some(question) {
     expect question.timetable == shift.timetable and question.trip.ready > shift.now
     answers.add((question.trip.to, question.best.arrival()))
   }
@@ -24,11 +25,11 @@ test "a shift has up to five travelers, none of whom wants to leave in the past"
 // be slow, and would keep falling back on the same question.
 test "half of night shifts have a question for each slip, or two in five for a tight connection" {
   set_time_limit(120s)
-  (slip, mode) = (each(Slip.all), each(Mode.all))
+  (slip, mode, has_luggage) = (each(Slip.all), each(Mode.all), each(false, true))
   var rng = random.new(1), found = 0
   for _ in 0..200 {
     var shift = Shift.open(edit rng, mode, :night)
-    if shift.next_question(edit rng, slip) is not none { found += 1 }
+    if shift.next_question(edit rng, slip, has_luggage) is not none { found += 1 }
   }
 
   expect found >= if slip is :close_call { 80 } else { 100 }
