@@ -35,10 +35,10 @@ pub type App {
   queue: List<Text>,
 }
 
-pub fn App.new(seed: u64, mode: Mode = :first_train) -> App {
+pub fn App.new(seed: u64, mode: Mode = :first_train, with_luggage: Bool = false) -> App {
   var queue = copy travelers, rng = random.new(seed)
   rng.shuffle(edit queue)
-  App { drill: Drill.new(seed, mode), entry: Entry.new(mode), queue }
+  App { drill: Drill.new(seed, mode, with_luggage), entry: Entry.new(mode), queue }
 }
 
 pub fn App.traveler(self) -> Str { @queue[0] }

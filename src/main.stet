@@ -7,6 +7,7 @@ import screen_io { ScreenIo }
 import terminal
 import extra/term_ui as ui
 import ./app { App }
+import ./question { Mode }
 import ./summary
 import ./view
 
@@ -15,6 +16,7 @@ data Options {
   seed: u64?,  // the same number gives the same drill
   // give the whole journey: bmd0827 is B, change at Marl Cross to D, arrive at 08:27
   changes: Bool,
+  luggage: Bool,  // every other traveler has heavy luggage, and needs 3 min more to change
 }
 
 Options is cli.Cli { seed as "--seed N" }
@@ -39,7 +41,8 @@ fn run_on_screen(edit app: App) -> ui.Ending {
 fn main() -> u8 {
   options = cli.read<Options>("connection") catch e { return cli.report(e) }
   seed = options.seed else Random.bytes(8).load_le64(0)
-  var app = App.new(seed, if options.changes { :whole_journey } else { :first_train })
+  mode: Mode = if options.changes { :whole_journey } else { :first_train }
+  var app = App.new(seed, mode, with_luggage: options.luggage)
   ending = run_on_screen(edit app) catch e {
     return io.report(1, "connection: can't use the terminal: {e}")
   }

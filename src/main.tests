@@ -42,6 +42,17 @@ test "with --changes, an answer is right only with its change" {
   expect main() == 0 and Stdout.out.contains("You sent {right} of 1 traveler")
 }
 
+test "--luggage changes the right answer, with --changes or without" {
+  run_as_written()
+  (with_changes, keys, right) =
+    each((false, "a0831\r", 1), (false, "b0827\r", 0), (true, "a0831\r", 1), (true, "bmd0827\r", 0))
+  Env.arguments = ["--seed", "7", "--luggage"]
+  if with_changes { Env.arguments.push("--changes") }
+  Stdin.after(1s, keys)
+  Stdin.after(2s, "qq")
+  expect main() == 0 and Stdout.out.contains("You sent {right} of 1 traveler")
+}
+
 test "a q in the middle of an answer loses none of it" {
   run_as_written()
   Env.arguments = ["--seed", "7"]

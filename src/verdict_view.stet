@@ -154,8 +154,8 @@ fn show_breakdown(question: Question, answer: Answer, found: Breakdown) {
     :missed(missed) => "MISSED: {boarding_note(question, found.ridden, missed.departs)}"
   }
 
-  show_stage(timetable, failed, remark, bad)
-  for stage in found.unreached { show_unreached(timetable, stage) }
+  show_stage(question, failed, remark, bad)
+  for stage in found.unreached { show_unreached(question, stage) }
 
   match found.snag {
     :no_stop(station) => show_no_stop(timetable, failed.train, station)
@@ -172,27 +172,30 @@ fn show_legs(question: Question, legs: [Leg], miss: Miss?) {
     stage = Stage { train: leg.train, from: leg.from, to: leg.to }
     note = boarding_note(question, legs[..i], leg.departs)
     if miss is some(missed) and i > missed.leg {
-      show_unreached(question.timetable, stage)
+      show_unreached(question, stage)
     } else if miss?.leg == i {
-      show_stage(question.timetable, stage, "MISSED: {note}", bad)
+      show_stage(question, stage, "MISSED: {note}", bad)
     } else {
-      show_stage(question.timetable, stage, note, Style { color: :green })
+      show_stage(question, stage, note, Style { color: :green })
     }
   }
 }
 
-fn show_stage(timetable: Timetable, stage: Stage, remark: Str, style: Style) {
-  ui.styled_text([Run { text: stage_text(timetable, stage) }, Run { text: remark, style }])
+fn show_stage(question: Question, stage: Stage, remark: Str, style: Style) {
+  ui.styled_text([Run { text: stage_text(question, stage) }, Run { text: remark, style }])
 }
 
-fn show_unreached(timetable: Timetable, stage: Stage) {
-  ui.label("{stage_text(timetable, stage)}never reached", style: Style { dim: true })
+fn show_unreached(question: Question, stage: Stage) {
+  ui.label("{stage_text(question, stage)}never reached", style: Style { dim: true })
 }
 
-fn stage_text(timetable: Timetable, stage: Stage) -> Text {
-  departure = call_text(timetable, stage.train, stage.from)
-  arrival = call_text(timetable, stage.train, stage.to)
-  "  {letter(stage.train)}  {departure} → {arrival} "
+fn stage_text(question: Question, stage: Stage) -> Text {
+  departure = call_text(question.timetable, stage.train, stage.from)
+  arrival = call_text(question.timetable, stage.train, stage.to)
+
+  // With luggage, "needs" can have two digits, and the row has no column to spare for the second.
+  gap = if question.trip.has_luggage { " " } else { "  " }
+  "  {letter(stage.train)}{gap}{departure} → {arrival} "
 }
 
 // Such as "Oxcombe    08:25 (+11)". The time includes the delay, and is blank if there's no stop.

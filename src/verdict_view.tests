@@ -145,7 +145,7 @@ test "with luggage, the late express beats a change that others can make" {
   expect verdict_on(laden_traveler(), each(answer('A', 8_31), whole_answer("A", 8_31))) == """
     Right! You said A, 08:31, and nothing gets there sooner.
     Heavy luggage: at any change, "needs" includes the 3 min more.
-      A  Pimlow     08:04(+11) → Wend Quay  08:31(+11) ready at 07:50
+      A Pimlow     08:04(+11) → Wend Quay  08:31(+11) ready at 07:50
     """
 }
 
@@ -155,11 +155,11 @@ test "with luggage, that change is shown to be missed" {
     More questions on changing time next. A change needs the full minutes.
     Heavy luggage: at any change, "needs" includes the 3 min more.
     Your way
-      B  Pimlow     07:50      → Marl Cross 07:56      ready at 07:50
-      D  Marl Cross 08:04      → Wend Quay  08:27      MISSED: has 8 min, needs 10
+      B Pimlow     07:50      → Marl Cross 07:56      ready at 07:50
+      D Marl Cross 08:04      → Wend Quay  08:27      MISSED: has 8 min, needs 10
       Left at Marl Cross, the traveler takes F and arrives at 08:44.
     The fastest way
-      A  Pimlow     08:04(+11) → Wend Quay  08:31(+11) ready at 07:50
+      A Pimlow     08:04(+11) → Wend Quay  08:31(+11) ready at 07:50
     """)
 }
 
@@ -170,7 +170,7 @@ test "with luggage, one change at Oxcombe works and another is missed" {
 
   missed = shown_whole(laden_traveler(), "B3A", 8_31)
   expect missed.contains(
-    "A  Oxcombe    08:18(+11) → Wend Quay  08:31(+11) MISSED: has 8 min, needs 10"
+    "A Oxcombe    08:18(+11) → Wend Quay  08:31(+11) MISSED: has 8 min, needs 10"
   )
   expect missed.contains("Left at Oxcombe, the traveler takes G and arrives at 08:39.")
 }
@@ -180,7 +180,7 @@ test "a verdict gives the time that this traveler needs, and says once if luggag
   (right, wrong) = (verdict_on(laden, answer('A', 24_25)), verdict_on(laden, answer('A', 24_20)))
   expect right.starts_with("Right!") and right.contains("has 8 min, needs 8")
   expect wrong.contains(
-    "B  Marl Cross 00:02      → Wend Quay  00:20      MISSED: has 7 min, needs 8"
+    "B Marl Cross 00:02      → Wend Quay  00:20      MISSED: has 7 min, needs 8"
   )
   expect right.count("luggage") == 1 and wrong.count("luggage") == 1
 

@@ -6,6 +6,7 @@ import ./board_view
 import ./clock { clock_time }
 import ./delays { max_notices }
 import ./drill { Drill }
+import ./journey { luggage_minutes }
 import ./phrase_view { Phrase, plain, show_phrases }
 import ./shift { desk }
 import ./timetable { Station, TrainId, letter, station_count }
@@ -199,6 +200,11 @@ fn traveler(app: App) {
     Run { text: timetable.name(trip.to), style: fact },
     Run { text: "?\"" },
   ])
+
+  if trip.has_luggage {
+    note = "  This traveler has heavy luggage and needs {luggage_minutes} min more to change."
+    ui.label(note, style: fact)
+  }
 }
 
 fn answer_box(app: App) {

@@ -74,11 +74,15 @@ fn minutes_in(time: Str) -> Int {
   (time[0..2].to_int() else panic("no hour")) * 60 + (time[3..5].to_int() else panic("no minute"))
 }
 
+const luggage_note = "\"needs\" includes the 3 min"
+const luggage_warning = "has heavy luggage and needs 3 min more to change."
+
 // Reads the screen as a trainee would, and expects it to give the facts that she's marked against.
 fn expect_all_the_facts(screen: Str, app: App) {
   (timetable, trip) = (app.drill.question.timetable, app.drill.question.trip)
   expect screen.contains("at {timetable.name(trip.from)} from {clock_time(trip.ready)}.")
   expect screen.contains("be at {timetable.name(trip.to)}?") and not screen.contains("…")
+  expect screen.contains(luggage_warning) == trip.has_luggage
   expect_the_notices(screen, app)
 
   for station in 0..station_count {
@@ -124,7 +128,8 @@ fn right_keys(app: App) -> Text {
 }
 
 test "through three shifts, the screen has all that's needed for each question" (seed: u64) {
-  var app = App.new(seed, each(Mode.all)), screen = screen_after(edit app, "")
+  var app = App.new(seed, each(Mode.all), with_luggage: each(false, true))
+  var screen = screen_after(edit app, "")
   for _ in 0..11 {
     expect_all_the_facts(screen, app)
     screen = screen_after(edit app, right_keys(app) + "\r")
@@ -292,11 +297,19 @@ test "a single q, before any other key on any screen, only asks and then loses n
 type Guess { train: u8, last_train: u8, adds_delay: Bool }
 type Guesses = List<Guess> where it.size <= 12
 
+fn Guess.answer_to(self, asked: Question) -> Answer {
+  arriving = asked.timetable.trains.filter(train => train.printed[asked.trip.to] is not none)
+  last = arriving[@last_train % arriving.size]
+  time = if @adds_delay { last.time_at(asked.trip.to) } else { last.printed[asked.trip.to] }
+  Answer { train: @train % 8, time: clock_time(time else panic("it calls there")) }
+}
+
 // Expects a row for each leg, and the word MISSED on the one that's missed and on no other.
 fn expect_legs(rows: [Str], asked: Question, legs: [Leg], miss: Miss?) {
+  spacing = if asked.trip.has_luggage { " " } else { "  " }
   for i, leg in legs {
     row = rows[i]
-    expect row.trim().starts_with("{letter(leg.train)}  {asked.timetable.name(leg.from)} ")
+    expect row.trim().starts_with("{letter(leg.train)}{spacing}{asked.timetable.name(leg.from)} ")
     (leaving, some(arriving)) = row.cut_text("→") else panic("{row} isn't a leg")
     expect leaving.contains("{clock_time(leg.departs)}")
     expect arriving.contains("{asked.timetable.name(leg.to).pad_end(10)} {clock_time(leg.arrives)}")
@@ -309,6 +322,7 @@ fn expect_legs(rows: [Str], asked: Question, legs: [Leg], miss: Miss?) {
     } else {
       gap = leg.departs - legs[i - 1].arrives
       needed = asked.timetable.stops[leg.from].minutes_to_change
+        + (if asked.trip.has_luggage { 3 } else { 0 })
       note = if gap < 0 { "left {-gap} min before" } else { "has {gap} min, needs {needed}" }
       expect row.contains(note) and row.contains("MISSED") == (gap < needed)
     }
@@ -357,10 +371,7 @@ test "any answer is traced in full, and a miss is shown only for a wrong one" (
   var app = App.new(seed)
   for guess in guesses {
     asked = app.drill.question
-    arriving = asked.timetable.trains.filter(train => train.printed[asked.trip.to] is not none)
-    last = arriving[guess.last_train % arriving.size]
-    time = if guess.adds_delay { last.time_at(asked.trip.to) } else { last.printed[asked.trip.to] }
-    given = Answer { train: guess.train % 8, time: clock_time(time else panic("it calls there")) }
+    given = guess.answer_to(asked)
 
     screen = screen_after(edit app, "{letter(given.train)}{given.time}\r")
     expect screen.contains("Right!") == (asked.accept(given) is not none)
@@ -456,7 +467,7 @@ test "with --changes, the journey is spelled out as it's typed and taken back" {
 }
 
 test "four changes fit beside the question and a hint" {
-  var app = App.new(7, :whole_journey)
+  var app = App.new(7, :whole_journey, with_luggage: each(false, true))
   screen = screen_after(edit app, "bmethognd0827w")
   expect screen.contains("Take train  B , change at  Marl Cross  to  E , at  Thistle Jn  to  H ,")
   expect screen.contains("at  Oxcombe  to  G , at  Nether Sop  to  D , and you'll arrive at  08:27")
@@ -589,7 +600,8 @@ test "any whole journey can be read before Enter, and all of its verdict after" 
   seed: u64,
   guesses: WholeGuesses,
 ) {
-  var session = ui.Session.new((80, 24)), app = App.new(seed, :whole_journey)
+  var session = ui.Session.new((80, 24))
+  var app = App.new(seed, :whole_journey, with_luggage: each(false, true))
 
   // Start near the end of the first shift, so as to meet both sorts of timetable.
   for _ in 0..4 { _ = press(edit session, edit app, right_keys(app) + "\r") }
@@ -617,6 +629,7 @@ test "any whole journey can be read before Enter, and all of its verdict after" 
     expect verdict.replace("\n", " ").contains("You said {said} {given.time}")
       and not verdict.contains("…")
     expect_the_whole_trace(verdict, asked, given)
+    expect verdict.count(luggage_note) == if asked.trip.has_luggage { 1 } else { 0 }
     _ = press(edit session, edit app, "\r")
   }
 }
@@ -636,4 +649,48 @@ test "the help without --changes doesn't scroll, so an arrow closes it" {
   var app = App.new(7)
   expect not offers_to_scroll(screen_after(edit app, "?"))
   expect not screen_after(edit app, down).contains("How it works")
+}
+
+test "luggage changes neither the Change column nor how long a train waits" {
+  var usual = App.new(7), laden = App.new(7, with_luggage: true)
+  screen = screen_after(edit laden, "")
+  expect screen.contains("Pimlow from 07:50") and screen.contains(luggage_warning)
+  expect line_with(screen, "│ Marl Cross").contains(" 7 min")
+  expect screen.contains("E is 4 min late from Oxcombe")
+  expect screen.lines()[..18] == screen_after(edit usual, "").lines()[..18]
+  expect screen_after(edit laden, "a0831\r").contains("Right!")
+}
+
+test "a miss that needs 10 minutes stays on one row, with a scroll bar or without" {
+  var session = ui.Session.new((80, 24)), app = App.new(7, :whole_journey, with_luggage: true)
+  (keys, minutes) = each(("bmd0827\r", 8), ("bmethognd0827\r", 5))
+  expect read_verdict(edit session, edit app, keys).contains("MISSED: has {minutes} min, needs 10")
+}
+
+test "of seven travelers, the odd ones are said to have luggage, and only with --luggage" {
+  with_luggage = each(false, true)
+  var app = App.new(7, :first_train, with_luggage), laden = List<Int>()
+  for number in 1..=7 {
+    asked = app.drill.question
+    if screen_after(edit app, "").contains("luggage") { laden.push(number) }
+    verdict = screen_after(edit app, right_keys(app))
+    expect verdict.count("luggage") == if laden.has(number) { 1 } else { 0 }
+    expect_the_trace(verdict, asked, right_answer(asked))
+    _ = screen_after(edit app, "\r")
+  }
+
+  expect app.drill.right_count == 7
+  expect if with_luggage { laden == [1, 3, 5, 7] } else { laden.is_empty() }
+}
+
+test "with --luggage, all of any answer's trace can be read" (seed: u64, guesses: Guesses) {
+  var session = ui.Session.new((80, 24)), app = App.new(seed, with_luggage: true)
+  for guess in guesses {
+    asked = app.drill.question
+    given = guess.answer_to(asked)
+    verdict = read_verdict(edit session, edit app, keys_for(asked, given) + "\r")
+    expect_the_trace(verdict, asked, given)
+    expect verdict.count(luggage_note) == if asked.trip.has_luggage { 1 } else { 0 }
+    expect_all_the_facts(press(edit session, edit app, "\r"), app)
+  }
 }

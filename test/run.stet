@@ -55,4 +55,12 @@ fn main() {
     ("\x1b[B\x1b[B\x1b[B", "has 8 min, needs 7"),
     ("qq", "1 slip on changing time"),
   ])
+
+  // The same, with the row that luggage adds to the question and to the verdict.
+  play("{program} --seed 7 --changes --luggage", [
+    ("bmethognd0827", "has heavy luggage"),
+    ("\r", "MISSED: has 5 min, needs 10"),
+    ("\x1b[B\x1b[B\x1b[B", "Wend Quay  08:31(+11)"),
+    ("qq", "1 slip on changing time"),
+  ])
 }
