@@ -56,7 +56,8 @@ None.
   follows the best journey on the typed train.
 - With `--changes`, over many seeds of right answers, at least one traveler in ten needs two changes
   or more, and at least one in ten needs none. Practice questions aren't chosen for their changes.
-- With `--changes`, Up, Down, Page Up, Page Down, Home and End scroll the help, and don't close it.
+- With `--changes` or `--luggage`, Up, Down, Page Up, Page Down, Home and End scroll the help, and
+  don't close it. The help explains just the options that are on.
 - A verdict that has more than fits names the keys that scroll it, with any options or none.
 - A miss that comes with the last train's printed time is practiced as delays. The trace still blames
   the miss.

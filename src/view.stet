@@ -54,9 +54,8 @@ fn handle_keys(edit app: App) {
   ui.intercept_keys(event => {
     pressed = plain_key(event) else return false
     match pressed {
-      // Only the help on the whole journey is long enough to scroll. Any other key closes it.
-      :up | :down | :page_up | :page_down | :home | :end if app.drill.mode is :whole_journey =>
-        return false
+      // These keys scroll a long help. Any other key closes it.
+      :up | :down | :page_up | :page_down | :home | :end if has_long_help(app.drill) => return false
       _ if app.is_help_open => app.is_help_open = false
       :char('?') => app.is_help_open = true
       :char(key) => app.type_char(key)
@@ -106,12 +105,26 @@ const general_help = """
   Any journey that arrives at the earliest possible time is right. After a slip, you'll get questions of the same sort until two of them are right.
   """
 
+const luggage_help = """
+  With --luggage, every other traveler has heavy luggage. At every change, she needs 3 minutes more. Add them to the minutes in the Change column. No train waits any longer for her.
+  """
+
+fn help_text(drill: Drill) -> Text {
+  opening = if drill.mode is :first_train { first_train_help } else { whole_journey_help }
+  luggage: Text = if drill.with_luggage { "{luggage_help}\n\n" } else { "" }
+  "{opening}\n\n{luggage}{general_help}"
+}
+
+// The help fits the screen only if it has no option to explain.
+fn has_long_help(drill: Drill) -> Bool { drill.mode is :whole_journey or drill.with_luggage }
+
 fn help_screen(app: App) {
   var has_more = false
-  ui.panel("How it works", height: :fill, padding: (2, 1), () => match app.drill.mode {
-    :first_train => ui.text("{first_train_help}\n\n{general_help}")
-    :whole_journey => {
-      has_more = scrolling("help", () => ui.text("{whole_journey_help}\n\n{general_help}"))
+  ui.panel("How it works", height: :fill, padding: (2, 1), () => {
+    if has_long_help(app.drill) {
+      has_more = scrolling("help", () => ui.text(help_text(app.drill)))
+    } else {
+      ui.text(help_text(app.drill))
     }
   })
 

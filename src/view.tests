@@ -694,3 +694,17 @@ test "with --luggage, all of any answer's trace can be read" (seed: u64, guesses
     expect_all_the_facts(press(edit session, edit app, "\r"), app)
   }
 }
+
+test "the help with --luggage explains it, and scrolls" {
+  var session = ui.Session.new((80, 24)), app = App.new(7, each(Mode.all), with_luggage: true)
+  before = press(edit session, edit app, "b08")
+  top = press(edit session, edit app, "?")
+  expect top.contains("With --luggage") and top.contains("3 minutes") and offers_to_scroll(top)
+  expect press(edit session, edit app, down.repeat(16)).contains("two of them are right.")
+  expect press(edit session, edit app, "\r") == before
+}
+
+test "the help without --luggage doesn't mention it" {
+  var app = App.new(7, each(Mode.all))
+  expect not screen_after(edit app, "?").contains("luggage")
+}
