@@ -133,6 +133,7 @@ pub fn follow(timetable: Timetable, trip: Trip, plan: [Stage]) -> Outcome {
     invariant rest.from == (ridden.last()?.to else trip.from)
       and rest.ready == free_after(timetable, trip, ridden)
       and rest.to == trip.to
+      and rest.has_luggage == trip.has_luggage
 
     leg = take_train(timetable, rest, stage) catch snag {
       return :broke_down(Breakdown { ridden, failed: stage, snag, unreached: plan[at + 1..] })
