@@ -708,3 +708,29 @@ test "the help without --luggage doesn't mention it" {
   var app = App.new(7, each(Mode.all))
   expect not screen_after(edit app, "?").contains("luggage")
 }
+
+test "a long verdict names the keys that scroll it without --changes too" {
+  var session = ui.Session.new((80, 24)), app = App.new(239, with_luggage: true)
+  for _ in 0..6 { _ = press(edit session, edit app, right_keys(app) + "\r") }
+
+  verdict = read_verdict(edit session, edit app, "h0037\r")
+  expect verdict.lines().size > 11 and offers_to_scroll(press(edit session, edit app, ""))
+  expect_legs(
+    rows_below(verdict, "The fastest way"),
+    app.drill.question,
+    app.drill.question.best.legs,
+    none,
+  )
+}
+
+test "without --luggage, --seed 7 --changes keeps its travelers through three shifts" {
+  var app = App.new(7, :whole_journey)
+  answers = """
+    bmd0827 aoe0836 bmd0824 h0830 b0815
+    bmdoe0003 ctfng0019 bmdoe0009 atfng0023 atf0005
+    ctf1627 ctfng1644
+    """
+  for keys in answers.words() { _ = screen_after(edit app, "{keys}\r\r") }
+
+  expect app.drill.right_count == 12
+}
