@@ -8,6 +8,7 @@ to take first, and the earliest time that they can arrive.
     tmp/main             # needs a window of at least 80 by 24
     tmp/main --seed 7    # the same number and the same answers give the same drill
     tmp/main --changes   # give the whole journey, with its changes
+    tmp/main --luggage   # every other traveler needs 3 minutes more to change
 
 Type the train's letter, the time and Enter: `b0827` answers the first traveler of `--seed 7`.
 Backspace corrects, and `?` explains the timetable. `q` twice in a row quits and prints your score.
@@ -34,7 +35,7 @@ got two of them right. A question is of that sort if the slip matters in it:
 | Slip | It matters if |
 |-|-|
 | Delays | going by the printed times gives another earliest arrival, or none |
-| Changing time | so does allowing no time to change |
+| Changing time | so does allowing no time to change, and none for luggage |
 | Trains that have gone | so does boarding up to five minutes before the traveler is ready |
 | Tight connections | so does wanting a minute to spare at every change |
 | The fastest way | the next train gets the traveler there, but only later than she could arrive |
@@ -57,7 +58,27 @@ has more than fits, the bottom line says that Up and Down scroll it.
 
 A seed's first traveler and first timetable are the same as without the option. Later timetables have
 more short runs, so harder travelers start with the second shift. Over the first 40 travelers of 500
-seeds, all answered rightly, 26% needed two changes and 22% needed none.
+seeds, all answered rightly, 26% needed two changes and 22% needed none. With `--luggage` too, it was
+22% and 31%.
+
+## Heavy luggage
+With `--luggage`, the first, third, fifth traveler and so on have heavy luggage, counting across
+shifts. It works with and without `--changes`. Such a traveler needs 3 minutes more than the station's
+changing time at every change, and exactly that is enough. Staying aboard still needs none, and nor
+does boarding the first train.
+
+The screen says so below her question, but the adding is yours: the Change column still has the
+station's own minutes, and no train waits any longer for her. In her verdict, "needs" includes the 3
+minutes. The first traveler of `--seed 7 --luggage` should take `a0831`, and `b0827` is now a slip on
+changing time:
+
+    Heavy luggage: at any change, "needs" includes the 3 min more.
+    Your way
+      B Pimlow     07:50      → Marl Cross 07:56      ready at 07:50
+      D Marl Cross 08:04      → Wend Quay  08:27      MISSED: has 8 min, needs 10
+      Left at Marl Cross, the traveler takes F and arrives at 08:44.
+
+A seed's drill may differ with the option, but the same seed, options and answers give the same drill.
 
 ## Which train is in front
 **A train that is printed to call at a station before a late train is never stuck behind it there.**
@@ -89,7 +110,10 @@ For any timetable and any delays:
   possible time, and its time is what a clock shows then, on either side of midnight. With
   `--changes`, that journey also has to make just the changes that the answer gives.
 - Such a journey has the full changing time at every change, with the delays added. Exactly enough
-  counts.
+  counts. Here and in the trace, that time is the station's own, and exactly 3 minutes more for a
+  traveler with luggage.
+- With `--luggage`, the first traveler has luggage, and so does every second one after her. Nobody
+  else has, and nobody has without the option.
 - Every traveler who is asked about can get there, and no journey beats the one that's kept as the
   fastest, or arrives as soon with fewer changes.
 
@@ -128,8 +152,8 @@ Of delays:
 - A train that's said to be stuck is behind the late train that's named, and calls two minutes after
   it. It's never in front of that train, or printed to call there before it.
 - A train that's said to be held for passengers was a printed connection from the late train that's
-  named, and goes on from there. It waits five minutes at most, and leaves exactly the changing time
-  after that train is in.
+  named, and goes on from there. It waits five minutes at most, and leaves exactly the station's own
+  changing time after that train is in.
 - Unless a mishap has delayed three trains, it leaves none on time that's behind one of its late
   trains and is still to catch up with it, or that should wait for the last of them.
 - If several trains that the mishap has already delayed hold a train at one station, the longest
@@ -155,3 +179,7 @@ every key of a generated drill, and checks that nothing is lost.
 With `--changes`, so are typing the journey, scrolling, the share of harder travelers, and that a
 seed starts as it does without the option. One test types every journey that eight trains allow, and
 another marks every journey on crowded timetables around midnight against a minute-by-minute model.
+
+With `--luggage`, so are reading the option, and what the question, the verdict and the help say about
+luggage. Both models are run with luggage and without. That a seed plays as it used to without the
+option is tested on the first twelve travelers of `--seed 7`, with `--changes` and without.
