@@ -105,47 +105,49 @@ the station, with delays added:
   shown the missed change, though you may not have meant that journey.
 
 ## What's proved
-For any timetable and any delays:
-- An answer is marked right exactly when its train starts a journey that arrives at the earliest
-  possible time, and its time is what a clock shows then, on either side of midnight. With
+These hold for any timetable and any delays. A journey *works* if the traveler is ready for its first
+train, and has the full changing time at every change, with the delays added. That time is the
+station's own, and exactly 3 minutes more for a traveler with luggage. Exactly enough counts.
+
+Of questions and marking:
+- An answer is marked right exactly when its train starts a journey that works and arrives at the
+  earliest possible time, and its time is what a clock shows then, on either side of midnight. With
   `--changes`, that journey also has to make just the changes that the answer gives.
-- Such a journey has the full changing time at every change, with the delays added. Exactly enough
-  counts. Here and in the trace, that time is the station's own, and exactly 3 minutes more for a
-  traveler with luggage.
-- With `--luggage`, the first traveler has luggage, and so does every second one after her. Nobody
-  else has, and nobody has without the option.
-- Every traveler who is asked about can get there, and no journey beats the one that's kept as the
+- Every traveler who is asked about can get there. No journey beats the one that's given as the
   fastest, or arrives as soon with fewer changes.
+- With `--luggage`, the first, third, fifth traveler and so on have luggage. Nobody else has, and
+  nobody has without the option.
 
 Of the trace after a wrong answer, with `--changes`:
 - It follows your trains and your stations, and finds a fault exactly when that journey doesn't work.
 - The fault is real, and it's the first in travel order.
-- The advice after a miss is the earliest journey from that platform, once the traveler has changed.
-  She's said to be stranded only if there's none.
 
-Of the trace without it:
-- It's a chain of real trains from yours to the destination. You're told that your train doesn't stop
-  where the traveler is, or leads nowhere, exactly when that's so.
-- The miss is the first train in it that can't be caught, and there's none if all can be.
+Of the trace without it, where the program has to guess your route:
+- The route goes by real trains, from yours to the destination, though it may have a missed connection.
+- You're told that your train doesn't stop where the traveler is, or that no route leads from it,
+  exactly when that's so.
+- The miss is the first train on the route that can't be caught, and there's none if all can be.
 - If any journey that works gives your answer, no miss is shown.
-- If any chain on your train arrives at your time, or is printed to, so does the one that's shown. If
-  one really arrives then, with each train in before the next leaves, the one that's shown really
-  arrives then too. If no chain fits, it's the best journey on your train, where there is one. Any
-  further choice among chains that fit is only tested.
-- The advice after a miss is the earliest journey from that platform, once the traveler has changed.
-  She's said to be stranded only if there's none.
+- The route fits your time if any does: it arrives then, or is printed to. If none fits, you're shown
+  the best journey that works on your train, where there is one.
+- A route that fits only as printed is never chosen over one that really arrives at your time, with
+  each train in before the next leaves. Any further choice among routes is only tested.
+
+Of the advice after a miss, with `--changes` or without:
+- It's the journey that arrives first from where the traveler is left, once she's had her time for any
+  change. She's said to be stranded only if there's none.
 
 Of practice:
 - A slip puts two questions of its sort next in line, and leaves what's owed for other slips alone.
-- An answer that works but is slow is blamed on delays or tight connections only if someone making
-  that slip would see a way to arrive as soon on your train. Beyond that, which slip you made is a
-  guess, and is only tested.
 - While any practice is owed, the slip that's next in line matters in the open question, as the table
-  above says.
+  of slips says. Forgetting the luggage counts as changing time, so luggage itself may not matter in
+  the practice for it.
 - What's owed for a slip falls only on a right answer to a question in which it matters, and then by
   one.
-- Starting the drill, marking an answer and finding the next question never loop forever. That
-  doesn't rule out a panic.
+- If you give the true time of a journey that works but is slow, the program guesses delays or tight
+  connections only if someone making that slip would see a way to arrive as soon on your train. The
+  rest of the guessing is only tested, and so is that the verdict names the slip that was guessed.
+- Starting the drill, marking an answer and finding the next question never loop forever.
 
 Of delays:
 - A notice gives the delay that its train has in the table.
@@ -154,15 +156,16 @@ Of delays:
 - A train that's said to be held for passengers was a printed connection from the late train that's
   named, and goes on from there. It waits five minutes at most, and leaves exactly the station's own
   changing time after that train is in.
-- Unless a mishap has delayed three trains, it leaves none on time that's behind one of its late
-  trains and is still to catch up with it, or that should wait for the last of them.
+- Until a mishap has delayed three trains, it holds every on-time train that would catch up with one
+  of its late trains from behind, or that should wait for the last of them.
 - If several trains that the mishap has already delayed hold a train at one station, the longest
   delay counts. That the train in front is delayed first is only tested.
-- A mishap delays only trains that were on time, from a call that's still to come, and changes
-  nothing in the table without a notice.
+- A mishap delays only trains that were on time, from a call that's still to come. It makes a notice
+  for each, and changes nothing else in the table. That you're shown the notices of every mishap is
+  neither proved nor tested.
 
 The proofs stop short of the keys and the screen. They're about the answer that's handed in, and the
-verdict and notices that are handed back.
+verdict and notices that are handed back. None of them rules out a crash.
 
 ## What's checked as it runs
 The drill looks for a question at random, and checks that the slip matters in it. If 50 new shifts
