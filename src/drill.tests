@@ -1,6 +1,8 @@
+import codec
+import sha256
 import ./clock { clock_time }
 import ./journey { Trip, fastest, fastest_on }
-import ./samples { right_answer }
+import ./samples { answer_for, right_answer }
 import ./slip { invites }
 import ./timetable { Timetable }
 
@@ -160,7 +162,7 @@ test "with --changes, one traveler in ten needs two changes or more, and one in 
 const habits: List<Slip> = [:delay, :short_change, :close_call, :departed, :slower]
 
 // That answer, or none if she sees no way there.
-fn slipped_answer(question: Question, slip: Slip) -> Answer? {
+fn slipped_answer(question: Question, slip: Slip, mode: Mode = :first_train) -> Answer? {
   var page = copy question.timetable, trip = question.trip
   match slip {
     :delay => for edit train in page.trains { train.delay = none }
@@ -175,7 +177,7 @@ fn slipped_answer(question: Question, slip: Slip) -> Answer? {
   }
 
   hers = try if slip is :slower { by_first_train(page, trip) } else { fastest(page, trip) }
-  Answer { train: hers.legs[0].train, time: clock_time(hers.arrival()) }
+  answer_for(hers, mode)
 }
 
 fn by_first_train(page: Timetable, trip: Trip) -> Journey? {
@@ -205,4 +207,28 @@ test "at least three times in four, the slip that's named is the one that she ma
   }
 
   expect drill.slips.count(named => named == slip) >= 75
+}
+
+// The travelers, marks and practice of a trainee who is right half the time, as a line for each.
+fn transcript(seed: u64, mode: Mode) -> Text {
+  var drill = Drill.new(seed, mode), rng = random.new(seed), lines = ""
+  for _ in 0..15 {
+    (asked, habit) = (drill.question, habits[rng.below(habits.size)])
+    slipped = if rng.chance(0.5) { slipped_answer(asked, habit, mode) } else { none }
+    drill.submit(slipped else right_answer(asked, mode))
+    lines.add("{asked.trip.from} {asked.trip.ready} {asked.trip.to} {asked.best.arrival()} ")
+    lines.add("{drill.right_count} {drill.owed.map(slip => slip.topic).join(",")}\n")
+    drill.call_next()
+  }
+
+  lines
+}
+
+// A digest changes if anything draws another random number, or draws one from another range.
+test "without --luggage, 20 seeds keep their travelers, marks and practice" {
+  set_time_limit(120s)
+  (mode, digest) =
+    each((Mode.first_train, "325457f434ddc451"), (Mode.whole_journey, "27feac297bacf432"))
+  played = List.filled_by(20, seed => transcript(u64(seed), mode)).join("")
+  expect codec.hex(sha256.sha256(played)[..8]) == digest
 }

@@ -1,6 +1,6 @@
 // Timetables for the other tests, written as they'd be printed.
 import ./clock { Minute, clock_time }
-import ./journey { Trip }
+import ./journey { Journey, Trip }
 import ./plan { Change }
 import ./question { Answer, Mode, Question }
 import ./timetable { Delay, Service, Station, Stop, Timetable, Train, station_count }
@@ -125,11 +125,15 @@ pub fn all_changes(
   found
 }
 
-pub fn right_answer(question: Question, mode: Mode = :first_train) -> Answer {
-  changes = question.best.legs[1..].map(leg => Change { station: leg.from, train: leg.train })
+pub fn answer_for(journey: Journey, mode: Mode = :first_train) -> Answer {
+  changes = journey.legs[1..].map(leg => Change { station: leg.from, train: leg.train })
   Answer {
-    train: question.best.legs[0].train,
+    train: journey.legs[0].train,
     changes: if mode is :whole_journey { changes } else { none },
-    time: clock_time(question.best.arrival()),
+    time: clock_time(journey.arrival()),
   }
+}
+
+pub fn right_answer(question: Question, mode: Mode = :first_train) -> Answer {
+  answer_for(question.best, mode)
 }
