@@ -232,3 +232,34 @@ test "without --luggage, 20 seeds keep their travelers, marks and practice" {
   played = List.filled_by(20, seed => transcript(u64(seed), mode)).join("")
   expect codec.hex(sha256.sha256(played)[..8]) == digest
 }
+
+// The journey that's best by the station's own minutes, if it's too good for this traveler.
+fn forgetting_luggage(question: Question) -> Journey? {
+  hers = try fastest(question.timetable, Trip { ..question.trip, has_luggage: false })
+  if hers.arrival() < question.best.arrival() { hers } else { none }
+}
+
+// This goes by what she did, and not by the slip that was named.
+test "after forgetting the luggage, practice lasts until it has mattered in two right answers" (
+  seed: u64,
+) {
+  var drill = Drill.new(seed, each(Mode.all), with_luggage: true), rng = random.new(seed)
+  var still_to_add = 0
+  for _ in 0..16 {
+    forgetful = forgetting_luggage(drill.question)
+    if drill.practicing?.topic == "heavy luggage" { expect forgetful is not none }
+
+    if forgetful is some(hers) and rng.chance(0.5) {
+      drill.submit(answer_for(hers, drill.mode))
+      drill.call_next()
+      still_to_add = 2
+    } else if rng.chance(0.15) {
+      _ = drill.answer_wrongly()
+    } else {
+      drill.answer_correctly()
+      if forgetful is not none { still_to_add -= 1 }
+    }
+
+    if still_to_add > 0 { expect not drill.owed.is_empty() }
+  }
+}
