@@ -27,7 +27,10 @@ None.
     verdict.
 13. A traveler with heavy luggage needs exactly 3 minutes more at every change, and nobody else does.
     For her, that's the full changing time in the rules above.
-14. Without `--luggage`, every seed plays exactly as it did before there was that option.
+14. Without `--luggage`, every seed has the same travelers, marks and practice as it did before there
+    was that option, for the same answers.
+15. After I forget the luggage, that practice ends only once I've rightly answered two questions in
+    which the luggage matters.
 
 ## Other rules
 - Without `--changes`, the train to take is the first train. The changes are worked out from it and
@@ -62,6 +65,8 @@ None.
 - A miss that comes with the last train's printed time is practiced as delays. The trace still blames
   the miss.
 - The newest slip is practiced first. Making it again puts what's owed for it back to two.
+- Heavy luggage is named only in place of changing time, and goes by the first change that's missed.
+- A question that isn't practice is never chosen for its luggage, though luggage may matter in it.
 - If two trains leave together, the next train is the one further left on the page.
 - Backspace undoes the last key that changed the time, and then the journey from its end, one train
   or station at a time. A letter replaces the train or station that ends the journey, even after

@@ -28,9 +28,9 @@ The program traces your answer, and shows any connection that it misses. Type `e
       B  Pimlow     07:50      → Marl Cross 07:56      ready at 07:50
       D  Marl Cross 08:04      → Wend Quay  08:27      has 8 min, needs 7
 
-It knows seven sorts of slip: delays, changing time, trains that have gone, tight connections, the
-fastest way, midnight and reading the table. After one, it sets questions of that sort until you've
-got two of them right. A question is of that sort if the slip matters in it:
+It knows eight sorts of slip: delays, changing time, trains that have gone, tight connections, the
+fastest way, midnight, reading the table and heavy luggage. After one, it sets questions of that sort
+until you've got two of them right. A question is of that sort if the slip matters in it:
 
 | Slip | It matters if |
 |-|-|
@@ -41,6 +41,7 @@ got two of them right. A question is of that sort if the slip matters in it:
 | The fastest way | the next train gets the traveler there, but only later than she could arrive |
 | Midnight | she's ready on one day, and arrives on another |
 | Reading the table | the next train doesn't stop where she's going |
+| Heavy luggage | she has luggage, and going by the station's own minutes gives an earlier arrival |
 
 ## Giving the whole journey
 With `--changes`, type the first train, then a station's initial and a train for each change, and the
@@ -70,13 +71,19 @@ does boarding the first train.
 The screen says so below her question, but the adding is yours: the Change column still has the
 station's own minutes, and no train waits any longer for her. In her verdict, "needs" includes the 3
 minutes. The first traveler of `--seed 7 --luggage` should take `a0831`, and `b0827` is now a slip on
-changing time:
+heavy luggage:
 
+    More questions on heavy luggage next. Add 3 minutes at every change.
     Heavy luggage: at any change, "needs" includes the 3 min more.
     Your way
       B Pimlow     07:50      → Marl Cross 07:56      ready at 07:50
       D Marl Cross 08:04      → Wend Quay  08:27      MISSED: has 8 min, needs 10
       Left at Marl Cross, the traveler takes F and arrives at 08:44.
+
+That slip is named when the missed change has at least the station's own minutes. With fewer, it's
+still changing time. Only every other traveler can be practice for it. While it's next in line, one
+without luggage is practice for the newest other slip that's owed, or else is an ordinary question, and
+her answer leaves what's owed for luggage alone.
 
 A seed's drill may differ with the option, but the same seed, options and answers give the same drill.
 
@@ -140,8 +147,9 @@ Of the advice after a miss, with `--changes` or without:
 Of practice:
 - A slip puts two questions of its sort next in line, and leaves what's owed for other slips alone.
 - While any practice is owed, the slip that's next in line matters in the open question, as the table
-  of slips says. Forgetting the luggage counts as changing time, so luggage itself may not matter in
-  the practice for it.
+  of slips says. For a traveler without luggage, that's the newest slip other than heavy luggage, if
+  there is one.
+- Heavy luggage is never named as the slip for a traveler who has none.
 - What's owed for a slip falls only on a right answer to a question in which it matters, and then by
   one.
 - If you give the true time of a journey that works but is slow, the program guesses delays or tight
@@ -184,5 +192,6 @@ seed starts as it does without the option. One test types every journey that eig
 another marks every journey on crowded timetables around midnight against a minute-by-minute model.
 
 With `--luggage`, so are reading the option, and what the question, the verdict and the help say about
-luggage. Both models are run with luggage and without. That a seed plays as it used to without the
-option is tested on the first twelve travelers of `--seed 7`, with `--changes` and without.
+luggage, and that forgetting it is named as that slip. Both models are run with luggage and without.
+That a seed keeps its travelers, marks and practice without the option is tested on the first fifteen
+travelers of 20 seeds, with `--changes` and without.

@@ -31,7 +31,7 @@ pub type Drill {
   pub readonly practicing: Slip? = none,
   // This is none until the question has been answered.
   pub readonly marked: Marked? = none,
-  // One item for each practice question that's still owed, with the next one last.
+  // One item for each practice question that's still owed, with the newest slip last.
   pub readonly owed: List<Slip> = [],
   pub readonly right_count: Size = 0,
   pub readonly slips: List<Slip> = [],
@@ -40,8 +40,16 @@ pub type Drill {
   claim @question.timetable == @shift.timetable
   // With the option, the first traveler has luggage, and the third, and so on. Nobody else has.
   claim @question.trip.has_luggage == (@with_luggage and traveler_number(self) % 2 == 1)
-  // While practice is owed, the open question is one in which the newest slip matters.
-  claim if @marked is none { @practicing == @owed.last() }
+  // While practice is owed, the open question is one in which the newest slip matters. A traveler
+  // without luggage passes over what's owed for that.
+  claim if @marked is none {
+    @practicing
+      == if @question.trip.has_luggage {
+        @owed.last()
+      } else {
+        @owed.last_where(slip => slip != :luggage)
+      }
+  }
   claim if @practicing is some(slip) { matters_in(@question, slip) }
   claim every slip: Slip { @owed.count_of(slip) <= 2 }
   // Each traveler is counted once, when she's called, and the option lasts for the whole drill.
@@ -100,7 +108,8 @@ pub fn Drill.submit(edit self, answer: Answer) {
   claim if old @marked is none and @marked is some(marked) {
     match marked.verdict {
       :right(_) => if @practicing is some(slip) {
-        @owed + [slip] == old @owed
+        (old @owed).find_last_where(other => other == slip) is some(at)
+          and @owed == (old @owed)[..at] + (old @owed)[at + 1..]
       } else {
         @owed == old @owed
       }
@@ -108,12 +117,17 @@ pub fn Drill.submit(edit self, answer: Answer) {
     }
   }
 
+  // Luggage is never blamed for a traveler who has none.
+  claim if old @marked is none and @marked?.verdict is some(:wrong(_, :luggage)) {
+    @question.trip.has_luggage
+  }
+
   claim @question == old @question
 
   if @marked is not none { return }
   if @question.accept(answer) is some(journey) {
     @right_count += 1
-    if @practicing is not none { _ = @owed.pop() }
+    if @owed.find_last_where(slip => slip == @practicing) is some(at) { @owed.remove(at) }
     @marked = Marked { answer, verdict: :right(journey) }
     return
   }
@@ -131,12 +145,12 @@ pub fn Drill.submit(edit self, answer: Answer) {
 pub fn Drill.call_next(edit self) {
   claim terminates
   claim if old @marked is not none and (old @owed).last() is some(slip) {
-    matters_in(@question, slip)
+    matters_in(@question, slip) or (slip is :luggage and not @question.trip.has_luggage)
   }
 
   if @marked is none { return }
-  wanted = @owed.last()
   has_luggage = @with_luggage and @answered_count() % 2 == 0
+  wanted = @owed.last_where(slip => slip.applies(has_luggage))
   var shift = copy @shift
   if shift.next_question(edit @rng, wanted, has_luggage) is some(question) {
     (@shift, @question, @practicing, @marked) = (shift, question, wanted, none)

@@ -50,11 +50,28 @@ test "a newer slip is practiced first, and the older one isn't forgotten" {
   expect practiced == [slip, slip, :slower, :slower]
 }
 
+test "a traveler without luggage practices an older slip, and pays off only that" (seed: u64) {
+  var drill = Drill.new(seed, each(Mode.all), with_luggage: true), practiced = List<Slip?>()
+  drill.submit(right_answer(drill.question, drill.mode))
+  drill.owed = [:delay, :midnight, :midnight, :luggage, :luggage]
+  drill.call_next()
+  for _ in 0..6 {
+    practiced.push(drill.practicing)
+    drill.answer_correctly()
+  }
+
+  expect practiced == [:midnight, :luggage, :midnight, :luggage, :delay, none]
+}
+
 test "there's always another question for every slip" (seed: u64, slip: Slip) {
   var drill = Drill.new(seed, each(Mode.all), with_luggage: each(false, true))
   for _ in 0..7 {
     drill.practice(slip)
-    expect drill.practicing == slip and invites(drill.question, slip)
+    if slip is :luggage and not drill.question.trip.has_luggage {
+      expect drill.practicing is none
+    } else {
+      expect drill.practicing == slip and invites(drill.question, slip)
+    }
   }
 }
 
@@ -63,7 +80,9 @@ test "when no random shift has the question that's wanted, the reserve has" {
   set_time_limit(120s)
   (mode, has_luggage) = (each(Mode.all), each(false, true))
   var rng = random.new(1), wants: List<Slip?> = [none]
-  for slip in Slip.all { wants.push(slip) }
+  for slip in Slip.all {
+    if slip.applies(has_luggage) { wants.push(slip) }
+  }
 
   for period in Period.all {
     for wanted in wants {
@@ -88,6 +107,18 @@ test "the reserve has a first question too, with the goats" {
   expect shift.notices[0].cause == :mishap(:goats) and invites(question, :delay)
 }
 
+// Whether the first change that's too short for this traveler has the station's own minutes.
+fn is_missed_for_luggage(question: Question, hers: Journey) -> Bool {
+  for i in 1..hers.legs.size {
+    posted = question.timetable.stops[hers.legs[i].from].minutes_to_change
+    gap = hers.legs[i].departs - hers.legs[i - 1].arrives
+    if gap < posted { return false }
+    if question.trip.has_luggage and gap < posted + 3 { return true }
+  }
+
+  false
+}
+
 test "a trainee who ignores changing times is told so, and caught out again" {
   var drill = Drill.new(u64(each(0..10)), with_luggage: each(false, true))
   drill.practice(:short_change)
@@ -97,8 +128,10 @@ test "a trainee who ignores changing times is told so, and caught out again" {
     hers = fastest(hasty, Trip { ..drill.question.trip, has_luggage: false })
       else panic("a shorter change loses no journey")
     drill.submit(Answer { train: hers.legs[0].train, time: clock_time(hers.arrival()) })
-    expect drill.marked?.verdict is some(:wrong(:attempted(attempt), :short_change))
+    expect drill.marked?.verdict is some(:wrong(:attempted(attempt), named))
       and attempt.miss is not none
+      and named
+        == if is_missed_for_luggage(drill.question, hers) { :luggage } else { :short_change }
     drill.call_next()
   }
 }
@@ -158,11 +191,11 @@ test "with --changes, one traveler in ten needs two changes or more, and one in 
   expect needed.count(changes => changes == 0) * 10 >= needed.size
 }
 
-// The slips for which there's just one answer that a trainee who makes them would give.
+// The slips that can be made with any traveler, and that lead to just one answer.
 const habits: List<Slip> = [:delay, :short_change, :close_call, :departed, :slower]
 
-// That answer, or none if she sees no way there.
-fn slipped_answer(question: Question, slip: Slip, mode: Mode = :first_train) -> Answer? {
+// The journey behind that answer, or none if she sees no way there.
+fn slipped_journey(question: Question, slip: Slip) -> Journey? {
   var page = copy question.timetable, trip = question.trip
   match slip {
     :delay => for edit train in page.trains { train.delay = none }
@@ -173,11 +206,10 @@ fn slipped_answer(question: Question, slip: Slip, mode: Mode = :first_train) -> 
     :close_call => for edit stop in page.stops { stop.minutes_to_change += 1 }
     :departed => trip.ready -= 5
     :slower => {}
-    :midnight | :misreading => panic("it isn't a habit")
+    :midnight | :misreading | :luggage => panic("it isn't a habit")
   }
 
-  hers = try if slip is :slower { by_first_train(page, trip) } else { fastest(page, trip) }
-  answer_for(hers, mode)
+  if slip is :slower { by_first_train(page, trip) } else { fastest(page, trip) }
 }
 
 fn by_first_train(page: Timetable, trip: Trip) -> Journey? {
@@ -190,7 +222,7 @@ test "a trainee who repeats her slip never gets a practice question right" (seed
   var drill = Drill.new(seed, with_luggage: each(false, true))
   for slip in habits {
     drill.practice(slip)
-    drill.submit(slipped_answer(drill.question, slip) else continue)
+    drill.submit(answer_for(slipped_journey(drill.question, slip) else continue))
     expect drill.marked?.verdict is some(:wrong(_, _))
   }
 }
@@ -200,13 +232,17 @@ test "a trainee who repeats her slip never gets a practice question right" (seed
 test "at least three times in four, the slip that's named is the one that she made" {
   set_time_limit(120s)
   slip = each(habits)
-  var drill = Drill.new(1, with_luggage: each(false, true))
+  var drill = Drill.new(1, with_luggage: each(false, true)), named_rightly = 0
   for _ in 0..100 {
     drill.practice(slip)
-    drill.submit(slipped_answer(drill.question, slip) else continue)
+    hers = slipped_journey(drill.question, slip) else continue
+    is_luggage = slip is :short_change and is_missed_for_luggage(drill.question, hers)
+    made: Slip = if is_luggage { :luggage } else { slip }
+    drill.submit(answer_for(hers))
+    if drill.marked?.verdict is some(:wrong(_, named)) and named == made { named_rightly += 1 }
   }
 
-  expect drill.slips.count(named => named == slip) >= 75
+  expect named_rightly >= 75
 }
 
 // The travelers, marks and practice of a trainee who is right half the time, as a line for each.
@@ -214,8 +250,8 @@ fn transcript(seed: u64, mode: Mode) -> Text {
   var drill = Drill.new(seed, mode), rng = random.new(seed), lines = ""
   for _ in 0..15 {
     (asked, habit) = (drill.question, habits[rng.below(habits.size)])
-    slipped = if rng.chance(0.5) { slipped_answer(asked, habit, mode) } else { none }
-    drill.submit(slipped else right_answer(asked, mode))
+    slipped = if rng.chance(0.5) { slipped_journey(asked, habit) } else { none }
+    drill.submit(answer_for(slipped else asked.best, mode))
     lines.add("{asked.trip.from} {asked.trip.ready} {asked.trip.to} {asked.best.arrival()} ")
     lines.add("{drill.right_count} {drill.owed.map(slip => slip.topic).join(",")}\n")
     drill.call_next()
@@ -239,7 +275,7 @@ fn forgetting_luggage(question: Question) -> Journey? {
   if hers.arrival() < question.best.arrival() { hers } else { none }
 }
 
-// This goes by what she did, and not by the slip that was named.
+// What she should still owe is counted from what she did, and not from the slips that were named.
 test "after forgetting the luggage, practice lasts until it has mattered in two right answers" (
   seed: u64,
 ) {
@@ -247,10 +283,11 @@ test "after forgetting the luggage, practice lasts until it has mattered in two 
   var still_to_add = 0
   for _ in 0..16 {
     forgetful = forgetting_luggage(drill.question)
-    if drill.practicing?.topic == "heavy luggage" { expect forgetful is not none }
+    if drill.practicing == :luggage { expect forgetful is not none }
 
     if forgetful is some(hers) and rng.chance(0.5) {
       drill.submit(answer_for(hers, drill.mode))
+      expect drill.slips.last() == :luggage
       drill.call_next()
       still_to_add = 2
     } else if rng.chance(0.15) {

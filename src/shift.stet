@@ -29,6 +29,9 @@ const trips_to_try = 80
 // When she gives the whole journey, this is how often we look for a trip that needs two changes.
 const chance_of_hard_trip = 0.6
 
+// A question that isn't practice invites one of these. Adding one would change every seed's drill.
+const everyday_slips: List<Slip> = Slip.all.filter(slip => slip is not :luggage)
+
 pub type Shift {
   mode: Mode,
   pub readonly period: Period,
@@ -146,7 +149,8 @@ fn Shift.try_trips(
 
     // It's a drill about connections, so most trips that don't need one are passed over.
     if question.best.legs.size == 1 and rng.chance(0.9) { continue }
-    if not invites(question, wanted else Slip.all[rng.below(Slip.all.size)]) { continue }
+    slip = wanted else everyday_slips[rng.below(everyday_slips.size)]
+    if not invites(question, slip) { continue }
 
     @arrivals.push(arrival)
     return question

@@ -26,6 +26,8 @@ test "a shift has up to five travelers, none of whom wants to leave in the past"
 test "half of night shifts have a question for each slip, or two in five for a tight connection" {
   set_time_limit(120s)
   (slip, mode, has_luggage) = (each(Slip.all), each(Mode.all), each(false, true))
+  if not slip.applies(has_luggage) { return }
+
   var rng = random.new(1), found = 0
   for _ in 0..200 {
     var shift = Shift.open(edit rng, mode, :night)

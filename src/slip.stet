@@ -16,7 +16,11 @@ pub table Slip | topic: Str              | advice: Str {
   slower       | "the fastest way"       | "Look for a later train, or a change."
   midnight     | "midnight"              | "After 23:59 comes 00:00, which is later."
   misreading   | "reading the table"     | "Check where each train stops."
+  luggage      | "heavy luggage"         | "Add 3 minutes at every change."
 }
+
+// Whether there's any question on this slip for such a traveler.
+pub fn Slip.applies(self, has_luggage: Bool) -> Bool { has_luggage or self is not :luggage }
 
 // A train that left within this many minutes of the traveler being ready still looks tempting.
 const just_gone = 5
@@ -77,6 +81,8 @@ fn reason_for_miss(timetable: Timetable, ridden: [Leg], departs: Minute, ready: 
     return if is_same_day(departs, ready) { :departed } else { :midnight }
   }
 
+  // If the station's own minutes are there, only her luggage can have kept her.
+  if departs - before.arrives >= timetable.stops[before.to].minutes_to_change { return :luggage }
   if before.arrives <= departs { return :short_change }
 
   // The two trains don't even meet. Either 00:03 looked earlier than 23:59, or they would on time.
@@ -153,6 +159,7 @@ spec fn seems_to_connect(
   before.to == after.from and match slip {
     :short_change => gap >= 0
     :close_call => gap > needed
+    :luggage => gap >= timetable.stops[before.to].minutes_to_change
     else => gap >= needed
   }
 }
@@ -218,6 +225,10 @@ pub spec fn matters_in(question: Question, slip: Slip) -> Bool {
     :misreading => any id, train in trains {
       is_next_train(question, id) and train.printed[question.trip.to] is none
     }
+    :luggage => question.trip.has_luggage and any legs: List<Leg> {
+      seems_to_work(question.timetable, question.trip, legs, slip)
+        and legs[legs.size - 1].arrives < question.best.arrival()
+    }
   }
 }
 
@@ -242,7 +253,15 @@ pub fn invites(question: Question, slip: Slip) -> Bool {
     :misreading => {
       next_train(question) is some(train) and timetable.trains[train].time_at(trip.to) is none
     }
+    :luggage => is_slowed_by_luggage(question)
   }
+}
+
+fn is_slowed_by_luggage(question: Question) -> Bool {
+  claim result == matters_in(question, :luggage)
+
+  arrival(question.timetable, Trip { ..question.trip, has_luggage: false }) is some(unburdened)
+    and unburdened < question.best.arrival()
 }
 
 fn arrival(timetable: Timetable, trip: Trip) -> Minute? { (try fastest(timetable, trip)).arrival() }

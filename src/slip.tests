@@ -120,9 +120,26 @@ test "a question invites just the slips that would matter in it" {
   expect invited(ask(night(), 0, 23_30, 3)) == [:close_call, :midnight, :misreading]
 }
 
-test "luggage that's forgotten is a slip on changing time" {
-  asked = ask(a_minute_apart(), 0, 23_40, 5, has_luggage: true)
-  expect slip_of(asked, each(answer('A', 24_20), whole_answer("A1B", 24_20))) == :short_change
+// A is in at 23:55, and the station's own changing time is 5 minutes.
+test "a miss is a slip on luggage from the station's own minutes up, and on changing time below" {
+  (leaves, slip) = each((23_59, Slip.short_change), (24_00, Slip.luggage), (24_02, Slip.luggage))
+  var page = a_minute_apart()
+  page.trains[1].printed[1] = at(leaves)
+  asked = ask(page, 0, 23_40, 5, has_luggage: true)
+  expect slip_of(asked, each(answer('A', 24_20), whole_answer("A1B", 24_20))) == slip
+}
+
+test "a printed time is still a slip on delays, though the luggage was forgotten too" {
+  var page = a_minute_apart()
+  page.trains[1].delay = Delay { minutes: 1, from: 5 }
+  asked = ask(page, 0, 23_40, 5, has_luggage: true)
+  expect slip_of(asked, each(answer('A', 24_20), whole_answer("A1B", 24_20))) == :delay
+}
+
+test "luggage doesn't matter if the train that it makes her miss arrives no sooner" {
+  var page = a_minute_apart()
+  page.trains[1].printed[5] = at(24_25)
+  expect not invites(ask(page, 0, 23_40, 5, has_luggage: true), :luggage)
 }
 
 test "a connection is short or tight by the time that the traveler needs" {
@@ -131,7 +148,7 @@ test "a connection is short or tight by the time that the traveler needs" {
   expect invited(ask(page, 0, 23_40, 5)) == [:midnight, :misreading]
 
   laden = ask(page, 0, 23_40, 5, has_luggage: true)
-  expect invited(laden) == [:short_change, :close_call, :midnight, :misreading]
+  expect invited(laden) == [:short_change, :close_call, :midnight, :misreading, :luggage]
   expect slip_in(laden, 'A', 24_30) == :close_call
 }
 

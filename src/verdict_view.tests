@@ -152,7 +152,7 @@ test "with luggage, the late express beats a change that others can make" {
 test "with luggage, that change is shown to be missed" {
   screen = verdict_on(laden_traveler(), each(answer('B', 8_27), whole_answer("B1D", 8_27)))
   expect screen.ends_with("""
-    More questions on changing time next. A change needs the full minutes.
+    More questions on heavy luggage next. Add 3 minutes at every change.
     Heavy luggage: at any change, "needs" includes the 3 min more.
     Your way
       B Pimlow     07:50      → Marl Cross 07:56      ready at 07:50
@@ -182,7 +182,8 @@ test "a verdict gives the time that this traveler needs, and says once if luggag
   expect wrong.contains(
     "B Marl Cross 00:02      → Wend Quay  00:20      MISSED: has 7 min, needs 8"
   )
-  expect right.count("luggage") == 1 and wrong.count("luggage") == 1
+  expect right.count("luggage") == 1
+  expect wrong.count("luggage") == 2 and wrong.contains("More questions on heavy luggage next.")
 
   light = verdict_on(ask(a_minute_apart(), 0, 23_40, 5), answer('A', 24_20))
   expect light.starts_with("Right!") and light.contains("has 7 min, needs 5")
