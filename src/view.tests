@@ -788,3 +788,23 @@ test "a newer slip is practiced before the luggage, which is still owed twice" {
     == ["reading the table", "reading the table", "heavy luggage", "nothing", "heavy luggage"]
   expect app.drill.owed.is_empty()
 }
+
+// The verdict on a seed's first traveler, with its rows joined.
+fn first_verdict(
+  seed: u64,
+  keys: Str,
+  mode: Mode = :first_train,
+  with_luggage: Bool = false,
+) -> Text {
+  var session = ui.Session.new((80, 24)), app = App.new(seed, mode, with_luggage)
+  read_verdict(edit session, edit app, "{keys}\r").replace("\n", " ")
+}
+
+test "the advice after a miss names its changes without --changes too" {
+  expect first_verdict(184, "c0822", with_luggage: true).contains(
+    "Left at Marl Cross, the traveler takes F, changes at Thistle Jn to G, and arrives at 08:32."
+  )
+  expect first_verdict(35, "e0827").contains(
+    "Left at Pimlow, the traveler takes A, changes at Thistle Jn to E, and arrives at 08:27."
+  )
+}
