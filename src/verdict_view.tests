@@ -1,5 +1,9 @@
 import ./drill { Drill }
-import ./samples { a_minute_apart, answer, ask, morning, night, side_by_side, whole_answer }
+import ./journey { Trip }
+import ./plan { follow, stages }
+import ./samples {
+  a_minute_apart, answer, ask, morning, night, right_answer, side_by_side, whole_answer,
+}
 import ./slip { diagnose }
 import ./tracing { trace_answer }
 
@@ -22,7 +26,7 @@ fn verdict_on(question: Question, given: Answer) -> Text {
 }
 
 fn rendered(question: Question, marked: Marked) -> Text {
-  var session = ui.Session.new((78, 11))
+  var session = ui.Session.new((78, 20))
   frame = session.render((edit provider) => with ui.View = edit provider { show(question, marked) })
   frame.text().lines().map(line => "{line.trim_end()}").join("\n").trim_end()
 }
@@ -188,4 +192,61 @@ test "a verdict gives the time that this traveler needs, and says once if luggag
   light = verdict_on(ask(a_minute_apart(), 0, 23_40, 5), answer('A', 24_20))
   expect light.starts_with("Right!") and light.contains("has 7 min, needs 5")
   expect not light.contains("luggage")
+}
+
+// One of a seed's first seven travelers, so as to meet the night too.
+fn drawn_question(seed: u64, with_luggage: Bool) -> Question {
+  var drill = Drill.new(seed, with_luggage: with_luggage)
+  for _ in 0..seed % 7 {
+    drill.submit(right_answer(drill.question))
+    drill.call_next()
+  }
+
+  drill.question
+}
+
+// Each train, with each time at which any train reaches the destination.
+fn likely_answers(asked: Question) -> List<Answer> {
+  var answers = List<Answer>()
+  for train in 0..asked.timetable.trains.size {
+    for last in asked.timetable.trains {
+      answers.push(Answer { train, time: clock_time(last.time_at(asked.trip.to) else continue) })
+    }
+  }
+
+  answers
+}
+
+// Sends a traveler by the trains and changes that a verdict gives after `opening`, and no others.
+// Expects her to arrive when it says, and returns her journey.
+fn ride_as_worded(verdict: Str, opening: Str, page: Timetable, trip: Trip) -> Journey {
+  prose = verdict.words().list().join(" ")
+  (_, some(advice)) =
+    prose.cut_text("{opening}, the traveler takes ") else panic("there's no way on in {verdict}")
+  (way, some(time)) = advice.cut_text(" and arrives at ") else panic("{advice} has no time")
+
+  var changes = List<Change>()
+  for words in way.split_text(" at ")[1..] {
+    (name, some(train)) = words.cut_text(" to ") else panic("{words} isn't a change")
+    station = page.stops.find_where(stop => stop.name == name) else panic("{name} isn't a station")
+    changes.push(Change { station, train: train[0] - 'A' })
+  }
+
+  :arrived(hers) = follow(page, trip, stages(trip, way[0] - 'A', changes))
+    else panic("it doesn't work to take {way}")
+  expect time.starts_with("{clock_time(hers.arrival())}.")
+  hers
+}
+
+test "a traveler who does just what the advice says arrives when it says" (seed: u64) {
+  asked = drawn_question(seed, with_luggage: each(false, true))
+  for given in likely_answers(asked) {
+    :attempted(attempt) = trace_answer(asked, given) else continue
+    miss = attempt.miss else continue
+    if attempt.recovery is none { continue }
+
+    rest = Trip { ..asked.trip, from: attempt.route.legs[miss.leg].from, ready: miss.ready }
+    opening = "Left at {asked.timetable.name(rest.from)}"
+    _ = ride_as_worded(verdict_on(asked, given), opening, asked.timetable, rest)
+  }
 }
