@@ -28,6 +28,9 @@ The program traces your answer, and shows any connection that it misses. Type `e
       B  Pimlow     07:50      → Marl Cross 07:56      ready at 07:50
       D  Marl Cross 08:04      → Wend Quay  08:27      has 8 min, needs 7
 
+After a miss, the advice gives the whole way on, with any changes. If a verdict or the help has more
+than fits, the bottom line says that Up and Down scroll it.
+
 It knows eight sorts of slip: delays, changing time, trains that have gone, tight connections, the
 fastest way, midnight, reading the table and heavy luggage. After one, it sets questions of that sort
 until you've got two of them right. A question is of that sort if the slip matters in it:
@@ -54,8 +57,7 @@ You're right if the journey that you typed works, arrives at the earliest possib
 that time. A needless change is still right, and you're shown a simpler way. Otherwise your own
 journey is traced, and the first thing that goes wrong is blamed: a train doesn't stop where the
 traveler boards, can't be caught, or doesn't stop where she gets off. A train that doesn't stop is a
-slip on reading the table. After a miss, the advice gives the whole way on. If a verdict or the help
-has more than fits, the bottom line says that Up and Down scroll it.
+slip on reading the table.
 
 A seed's first traveler and first timetable are the same as without the option. Later timetables have
 more short runs, so harder travelers start with the second shift. Over the first 40 travelers of 500
@@ -183,9 +185,10 @@ isn't proved, but a test runs every case that can arise.
 ## What's only tested
 Inventing timetables, choosing mishaps, naming the slip, the score, reading keys and drawing the
 screen. In generated play, tests read the times, the notices, the traced journey and the advice back
-off the screen, and compare them with what's proved. Another test compares the marking with a
-minute-by-minute model, and two more act as a trainee who keeps making one slip. One hits `q` before
-every key of a generated drill, and checks that nothing is lost.
+off the screen, and compare them with what's proved. One sends a traveler by the advice's own words,
+and checks that she arrives when it says. Another compares the marking with a minute-by-minute model,
+and two more act as a trainee who keeps making one slip. One hits `q` before every key of a generated
+drill, and checks that nothing is lost.
 
 With `--changes`, so are typing the journey, scrolling, the share of harder travelers, and that a
 seed starts as it does without the option. One test types every journey that eight trains allow, and

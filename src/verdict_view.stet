@@ -84,23 +84,25 @@ fn show_correction(question: Question, answer: Answer) {
 
 // The journey as an answer, which has its changes if hers does.
 fn told_like(hers: Answer, journey: Journey) -> Answer {
-  changes = journey.legs[1..].map(leg => Change { station: leg.from, train: leg.train })
   Answer {
     train: journey.legs[0].train,
-    changes: if hers.changes is none { none } else { changes },
+    changes: if hers.changes is none { none } else { changes_of(journey) },
     time: clock_time(journey.arrival()),
   }
+}
+
+fn changes_of(journey: Journey) -> List<Change> {
+  journey.legs[1..].map(leg => Change { station: leg.from, train: leg.train })
 }
 
 // Such as "You said B, change at Marl Cross to D, 08:27."
 fn answer_phrases(timetable: Timetable, opening: Str, answer: Answer, ending: Str) -> List<Phrase> {
   var phrases: List<Phrase> = [plain("{opening} {letter(answer.train)},")]
-  phrases += change_phrases(timetable, "change", answer)
+  if answer.changes is some(changes) { phrases += change_phrases(timetable, "change", changes) }
   phrases + [plain("{answer.time}{ending}")]
 }
 
-fn change_phrases(timetable: Timetable, verb: Str, answer: Answer) -> List<Phrase> {
-  changes = answer.changes else return []
+fn change_phrases(timetable: Timetable, verb: Str, changes: [Change]) -> List<Phrase> {
   List.filled_by(changes.size, i => {
     lead: Text = if i == 0 { "{verb} at" } else { "at" }
     plain("{lead} {timetable.name(changes[i].station)} to {letter(changes[i].train)},")
@@ -116,12 +118,12 @@ fn show_trace(question: Question, answer: Answer, trace: Trace) {
     :attempted(attempt) => {
       show_legs(question, attempt.route.legs, attempt.miss)
       if attempt.miss is some(miss) {
-        show_advice(timetable, answer, attempt.route.legs[miss.leg].from, attempt.recovery)
+        show_advice(timetable, attempt.route.legs[miss.leg].from, attempt.recovery)
       } else {
         ui.label("  {shortfall(question, answer, attempt.route.arrival())}")
       }
     }
-    :broke_down(found) => show_breakdown(question, answer, found)
+    :broke_down(found) => show_breakdown(question, found)
   }
 }
 
@@ -134,19 +136,19 @@ fn shortfall(question: Question, answer: Answer, arrival: Minute) -> Text {
   "That works, but it's {arrival - question.best.arrival()} min slower than it need be."
 }
 
-fn show_advice(timetable: Timetable, answer: Answer, left_at: Station, recovery: Journey?) {
+fn show_advice(timetable: Timetable, left_at: Station, recovery: Journey?) {
   station = timetable.name(left_at)
   rest = recovery else return ui.label("  The traveler is stranded at {station}.")
-  onward = told_like(answer, rest)
-  changes = change_phrases(timetable, "changes", onward)
+  changes = change_phrases(timetable, "changes", changes_of(rest))
   comma = if changes.is_empty() { "" } else { "," }
   takes: List<Phrase> = [
-    plain("Left at {station}, the traveler takes {letter(onward.train)}{comma}"),
+    plain("Left at {station}, the traveler takes {letter(rest.legs[0].train)}{comma}"),
   ]
-  show_phrases(takes + changes + [plain("and arrives at {onward.time}.")], indent: "  ")
+  arrives = plain("and arrives at {clock_time(rest.arrival())}.")
+  show_phrases(takes + changes + [arrives], indent: "  ")
 }
 
-fn show_breakdown(question: Question, answer: Answer, found: Breakdown) {
+fn show_breakdown(question: Question, found: Breakdown) {
   (timetable, failed) = (question.timetable, found.failed)
   show_legs(question, found.ridden, none)
   remark = match found.snag {
@@ -159,7 +161,7 @@ fn show_breakdown(question: Question, answer: Answer, found: Breakdown) {
 
   match found.snag {
     :no_stop(station) => show_no_stop(timetable, failed.train, station)
-    :missed(missed) => show_advice(timetable, answer, failed.from, missed.recovery)
+    :missed(missed) => show_advice(timetable, failed.from, missed.recovery)
   }
 }
 

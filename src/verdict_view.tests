@@ -133,11 +133,12 @@ test "the answers and the advice after a miss have their changes" {
     """
 }
 
-test "if she isn't asked for changes, there's no simpler way, and the advice is just a train" {
+test "if she isn't asked for changes, there's no simpler way, but the advice has its changes" {
   (asked, given) = (ask(side_by_side(), 0, 23_40, 5), answer('A', 24_25))
   hers = asked.accept(given) else panic("it's right")
   expect not rendered(asked, Marked { answer: given, verdict: :right(hers) }).contains("simpler")
-  expect shown(ask(morning(), 0, 7_36, 3), 'A', 8_20).contains("takes B and arrives at 08:19.")
+  expect shown(ask(morning(), 0, 7_36, 3), 'A', 8_20)
+    .contains("takes B, changes at Cedar to E,\n  and arrives at 08:19.")
 }
 
 // From Pimlow at 07:50 to Wend Quay, on the first timetable of --seed 7.

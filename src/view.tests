@@ -1,5 +1,5 @@
 // A Session runs the view with no terminal.
-import ./journey { Leg }
+import ./journey { Journey, Leg }
 import ./plan { Change }
 import ./question { Answer, Mode, Question }
 import ./samples { all_changes, right_answer }
@@ -357,29 +357,29 @@ fn expect_the_trace(screen: Str, asked: Question, given: Answer) {
   miss = attempt.miss else return
   station = asked.timetable.name(attempt.route.legs[miss.leg].from)
   advice = if attempt.recovery is some(rest) {
-    "Left at {station}, the traveler takes {letter(rest.legs[0].train)} and arrives at {clock_time(rest.arrival())}."
+    "Left at {station}, the traveler {advice_in_words(asked, rest)}"
   } else {
     "The traveler is stranded at {station}."
   }
 
-  expect rows[attempt.route.legs.size].contains(advice)
+  expect rows[attempt.route.legs.size..].join(" ").starts_with(advice)
 }
 
 test "any answer is traced in full, and a miss is shown only for a wrong one" (
   seed: u64,
   guesses: Guesses,
 ) {
-  var app = App.new(seed)
+  var session = ui.Session.new((80, 24)), app = App.new(seed)
   for guess in guesses {
     asked = app.drill.question
     given = guess.answer_to(asked)
 
-    screen = screen_after(edit app, "{letter(given.train)}{given.time}\r")
+    screen = press(edit session, edit app, "{letter(given.train)}{given.time}\r")
     expect screen.contains("Right!") == (asked.accept(given) is not none)
     expect not screen.contains("…")
       and not (screen.contains("Right!") and screen.contains("MISSED"))
-    expect_the_trace(screen, asked, given)
-    expect_all_the_facts(screen_after(edit app, " "), app)
+    expect_the_trace(read_verdict(edit session, edit app, ""), asked, given)
+    expect_all_the_facts(press(edit session, edit app, " "), app)
   }
 }
 
@@ -552,6 +552,16 @@ fn legs_in_words(asked: Question, legs: [Leg], verb: Str = "change") -> Text {
   )
 }
 
+fn advice_in_words(asked: Question, journey: Journey) -> Text {
+  way = if journey.legs.size == 1 {
+    "{letter(journey.legs[0].train)}"
+  } else {
+    legs_in_words(asked, journey.legs, "changes")
+  }
+
+  "takes {way} and arrives at {clock_time(journey.arrival())}."
+}
+
 // Expects the verdict to show the trace that the claims are about, and the fastest way in full.
 fn expect_the_whole_trace(verdict: Str, asked: Question, given: Answer) {
   (prose, best) = (verdict.replace("\n", " "), asked.best.legs)
@@ -582,13 +592,7 @@ fn expect_the_whole_trace(verdict: Str, asked: Question, given: Answer) {
   ending = match found.snag {
     :no_stop(station) => "{blamed} doesn't stop at {asked.timetable.name(station)}."
     :missed(missed) => if missed.recovery is some(rest) {
-      way = if rest.legs.size == 1 {
-        "{letter(rest.legs[0].train)}"
-      } else {
-        legs_in_words(asked, rest.legs, "changes")
-      }
-
-      "takes {way} and arrives at {clock_time(rest.arrival())}."
+      advice_in_words(asked, rest)
     } else {
       "stranded at {asked.timetable.name(found.failed.from)}."
     }
