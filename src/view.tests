@@ -812,3 +812,30 @@ test "the advice after a miss names its changes without --changes too" {
     "Left at Pimlow, the traveler takes A, changes at Thistle Jn to E, and arrives at 08:27."
   )
 }
+
+test "a traveler isn't called stranded if the train that was typed can get her there" {
+  verdict = first_verdict(7, "h0844")
+  expect verdict.contains("Your way (the changes are a guess) H  Pimlow")
+  expect verdict.contains("E  Nether Sop") and verdict.count("MISSED") == 1
+  expect verdict.contains("At best, the traveler takes H and arrives at 08:53.")
+  expect verdict.contains("on delays") and not verdict.contains("stranded")
+
+  changing = first_verdict(12, "e0830")
+  expect changing.contains(
+    "At best, the traveler takes E, changes at Thistle Jn to G, and arrives at 08:33."
+  )
+  expect not changing.contains("stranded")
+}
+
+test "a trace is headed as a guess only if it has changes that weren't typed" {
+  guessed = first_verdict(7, "e0839")
+  expect guessed.contains("Your way (the changes are a guess) E  Pimlow")
+  expect guessed.contains("Left at Marl Cross, the traveler takes H and arrives at 08:53.")
+  expect guessed.contains("on changing time") and not guessed.contains("At best")
+
+  expect first_verdict(35, "e0827").contains("Your way E  Pimlow")
+
+  typed = first_verdict(7, "hne0848", :whole_journey)
+  expect typed.contains("Your way H  Pimlow")
+  expect typed.contains("The traveler is stranded at Nether Sop.") and not typed.contains("At best")
+}
