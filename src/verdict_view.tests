@@ -1,5 +1,5 @@
 import ./drill { Drill }
-import ./journey { Trip }
+import ./journey { Trip, fastest_on }
 import ./plan { follow, stages }
 import ./samples {
   a_minute_apart, answer, ask, morning, night, right_answer, side_by_side, whole_answer,
@@ -249,5 +249,23 @@ test "a traveler who does just what the advice says arrives when it says" (seed:
     rest = Trip { ..asked.trip, from: attempt.route.legs[miss.leg].from, ready: miss.ready }
     opening = "Left at {asked.timetable.name(rest.from)}"
     _ = ride_as_worded(verdict_on(asked, given), opening, asked.timetable, rest)
+  }
+}
+
+test "nobody is called stranded if the train that was typed starts a journey that works" (
+  seed: u64,
+) {
+  asked = drawn_question(seed, with_luggage: each(false, true))
+  for given in likely_answers(asked) {
+    verdict = verdict_on(asked, given)
+    best = fastest_on(asked.timetable, asked.trip, given.train)
+    if best is not none { expect not verdict.contains("stranded") }
+
+    // A miss is followed by just one line on what becomes of the traveler.
+    endings = ["Left at", "At best", "stranded"].sum(words => verdict.count(words))
+    expect endings == verdict.count("MISSED")
+    if verdict.contains("At best") {
+      expect ride_as_worded(verdict, "At best", asked.timetable, asked.trip) == best
+    }
   }
 }
