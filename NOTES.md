@@ -32,6 +32,7 @@ None.
 15. After I forget the luggage, that practice ends only once I've rightly answered two questions in
     which the luggage matters.
 16. Every way on that a verdict gives works just as it's worded, with no change left unsaid.
+17. Without `--changes`, nobody is called stranded if my train starts a journey that works.
 
 ## Other rules
 - Without `--changes`, the train to take is the first train. The changes are worked out from it and

@@ -19,7 +19,7 @@ The program traces your answer, and shows any connection that it misses. Type `e
 
     Not quite. You said E, 08:39. A right answer is B, 08:27.
     More questions on changing time next. A change needs the full minutes.
-    Your way
+    Your way (the changes are a guess)
       E  Pimlow     07:52      → Marl Cross 08:01      ready at 07:50
       D  Marl Cross 08:04      → Nether Sop 08:20      MISSED: has 3 min, needs 7
       G  Nether Sop 08:30      → Wend Quay  08:39      never reached
@@ -28,8 +28,11 @@ The program traces your answer, and shows any connection that it misses. Type `e
       B  Pimlow     07:50      → Marl Cross 07:56      ready at 07:50
       D  Marl Cross 08:04      → Wend Quay  08:27      has 8 min, needs 7
 
-After a miss, the advice gives the whole way on, with any changes. If a verdict or the help has more
-than fits, the bottom line says that Up and Down scroll it.
+You gave only the first train, so any changes in your way are a guess, and the heading says so. After a
+miss, the advice gives the whole way on, with its changes. If nothing is left from there, but your
+train starts a journey that works, you're given the best of those. So `h0844` gives "At best, the
+traveler takes H and arrives at 08:53." If a verdict or the help has more than fits, the bottom line
+says that Up and Down scroll it.
 
 It knows eight sorts of slip: delays, changing time, trains that have gone, tight connections, the
 fastest way, midnight, reading the table and heavy luggage. After one, it sets questions of that sort
@@ -77,7 +80,7 @@ heavy luggage:
 
     More questions on heavy luggage next. Add 3 minutes at every change.
     Heavy luggage: at any change, "needs" includes the 3 min more.
-    Your way
+    Your way (the changes are a guess)
       B Pimlow     07:50      → Marl Cross 07:56      ready at 07:50
       D Marl Cross 08:04      → Wend Quay  08:27      MISSED: has 8 min, needs 10
       Left at Marl Cross, the traveler takes F and arrives at 08:44.
@@ -145,6 +148,8 @@ Of the trace without it, where the program has to guess your route:
 Of the advice after a miss, with `--changes` or without:
 - It's the journey that arrives first from where the traveler is left, once she's had her time for any
   change. She's said to be stranded only if there's none.
+- Without `--changes`, she isn't stranded even then if your train starts a journey that works. You're
+  given the earliest such journey, with its fewest changes.
 
 Of practice:
 - A slip puts two questions of its sort next in line, and leaves what's owed for other slips alone.

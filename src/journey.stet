@@ -70,7 +70,7 @@ pub spec fn is_as_early(found: Journey?, legs: [Leg]) -> Bool {
 }
 
 // The same, and if it arrives with them, it has no more changes.
-spec fn is_as_good(found: Journey?, legs: [Leg]) -> Bool {
+pub spec fn is_as_good(found: Journey?, legs: [Leg]) -> Bool {
   is_as_early(found, legs)
     and found is some(journey)
     and if journey.legs[journey.legs.size - 1].arrives == legs[legs.size - 1].arrives {

@@ -3,8 +3,8 @@ part proofs/tracing
 
 import ./clock { ClockTime, Minute, clock_time, shows }
 import ./journey {
-  Journey, Leg, Trip, connects, fastest, full_changing_time, is_as_early, is_best_left, is_journey,
-  is_ride, ride,
+  Journey, Leg, Trip, connects, fastest, fastest_on, full_changing_time, is_as_early, is_as_good,
+  is_best_left, is_journey, is_ride, ride,
 }
 import ./plan { Breakdown, follow, is_first_snag, stages }
 import ./question { Answer, Question, describes, makes_changes }
@@ -16,8 +16,11 @@ pub data Miss { leg: Size, ready: Minute }
 pub data Attempt {
   route: Journey,
   miss: Miss?,
-  // The best that the traveler can still do after a miss. It's none if she's stranded.
+  // The best that the traveler can still do after a miss, if anything is left from there.
   recovery: Journey?,
+  // If nothing is, the best journey on her first train. The route is only a guess, so she's
+  // stranded only if this is none too.
+  at_best: Journey?,
 }
 
 pub type Trace =
@@ -97,7 +100,7 @@ pub fn trace_answer(question: Question, answer: Answer) -> Trace {
 
   changes = answer.changes else return guess_journey(question, answer)
   match follow(question.timetable, question.trip, stages(question.trip, answer.train, changes)) {
-    :arrived(route) => :attempted(Attempt { route, miss: none, recovery: none })
+    :arrived(route) => :attempted(Attempt { route, miss: none, recovery: none, at_best: none })
     :broke_down(found) => :broke_down(found)
   }
 }
@@ -115,6 +118,24 @@ fn guess_journey(question: Question, answer: Answer) -> Trace {
       and attempt.miss is some(miss)
       and attempt.recovery is some(rest) {
     is_journey(question.timetable, question.trip, attempt.route.legs[..miss.leg] + rest.legs)
+  }
+
+  // A guess never strands a traveler whose train starts a journey that works. She's given the
+  // earliest of them, with its fewest changes.
+  claim if result is :attempted(attempt) and attempt.miss is not none and attempt.recovery is none {
+    every legs: List<Leg> {
+      if is_journey(question.timetable, question.trip, legs) and legs[0].train == answer.train {
+        is_as_good(attempt.at_best, legs)
+      }
+    }
+  }
+
+  // That journey works too, and is never given in place of advice from where she's left.
+  claim if result is :attempted(attempt) and attempt.at_best is some(best) {
+    is_journey(question.timetable, question.trip, best.legs)
+      and best.legs[0].train == answer.train
+      and attempt.miss is not none
+      and attempt.recovery is none
   }
 
   // She's told that her train is no use exactly when it isn't.
@@ -178,13 +199,10 @@ fn guess_journey(question: Question, answer: Answer) -> Trace {
   route = candidates.min_by(route => unlikeliness(timetable, trip, route, answer.time))
     else return :dead_end
   miss = first_miss(timetable, trip, route.legs)
-  recovery = if miss is some(missed) {
-    fastest(timetable, Trip { ..trip, from: route.legs[missed.leg].from, ready: missed.ready })
-  } else {
-    none
-  }
-
-  :attempted(Attempt { route, miss, recovery })
+    else return :attempted(Attempt { route, miss: none, recovery: none, at_best: none })
+  recovery = fastest(timetable, Trip { ..trip, from: route.legs[miss.leg].from, ready: miss.ready })
+  at_best = if recovery is none { fastest_on(timetable, trip, answer.train) } else { none }
+  :attempted(Attempt { route, miss, recovery, at_best })
 }
 
 spec fn can_board(timetable: Timetable, trip: Trip, legs: [Leg], i: Int) -> Bool {

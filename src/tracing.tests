@@ -51,7 +51,7 @@ test "a traveler can be stranded" {
   page.trains.remove(2)
   page.trains.push(samples.train(:stopper, [23_50, 24_00, 24_01, 24_30, 0, 0]))
   found = attempt(ask(page, 0, 23_30, 3), 'A', 24_06)
-  expect found.miss is not none and found.recovery is none
+  expect found.miss is not none and found.recovery is none and found.at_best is none
 }
 
 test "a traveler with luggage is traced through the change that she has time for" {

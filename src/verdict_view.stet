@@ -111,13 +111,19 @@ fn change_phrases(timetable: Timetable, verb: Str, changes: [Change]) -> List<Ph
 
 fn show_trace(question: Question, answer: Answer, trace: Trace) {
   (timetable, trip, train) = (question.timetable, question.trip, letter(answer.train))
-  ui.label("Your way", style: heading)
+  is_a_guess = answer.changes is none and trace is :attempted(guess) and guess.route.legs.size > 1
+  ui.label(
+    if is_a_guess { "Your way (the changes are a guess)" } else { "Your way" },
+    style: heading,
+  )
   match trace {
     :not_from_here => show_no_stop(timetable, answer.train, trip.from)
     :dead_end => ui.label("  Nothing leads from {train} to {timetable.name(trip.to)}.", style: bad)
     :attempted(attempt) => {
       show_legs(question, attempt.route.legs, attempt.miss)
-      if attempt.miss is some(miss) {
+      if attempt.at_best is some(journey) {
+        show_way_on(timetable, "At best", journey)
+      } else if attempt.miss is some(miss) {
         show_advice(timetable, attempt.route.legs[miss.leg].from, attempt.recovery)
       } else {
         ui.label("  {shortfall(question, answer, attempt.route.arrival())}")
@@ -139,12 +145,17 @@ fn shortfall(question: Question, answer: Answer, arrival: Minute) -> Text {
 fn show_advice(timetable: Timetable, left_at: Station, recovery: Journey?) {
   station = timetable.name(left_at)
   rest = recovery else return ui.label("  The traveler is stranded at {station}.")
-  changes = change_phrases(timetable, "changes", changes_of(rest))
+  show_way_on(timetable, "Left at {station}", rest)
+}
+
+// Such as "At best, the traveler takes E, changes at Thistle Jn to G, and arrives at 08:33."
+fn show_way_on(timetable: Timetable, opening: Str, journey: Journey) {
+  changes = change_phrases(timetable, "changes", changes_of(journey))
   comma = if changes.is_empty() { "" } else { "," }
   takes: List<Phrase> = [
-    plain("Left at {station}, the traveler takes {letter(rest.legs[0].train)}{comma}"),
+    plain("{opening}, the traveler takes {letter(journey.legs[0].train)}{comma}"),
   ]
-  arrives = plain("and arrives at {clock_time(rest.arrival())}.")
+  arrives = plain("and arrives at {clock_time(journey.arrival())}.")
   show_phrases(takes + changes + [arrives], indent: "  ")
 }
 

@@ -35,7 +35,7 @@ test "a missed connection is shown beside the fastest way" {
   expect shown(ask(morning(), 0, 7_30, 3), 'B', 8_17) == """
     Not quite. You said B, 08:17. A right answer is B, 08:19.
     More questions on changing time next. A change needs the full minutes.
-    Your way
+    Your way (the changes are a guess)
       B  Ash        07:40      → Cedar      08:06(+11) ready at 07:30
       D  Cedar      08:10      → Damson     08:17      MISSED: has 4 min, needs 5
       Left at Cedar, the traveler takes E and arrives at 08:19.
@@ -155,11 +155,12 @@ test "with luggage, the late express beats a change that others can make" {
 }
 
 test "with luggage, that change is shown to be missed" {
-  screen = verdict_on(laden_traveler(), each(answer('B', 8_27), whole_answer("B1D", 8_27)))
-  expect screen.ends_with("""
+  (given, caveat) =
+    each((answer('B', 8_27), " (the changes are a guess)"), (whole_answer("B1D", 8_27), ""))
+  expect verdict_on(laden_traveler(), given).ends_with("""
     More questions on heavy luggage next. Add 3 minutes at every change.
     Heavy luggage: at any change, "needs" includes the 3 min more.
-    Your way
+    Your way{caveat}
       B Pimlow     07:50      → Marl Cross 07:56      ready at 07:50
       D Marl Cross 08:04      → Wend Quay  08:27      MISSED: has 8 min, needs 10
       Left at Marl Cross, the traveler takes F and arrives at 08:44.

@@ -33,7 +33,7 @@ test "--seed 7 opens with B on time, and traces the README's wrong answer as sho
   shown = """
     Not quite. You said E, 08:39. A right answer is B, 08:27.
     More questions on changing time next. A change needs the full minutes.
-    Your way
+    Your way (the changes are a guess)
       E  Pimlow     07:52      → Marl Cross 08:01      ready at 07:50
       D  Marl Cross 08:04      → Nether Sop 08:20      MISSED: has 3 min, needs 7
       G  Nether Sop 08:30      → Wend Quay  08:39      never reached
@@ -346,18 +346,21 @@ fn expect_the_trace(screen: Str, asked: Question, given: Answer) {
     "A right answer is {letter(right_answer(asked).train)}, {right_answer(asked).time}."
   )
   :attempted(attempt) = trace_answer(asked, given) else {
-    expect not screen.contains("MISSED")
+    expect not screen.contains("MISSED") and not screen.contains("a guess")
     return
   }
 
   rows = rows_below(screen, "Your way")
   expect_legs(rows, asked, attempt.route.legs, attempt.miss)
   expect screen.count("MISSED") == if attempt.miss is none { 0 } else { 1 }
+  expect screen.contains("Your way (the changes are a guess)") == (attempt.route.legs.size > 1)
 
   miss = attempt.miss else return
   station = asked.timetable.name(attempt.route.legs[miss.leg].from)
   advice = if attempt.recovery is some(rest) {
     "Left at {station}, the traveler {advice_in_words(asked, rest)}"
+  } else if attempt.at_best is some(best) {
+    "At best, the traveler {advice_in_words(asked, best)}"
   } else {
     "The traveler is stranded at {station}."
   }
@@ -574,6 +577,7 @@ fn expect_the_whole_trace(verdict: Str, asked: Question, given: Answer) {
   expect prose.contains(
     "A right answer is {legs_in_words(asked, best)} {right_answer(asked).time}."
   )
+  expect not verdict.contains("a guess") and not verdict.contains("At best")
   rows = rows_below(verdict, "Your way")
   traced = trace_answer(asked, given)
   is_the_best = traced is :attempted(attempt) and attempt.route.legs == best
