@@ -6,8 +6,9 @@ import ./slip { Slip }
 pub fn lines(drill: Drill) -> List<Text> {
   if drill.answered_count() == 0 { return [] }
 
+  right = drill.right_count.with_commas()
   travelers = drill.answered_count().with_noun("traveler", "travelers")
-  var summary: List<Text> = ["You sent {drill.right_count} of {travelers} the fastest way."]
+  var summary: List<Text> = ["You sent {right} of {travelers} the fastest way."]
   counts = Slip.all.map(slip => (slip, drill.slips.count(made => made == slip)))
   for (slip, count) in counts.sorted_by(((_, count)) => -count) {
     if count > 0 {
