@@ -63,4 +63,10 @@ fn main() {
     ("\x1b[B\x1b[B\x1b[B", "Wend Quay  08:31(+11)"),
     ("qq", "1 slip on changing time"),
   ])
+
+  // Forgotten luggage, with advice that takes a second row.
+  play("{program} --seed 184 --luggage", [
+    ("c0822\r", "takes F, changes at Thistle Jn to G,"),
+    ("qq", "1 slip on heavy luggage"),
+  ])
 }
