@@ -1,7 +1,11 @@
 # Notes
 
 ## Open questions about the spec
-None.
+1. Without `--changes`, should forgotten luggage outrank the guess? With `--seed 4189 --luggage`,
+   `b0841` is what the stations' own minutes give, by two changes. It also fits one change that's under
+   the station's minutes, and that's the route that's guessed, so the slip is changing time and no
+   practice on luggage is owed. The guess is to be left as it is, so rule 15 starts from the miss that's
+   traced. This happens to fewer than one such answer in 1,000, and never with `--changes`.
 
 ## Rules that must always hold
 1. Without `--changes`, if my train starts any journey that arrives at the earliest possible time,

@@ -112,9 +112,13 @@ the station, with delays added:
 - A train that's held for passengers is late for those who get off there too, since it arrives and
   leaves in the same minute.
 - Where two slips could give the same answer, one is named, and it's a guess. You practice that one.
+- Two mistakes get no practice of their own: adding a delay to a time with no `*`, and passing up a
+  train that leaves in the minute that the traveler is ready. Your answer can't tell them from other
+  slips, so one of those is named and practiced.
 - Without `--changes`, where two journeys fit your answer, one is traced, and it's a guess. If your
   time is a late train's printed time, and also when a change that's too short would arrive, you're
-  shown the missed change, though you may not have meant that journey.
+  shown the missed change, though you may not have meant that journey. The slip goes by the traced
+  journey, so forgotten luggage is, rarely, named and practiced as changing time.
 
 ## What's proved
 These hold for any timetable and any delays. A journey *works* if the traveler is ready for its first

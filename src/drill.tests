@@ -275,7 +275,7 @@ fn forgetting_luggage(question: Question) -> Journey? {
   if hers.arrival() < question.best.arrival() { hers } else { none }
 }
 
-// What she should still owe is counted from what she did, and not from the slips that were named.
+// What she should still owe is counted from the timetable, and not from the slips that were named.
 test "after forgetting the luggage, practice lasts until it has mattered in two right answers" (
   seed: u64,
 ) {
@@ -287,9 +287,18 @@ test "after forgetting the luggage, practice lasts until it has mattered in two 
 
     if forgetful is some(hers) and rng.chance(0.5) {
       drill.submit(answer_for(hers, drill.mode))
-      expect drill.slips.last() == :luggage
+
+      // Without --changes, the slip goes by the route that's guessed, which may not be hers.
+      traced = if drill.marked?.verdict is some(:wrong(:attempted(guess), _)) {
+        guess.route
+      } else {
+        hers
+      }
+
+      is_luggage = is_missed_for_luggage(drill.question, traced)
+      expect drill.slips.last() == if is_luggage { Slip.luggage } else { Slip.short_change }
+      if is_luggage { still_to_add = 2 }
       drill.call_next()
-      still_to_add = 2
     } else if rng.chance(0.15) {
       _ = drill.answer_wrongly()
     } else {

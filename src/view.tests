@@ -843,3 +843,12 @@ test "a trace is headed as a guess only if it has changes that weren't typed" {
   expect typed.contains("Your way H  Pimlow")
   expect typed.contains("The traveler is stranded at Nether Sop.") and not typed.contains("At best")
 }
+
+// She means to change twice, with just the stations' own minutes. One shorter change fits too.
+test "forgotten luggage is named as changing time if the guessed change is too short for anyone" {
+  guessed = first_verdict(4189, "b0841", with_luggage: true)
+  expect guessed.contains("MISSED: has 2 min, needs 7") and guessed.contains("on changing time")
+
+  typed = first_verdict(4189, "bmcod0841", :whole_journey, with_luggage: true)
+  expect typed.contains("MISSED: has 3 min, needs 5") and typed.contains("on heavy luggage")
+}
