@@ -203,7 +203,7 @@ With `--changes`, so are typing the journey, scrolling, the share of harder trav
 seed starts as it does without the option. One test types every journey that eight trains allow, and
 another marks every journey on crowded timetables around midnight against a minute-by-minute model.
 
-With `--luggage`, so are reading the option, and what the question, the verdict and the help say about
+With `--luggage`, so are reading the option, what the question, the verdict and the help say about
 luggage, and that forgetting it is named as that slip. Both models are run with luggage and without.
 That a seed keeps its travelers, marks and practice without the option is tested on the first fifteen
 travelers of 20 seeds, with `--changes` and without.

@@ -1,4 +1,6 @@
 # Reviews
+The owner has since settled questions 1 to 4 below, and README.md says what holds today. Any question
+that's still open is in NOTES.md.
 
 ## 2027-01-06, at c966346
 **No bug found.**

@@ -139,7 +139,7 @@ fn desk_screen(app: App) {
   var has_more = false
   ui.column(height: :fill, padding: (1, 0), () => {
     if app.drill.marked is some(marked) {
-      // Only an answer with several changes is long enough to need scrolling.
+      // Only a verdict with several changes in it is long enough to need scrolling.
       has_more = scrolling("verdict", () => verdict_view.show(question, marked))
     } else {
       ui.column(height: :fixed(max_notices + 1), () => board_view.show_notices(app.drill.shift))
