@@ -238,7 +238,14 @@ pub fn invites(question: Question, slip: Slip) -> Bool {
 
   (timetable, trip, earliest) = (question.timetable, question.trip, question.best.arrival())
   match slip {
-    :delay => arrival(without_delays(timetable), trip) != earliest
+    :delay => {
+      printed = without_delays(timetable)
+      prove every legs: List<Leg> {
+        seems_to_work(timetable, trip, legs, :delay) == is_journey(printed, trip, legs)
+      }
+
+      arrival(printed, trip) != earliest
+    }
     :short_change => {
       arrival(with_changes(timetable, _ => 0), Trip { ..trip, has_luggage: false }) != earliest
     }
