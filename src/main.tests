@@ -25,6 +25,28 @@ test "the score is printed at the end" {
   expect main() == 0 and Stdout.out.contains("You sent 0 of 1 traveler the fastest way.")
 }
 
+test "no score is printed if no answer was counted" {
+  run_as_written()
+  Env.arguments = ["--seed", "7"]
+  Stdin.after(1s, "b08\r60\r")
+  Stdin.after(2s, "qq")
+  expect main() == 0 and not Stdout.out.contains("You sent")
+}
+
+test "the summary has the commonest slip first, and ties in the order of the table of slips" {
+  run_as_written()
+  Env.arguments = ["--seed", "7"]
+  Stdin.after(1s, "e0839\r\re0832\r\rc0800\r\rc0800\r")
+  Stdin.after(2s, "qq")
+  expect main() == 0 and Stdout.out.ends_with("""
+    You sent 0 of 4 travelers the fastest way.
+      2 slips on reading the table. Check where each train stops.
+      1 slip on delays. Add the delay to every time with a *.
+      1 slip on changing time. A change needs the full minutes.
+
+    """)
+}
+
 test "the README's answer for --seed 7 is right" {
   run_as_written()
   Env.arguments = ["--seed", "7"]
@@ -91,4 +113,13 @@ test "the terminal is put back after SIGTERM" {
 test "it says so if there's no terminal" {
   Terminal.attached = false
   expect main() == 1 and Log.lines.any(line => line.contains("can't use the terminal"))
+}
+
+test "a wrong option is reported on standard error, with exit status 2" {
+  (arguments, message) = each(
+    ("--seed x", "connection: --seed has to be an integer (see --help)"),
+    ("--bogus", "connection: unknown option --bogus (see --help)"),
+  )
+  for word in arguments.words() { Env.arguments.push(word) }
+  expect main() == 2 and Log.lines == [message] and Stdout.out.is_empty()
 }

@@ -852,3 +852,110 @@ test "forgotten luggage is named as changing time if the guessed change is too s
   typed = first_verdict(4189, "bmcod0841", :whole_journey, with_luggage: true)
   expect typed.contains("MISSED: has 3 min, needs 5") and typed.contains("on heavy luggage")
 }
+
+test "the title bar has the shift and its queue, and a traveler away from the desk calls it" {
+  var app = App.new(7)
+  var screen = screen_after(edit app, "")
+  expect screen.lines()[0].contains("Morning 07:37")
+  for (queue, arrival, station, keys) in [
+    (4, "steps up", "Pimlow", "b0827"),
+    (3, "steps up", "Pimlow", "a0831"),
+    (2, "steps up", "Pimlow", "b0820"),
+    (1, "steps up", "Pimlow", "a0836"),
+    (0, "calls the desk", "Marl Cross", "h0853"),
+  ] {
+    expect screen.lines()[0].contains("Queue {queue} ")
+    expect screen.contains(" {arrival}:") and screen.contains("I can board at {station} from")
+    screen = screen_after(edit app, "{keys}\r\r")
+  }
+
+  expect screen.lines()[0].contains("Night 23:28") and screen.lines()[0].contains("Queue 4 ")
+}
+
+fn notices_on(screen: Str) -> List<Text> {
+  screen.lines().filter(row => row.contains(" min late from ")).map(row => "{row.trim()}")
+}
+
+test "a mishap's notices are marked as new for one traveler, and stay for the next" {
+  var app = App.new(7)
+  mishap = "Express A is 11 min late from Pimlow: goats on the line."
+  knock_ons: List<Text> = [
+    "└─ Stopper E is 4 min late from Oxcombe: held for passengers off A.",
+    "└─ Local F is 6 min late from Oxcombe: stuck behind E.",
+  ]
+  first = notices_on(screen_after(edit app, ""))
+  expect first[0] == "NEW {mishap}" and first[1..] == knock_ons
+
+  second = notices_on(screen_after(edit app, "b0827\r\r"))
+  expect second[0] == mishap and second[1..] == knock_ons
+}
+
+test "a full stop does for a colon" {
+  var app = App.new(7)
+  expect screen_after(edit app, "b8.27\r").contains("Right!")
+
+  // An hour below 3 is the only one that needs either.
+  expect screen_after(edit app, "\r0{each(".", ":")}05").contains("arrive at  00:05")
+}
+
+test "typing at a verdict changes nothing, and Space calls the next traveler" {
+  var app = App.new(7)
+  verdict = screen_after(edit app, "b8.27\r")
+  for key in ["a", "1", "x", "\x7f"] { expect screen_after(edit app, key) == verdict }
+
+  next = screen_after(edit app, " ")
+  expect next.contains("Queue 3") and next.contains("train  _  first, and you'll arrive at  __:__")
+  expect not next.contains("No train has that letter")
+}
+
+test "a time that's unfinished, or has 60 minutes, is explained and isn't counted" {
+  var app = App.new(7)
+  expect screen_after(edit app, "b08\r").contains("Type all four digits of the time.")
+
+  screen = screen_after(edit app, "60\r")
+  expect screen.contains("Minutes stop at 59. Carry the rest into the hour.")
+  expect screen.contains("Right 0 of 0")
+}
+
+// Each call that stands out in the timetable, such as "D at Marl Cross", with its color.
+fn picked_out(edit app: App, keys: Str) -> List<(Text, tui.Color)> {
+  var session = ui.Session.new((80, 24)), calls = List<(Text, tui.Color)>()
+  session.send_keys(keys)
+  frame = session.render((edit provider) => with ui.View = edit provider { show(edit app) })
+  for station, runs in frame.runs()[3..3 + station_count] {
+    var column = 0
+    for run in runs {
+      if run.style.reverse {
+        train = (column - "│ Minutes late       ".char_count()) / 7
+        place = app.drill.question.timetable.name(station)
+        calls.push(("{letter(train)} at {place}", run.style.color))
+      }
+
+      column += run.text.char_count()
+    }
+  }
+
+  calls
+}
+
+test "a missed call is picked out in red, even if it's on the fastest way" {
+  (mode, keys) = each((Mode.whole_journey, "emd0827\r"), (Mode.first_train, "e0839\r"))
+  var app = App.new(7, mode)
+  expect picked_out(edit app, keys) == [
+    ("B at Pimlow", :green),
+    ("B at Marl Cross", :green),
+    ("D at Marl Cross", :red),
+    ("D at Wend Quay", :green),
+  ]
+}
+
+test "End or Page Down shows the end of a long help, and Home or Page Up brings back its top" {
+  var session = ui.Session.new((80, 24)), app = App.new(7, :whole_journey, with_luggage: true)
+  (end, page_down, home, page_up) = ("\x1b[F", "\x1b[6~", "\x1b[H", "\x1b[5~")
+  top = press(edit session, edit app, "?")
+  expect top.contains("How it works") and not top.contains("two of them are right.")
+
+  bottom = press(edit session, edit app, each(end, page_down))
+  expect bottom.contains("How it works") and bottom.contains("two of them are right.")
+  expect press(edit session, edit app, each(home, page_up)) == top
+}
