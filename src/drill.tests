@@ -5,6 +5,7 @@ import ./journey { Trip, fastest, fastest_on }
 import ./samples { answer_for, right_answer }
 import ./slip { invites }
 import ./timetable { Timetable }
+import ./tracing { guess_route }
 
 fn Drill.answer_correctly(edit self) {
   @submit(right_answer(@question, @mode))
@@ -128,8 +129,8 @@ test "a trainee who ignores changing times is told so, and caught out again" {
     hers = fastest(hasty, Trip { ..drill.question.trip, has_luggage: false })
       else panic("a shorter change loses no journey")
     drill.submit(Answer { train: hers.legs[0].train, time: clock_time(hers.arrival()) })
-    expect drill.marked?.verdict is some(:wrong(:attempted(attempt), named))
-      and attempt.miss is not none
+    expect drill.marked?.verdict is some(:wrong(:broke_down(found), named))
+      and found.snag is :missed(_)
       and named
         == if is_missed_for_luggage(drill.question, hers) { :luggage } else { :short_change }
     drill.call_next()
@@ -286,11 +287,12 @@ test "after forgetting the luggage, practice lasts until it has mattered in two 
     if drill.practicing == :luggage { expect forgetful is not none }
 
     if forgetful is some(hers) and rng.chance(0.5) {
-      drill.submit(answer_for(hers, drill.mode))
+      given = answer_for(hers, drill.mode)
+      drill.submit(given)
 
       // Without --changes, the slip goes by the route that's guessed, which may not be hers.
-      traced = if drill.marked?.verdict is some(:wrong(:attempted(guess), _)) {
-        guess.route
+      traced = if drill.mode is :first_train {
+        guess_route(drill.question, given) else panic("her train starts a route")
       } else {
         hers
       }

@@ -54,14 +54,6 @@ pub spec fn is_earliest(timetable: Timetable, trip: Trip, legs: [Leg]) -> Bool {
   }
 }
 
-pub spec fn is_best_left(recovery: Journey?, timetable: Timetable, rest: Trip) -> Bool {
-  if recovery is some(journey) {
-    is_earliest(timetable, rest, journey.legs)
-  } else {
-    every legs: List<Leg> { not is_journey(timetable, rest, legs) }
-  }
-}
-
 // Whether a journey was found, and it arrives no later than these legs do.
 pub spec fn is_as_early(found: Journey?, legs: [Leg]) -> Bool {
   found is some(journey)

@@ -1,7 +1,7 @@
 // A journey as the trainee gives it, and what happens to a traveler who follows it.
 import ./clock { Minute }
 import ./journey {
-  Journey, Leg, Trip, connects, fastest, full_changing_time, is_best_left, is_journey, is_ride,
+  Journey, Leg, Trip, connects, fastest, full_changing_time, is_earliest, is_journey, is_ride,
 }
 import ./timetable { Station, Timetable, TrainId, calls_at }
 
@@ -17,9 +17,14 @@ pub data MissedTrain {
   departs: Minute,
   // When the traveler is on its platform.
   ready: Minute,
-  // The best that she can still do. It's none if she's stranded.
-  recovery: Journey?,
+  way_on: WayOn,
 }
+
+// What a traveler can still do after a miss.
+pub type WayOn =
+  | from_there(Journey)  // The best journey from where she's left.
+  | at_best(Journey)  // There's none, but her route was a guess, and her first train starts this.
+  | stranded
 
 // A plan, split at the first stage that goes wrong.
 pub data Breakdown { ridden: List<Leg>, failed: Stage, snag: Snag, unreached: List<Stage> }
@@ -38,6 +43,13 @@ pub fn stages(trip: Trip, first: TrainId, changes: [Change]) -> List<Stage> {
     from: if i == 0 { trip.from } else { changes[i - 1].station },
     to: if i == changes.size { trip.to } else { changes[i].station },
   })
+}
+
+// The plan that these legs carry out.
+pub fn stages_of(legs: [Leg]) -> List<Stage> {
+  claim carries_out(result, legs)
+
+  legs.map(leg => Stage { train: leg.train, from: leg.from, to: leg.to })
 }
 
 // Whether the stages lead down the line from one end of the trip to the other, on trains that
@@ -74,6 +86,15 @@ spec fn free_after(timetable: Timetable, trip: Trip, legs: [Leg]) -> Int {
   last.arrives + full_changing_time(timetable, trip, last.to)
 }
 
+// Whether she's given the best journey from where she's left, if there is any. `rest` is what's
+// left of her trip.
+spec fn is_best_left(way_on: WayOn, timetable: Timetable, rest: Trip) -> Bool {
+  match way_on {
+    :from_there(onward) => is_earliest(timetable, rest, onward.legs)
+    :at_best(_) | :stranded => every legs: List<Leg> { not is_journey(timetable, rest, legs) }
+  }
+}
+
 // Whether the breakdown is of this plan, and blames the first thing in it that goes wrong.
 pub spec fn is_first_snag(
   timetable: Timetable,
@@ -98,7 +119,7 @@ pub spec fn is_first_snag(
       :missed(missed) => calls_at(train, stage.from, missed.departs)
         and missed.departs < ready
         and missed.ready == ready
-        and is_best_left(missed.recovery, timetable, Trip {
+        and is_best_left(missed.way_on, timetable, Trip {
           ..trip,
           from: stage.from,
           ready: missed.ready,
@@ -123,8 +144,13 @@ pub fn follow(timetable: Timetable, trip: Trip, plan: [Stage]) -> Outcome {
   // A traveler who takes the advice after a miss isn't left on a platform again.
   claim if result is :broke_down(found)
       and found.snag is :missed(missed)
-      and missed.recovery is some(onward) {
+      and missed.way_on is :from_there(onward) {
     is_journey(timetable, trip, found.ridden + onward.legs)
+  }
+
+  // She's never offered a fresh start, which is only for a route that was guessed.
+  claim if result is :broke_down(found) and found.snag is :missed(missed) {
+    missed.way_on is not :at_best(_)
   }
 
   var ridden = List<Leg>(), rest = trip
@@ -152,7 +178,13 @@ fn take_train(timetable: Timetable, rest: Trip, stage: Stage) -> Leg {
   train = timetable.trains[stage.train]
   departs = train.time_at(stage.from) else fail Snag.no_stop(stage.from)
   if departs < rest.ready {
-    fail Snag.missed(MissedTrain { departs, ready: rest.ready, recovery: fastest(timetable, rest) })
+    way_on: WayOn = if fastest(timetable, rest) is some(onward) {
+      :from_there(onward)
+    } else {
+      :stranded
+    }
+
+    fail Snag.missed(MissedTrain { departs, ready: rest.ready, way_on })
   }
 
   arrives = train.time_at(stage.to) else fail Snag.no_stop(stage.to)

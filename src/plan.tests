@@ -13,7 +13,12 @@ fn ending(page: Timetable, ready: Int, to: Station, route: Str, has_luggage: Boo
   snag = match found.snag {
     :no_stop(station) => "skips {page.name(station)}"
     :missed(missed) => {
-      onward = missed.recovery.map(rest => "{clock_time(rest.arrival())}") else "stranded"
+      onward = match missed.way_on {
+        :from_there(rest) => "{clock_time(rest.arrival())}"
+        :at_best(_) => panic("the route wasn't guessed")
+        :stranded => "stranded"
+      }
+
       "missed by {missed.ready - missed.departs}, {onward}"
     }
   }

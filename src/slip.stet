@@ -3,10 +3,10 @@ import ./clock { ClockTime, Minute, clock_time, is_same_day }
 import ./journey {
   Journey, Leg, Trip, fastest, fastest_on, full_changing_time, is_journey, is_ride,
 }
-import ./plan { Breakdown }
+import ./plan { Breakdown, MissedTrain }
 import ./question { Answer, Question, describes }
-import ./timetable { Timetable, TrainId, station_count }
-import ./tracing { Attempt, Trace, printed_arrival, printed_departure }
+import ./timetable { Station, Timetable, Train, TrainId, station_count }
+import ./tracing { Trace, printed_arrival, printed_departure }
 
 pub table Slip | topic: Str              | advice: Str {
   delay        | "delays"                | "Add the delay to every time with a *."
@@ -28,57 +28,46 @@ const just_gone = 5
 // Names the likeliest reason for a wrong answer.
 pub fn diagnose(question: Question, answer: Answer, trace: Trace) -> Slip {
   // A slow answer isn't blamed on delays or tight connections if it shows that she coped with them.
-  claim if trace is :attempted(attempt)
-      and attempt.miss is none
-      and describes(answer, attempt.route.legs)
+  claim if trace is :arrived(route)
+      and describes(answer, route.legs)
       and result is :delay | :close_call {
-    could_have_planned(question, attempt.route, result)
+    could_have_planned(question, route, result)
   }
 
   match trace {
     :not_from_here | :dead_end => :misreading
-    :attempted(attempt) => reason_for_attempt(question, attempt, answer.time)
+    :arrived(route) => reason_for_arrival(question, route, answer.time)
     :broke_down(found) => reason_for_breakdown(question.timetable, found, answer.time)
   }
 }
 
-fn reason_for_attempt(question: Question, attempt: Attempt, typed: ClockTime) -> Slip {
-  (timetable, route, last) = (question.timetable, attempt.route, attempt.route.last_leg())
-  late = timetable.trains[last.train].minutes_late(last.to)
-  if leaves_out_delay(typed, last.arrives, late) { return :delay }
-  if attempt.miss is some(miss) {
-    departs = route.legs[miss.leg].departs
-    return reason_for_miss(timetable, route.legs[..miss.leg], departs, miss.ready)
-  }
+// Her journey works, so it's either slow or doesn't arrive when she says.
+fn reason_for_arrival(question: Question, route: Journey, typed: ClockTime) -> Slip {
+  if clock_time(route.arrival()) == typed { return reason_for_slowness(question, route) }
 
-  if clock_time(route.arrival()) == typed {
-    reason_for_slowness(question, route)
-  } else {
-    reason_for_time(question, route, typed)
-  }
+  last = route.last_leg()
+  if leaves_out_delay(question.timetable.trains[last.train], last.to, typed) { return :delay }
+  reason_for_time(question, route, typed)
 }
 
 fn reason_for_breakdown(timetable: Timetable, found: Breakdown, typed: ClockTime) -> Slip {
   :missed(missed) = found.snag else return :misreading
   last = found.unreached.last() else found.failed
-  train = timetable.trains[last.train]
-  if train.time_at(last.to) is some(arrives)
-      and leaves_out_delay(typed, arrives, train.minutes_late(last.to)) {
-    return :delay
-  }
-
-  reason_for_miss(timetable, found.ridden, missed.departs, missed.ready)
+  if leaves_out_delay(timetable.trains[last.train], last.to, typed) { return :delay }
+  reason_for_miss(timetable, found.ridden, missed)
 }
 
-// Whether she typed the printed time of a train that's late.
-fn leaves_out_delay(typed: ClockTime, arrives: Minute, minutes_late: Size) -> Bool {
-  clock_time(arrives - minutes_late) == typed and clock_time(arrives) != typed
+// Whether she typed the printed time of a train that's late at this station.
+fn leaves_out_delay(train: Train, station: Station, typed: ClockTime) -> Bool {
+  due = train.printed[station] else return false
+  clock_time(due) == typed and clock_time(due + train.minutes_late(station)) != typed
 }
 
 // After the legs in `ridden`, the traveler isn't ready until her next train has departed.
-fn reason_for_miss(timetable: Timetable, ridden: [Leg], departs: Minute, ready: Minute) -> Slip {
+fn reason_for_miss(timetable: Timetable, ridden: [Leg], missed: MissedTrain) -> Slip {
+  departs = missed.departs
   before = ridden.last() else {
-    return if is_same_day(departs, ready) { :departed } else { :midnight }
+    return if is_same_day(departs, missed.ready) { :departed } else { :midnight }
   }
 
   // If the station's own minutes are there, only her luggage can have kept her.

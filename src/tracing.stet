@@ -3,31 +3,18 @@ part proofs/tracing
 
 import ./clock { ClockTime, Minute, clock_time, shows }
 import ./journey {
-  Journey, Leg, Trip, connects, fastest, fastest_on, full_changing_time, is_as_early, is_as_good,
-  is_best_left, is_journey, is_ride, ride,
+  Journey, Leg, Trip, fastest_on, full_changing_time, is_as_early, is_as_good, is_journey, is_ride,
+  ride,
 }
-import ./plan { Breakdown, follow, is_first_snag, stages }
+import ./plan { Breakdown, MissedTrain, follow, is_first_snag, stages, stages_of }
 import ./question { Answer, Question, describes, makes_changes }
 import ./timetable { Timetable, TrainId, station_count }
 
-// The traveler can't board the leg at this position, since she isn't on its platform until `ready`.
-pub data Miss { leg: Size, ready: Minute }
-
-pub data Attempt {
-  route: Journey,
-  miss: Miss?,
-  // The best that the traveler can still do after a miss, if anything is left from there.
-  recovery: Journey?,
-  // If nothing is, the best journey on her first train. The route is only a guess, so she's
-  // stranded only if this is none too.
-  at_best: Journey?,
-}
-
 pub type Trace =
-  | not_from_here  // The train doesn't stop where the traveler is.
-  | dead_end       // No chain of trains leads from it to where she's going.
-  | attempted(Attempt)
-  | broke_down(Breakdown)  // She gave the whole journey, and it doesn't work.
+  | not_from_here          // The train doesn't stop where the traveler is.
+  | dead_end               // No chain of trains leads from it to where she's going.
+  | arrived(Journey)       // The journey that was typed or guessed works.
+  | broke_down(Breakdown)  // It doesn't.
 
 // Whether these legs lead from this train to the end of the trip, whether or not they connect.
 spec fn is_chain(timetable: Timetable, trip: Trip, train: TrainId, legs: [Leg]) -> Bool {
@@ -39,27 +26,15 @@ spec fn is_chain(timetable: Timetable, trip: Trip, train: TrainId, legs: [Leg]) 
     and (every i in 1..legs.size { legs[i - 1].to == legs[i].from })
 }
 
-// Whether this is what really happens to a traveler who tries the route. She catches every train up
-// to the miss and can't catch that one, and is then given the best that's left, if there is any.
-spec fn is_what_happens(attempt: Attempt, timetable: Timetable, trip: Trip) -> Bool {
-  legs = attempt.route.legs
-  miss = attempt.miss else return is_journey(timetable, trip, legs) and attempt.recovery is none
-
-  miss.leg < legs.size
-    and (every i in 0..miss.leg { can_board(timetable, trip, legs, i) })
-    and not can_board(timetable, trip, legs, miss.leg)
-    and miss.ready == on_platform(timetable, trip, legs, miss.leg)
-    and is_best_left(attempt.recovery, timetable, Trip {
-      ..trip,
-      from: legs[miss.leg].from,
-      ready: miss.ready,
-    })
-}
-
-// When the traveler is ready for the leg at this position.
-spec fn on_platform(timetable: Timetable, trip: Trip, legs: [Leg], i: Int) -> Int {
-  before = legs.get(i - 1) else return trip.ready
-  before.arrives + full_changing_time(timetable, trip, before.to)
+// Whether this is what really happens to a traveler who tries the route. If it doesn't work, she
+// catches every train up to the miss and can't catch that one.
+spec fn is_what_happens(trace: Trace, timetable: Timetable, trip: Trip, route: Journey) -> Bool {
+  match trace {
+    :arrived(hers) => hers == route and is_journey(timetable, trip, route.legs)
+    :broke_down(found) =>
+      found.snag is :missed(_) and is_first_snag(timetable, trip, stages_of(route.legs), found)
+    :not_from_here | :dead_end => false
+  }
 }
 
 // Whether the typed time is when these legs arrive, or when their last train is printed to.
@@ -82,85 +57,130 @@ pub fn trace_answer(question: Question, answer: Answer) -> Trace {
   // If she gave her changes, nothing is guessed.
   claim if answer.changes is some(changes) {
     match result {
-      :attempted(attempt) => attempt.miss is none
-        and is_journey(question.timetable, question.trip, attempt.route.legs)
-        and attempt.route.legs[0].train == answer.train
-        and makes_changes(attempt.route.legs, changes)
+      :arrived(hers) => is_journey(question.timetable, question.trip, hers.legs)
+        and hers.legs[0].train == answer.train
+        and makes_changes(hers.legs, changes)
       :broke_down(found) => is_first_snag(
         question.timetable,
         question.trip,
         stages(question.trip, answer.train, changes),
         found,
-      )
+      ) and if found.snag is :missed(missed) { missed.way_on is not :at_best(_) }
       :not_from_here | :dead_end => false
     }
   } else {
-    result == guess_journey(question, answer)
+    result == trace_guess(question, answer)
   }
 
-  changes = answer.changes else return guess_journey(question, answer)
+  changes = answer.changes else return trace_guess(question, answer)
   match follow(question.timetable, question.trip, stages(question.trip, answer.train, changes)) {
-    :arrived(route) => :attempted(Attempt { route, miss: none, recovery: none, at_best: none })
+    :arrived(hers) => :arrived(hers)
     :broke_down(found) => :broke_down(found)
   }
 }
 
 // Traces an answer that has only the first train and the time.
-fn guess_journey(question: Question, answer: Answer) -> Trace {
+fn trace_guess(question: Question, answer: Answer) -> Trace {
   require answer.train < question.timetable.trains.size, answer.changes is none
-  claim if result is :attempted(attempt) {
-    is_chain(question.timetable, question.trip, answer.train, attempt.route.legs)
-      and is_what_happens(attempt, question.timetable, question.trip)
+  claim if guess_route(question, answer) is some(route) {
+    is_what_happens(result, question.timetable, question.trip, route)
+  } else {
+    result is :not_from_here | :dead_end
   }
 
-  // A traveler who takes the advice after a miss isn't left on a platform again.
-  claim if result is :attempted(attempt)
-      and attempt.miss is some(miss)
-      and attempt.recovery is some(rest) {
-    is_journey(question.timetable, question.trip, attempt.route.legs[..miss.leg] + rest.legs)
-  }
-
-  // A guess never strands a traveler whose train starts a journey that works. She's given the
-  // earliest of them, with its fewest changes.
-  claim if result is :attempted(attempt) and attempt.miss is not none and attempt.recovery is none {
-    every legs: List<Leg> {
-      if is_journey(question.timetable, question.trip, legs) and legs[0].train == answer.train {
-        is_as_good(attempt.at_best, legs)
-      }
-    }
-  }
-
-  // That journey works too, and is never given in place of advice from where she's left.
-  claim if result is :attempted(attempt) and attempt.at_best is some(best) {
-    is_journey(question.timetable, question.trip, best.legs)
-      and best.legs[0].train == answer.train
-      and attempt.miss is not none
-      and attempt.recovery is none
-  }
-
-  // She's told that her train is no use exactly when it isn't.
+  // She's told that her train doesn't stop there exactly when it doesn't.
   claim (result is :not_from_here)
     == (question.timetable.trains[answer.train].printed[question.trip.from] is none)
-  claim every legs: List<Leg> {
-    if is_chain(question.timetable, question.trip, answer.train, legs) { result is :attempted(_) }
-  }
 
   // If any journey that works gives her answer, she's never blamed for a miss.
   claim every legs: List<Leg> {
     if is_journey(question.timetable, question.trip, legs) and describes(answer, legs) {
-      result is :attempted(attempt)
-        and attempt.miss is none
-        and describes(answer, attempt.route.legs)
+      result is :arrived(hers) and describes(answer, hers.legs)
     }
   }
 
-  // The chain that's shown accounts for her time if any does. So a miss that her answer depends on
-  // isn't hidden behind some other way of getting there.
+  // If the guess doesn't account for her time, she's shown the best journey on her train.
+  claim if guess_route(question, answer) is some(route)
+      and not explains(question.timetable, route.legs, answer.time) {
+    every legs: List<Leg> {
+      if is_journey(question.timetable, question.trip, legs) and legs[0].train == answer.train {
+        result is :arrived(hers) and is_as_early(hers, legs)
+      }
+    }
+  }
+
+  claim if result is :broke_down(found) and found.snag is :missed(missed) {
+    match missed.way_on {
+      // A traveler who takes the advice after a miss isn't left on a platform again.
+      :from_there(onward) =>
+        is_journey(question.timetable, question.trip, found.ridden + onward.legs)
+      // Failing that, she's given the earliest journey on her train, with its fewest changes.
+      :at_best(best) => is_journey(question.timetable, question.trip, best.legs)
+        and best.legs[0].train == answer.train
+        and every legs: List<Leg> {
+          if is_journey(question.timetable, question.trip, legs) and legs[0].train == answer.train {
+            is_as_good(best, legs)
+          }
+        }
+      // A guess never strands a traveler whose train starts a journey that works.
+      :stranded => every legs: List<Leg> {
+        if is_journey(question.timetable, question.trip, legs) { legs[0].train != answer.train }
+      }
+    }
+  }
+
+  (timetable, trip) = (question.timetable, question.trip)
+  if timetable.trains[answer.train].time_at(trip.from) is none { return :not_from_here }
+
+  route = guess_route(question, answer) else return :dead_end
+  match follow(timetable, trip, stages_of(route.legs)) {
+    :arrived(hers) => :arrived(hers)
+    :broke_down(found) => :broke_down(with_last_resort(found, timetable, trip, answer.train))
+  }
+}
+
+// The route is only a guess, so it strands the traveler only if her first train is no use at all.
+fn with_last_resort(
+  take found: Breakdown,
+  timetable: Timetable,
+  trip: Trip,
+  first: TrainId,
+) -> Breakdown {
+  if found.snag is :missed(missed)
+      and missed.way_on is :stranded
+      and fastest_on(timetable, trip, first) is some(best) {
+    found.snag = :missed(MissedTrain { ..missed, way_on: :at_best(best) })
+  }
+
+  found
+}
+
+// The chain of trains that she most likely had in mind, or none if her train starts none.
+pub fn guess_route(question: Question, answer: Answer) -> Journey? {
+  require answer.train < question.timetable.trains.size, answer.changes is none
+  claim if result is some(route) {
+    is_chain(question.timetable, question.trip, answer.train, route.legs)
+  }
+
+  claim every legs: List<Leg> {
+    if is_chain(question.timetable, question.trip, answer.train, legs) { result is not none }
+  }
+
+  // If any journey that works gives her answer, the guess is such a journey.
+  claim every legs: List<Leg> {
+    if is_journey(question.timetable, question.trip, legs) and describes(answer, legs) {
+      result is some(route)
+        and is_journey(question.timetable, question.trip, route.legs)
+        and describes(answer, route.legs)
+    }
+  }
+
+  // The guess accounts for her time if any chain does. So a miss that her answer depends on isn't
+  // hidden behind some other way of getting there.
   claim every legs: List<Leg> {
     if is_chain(question.timetable, question.trip, answer.train, legs)
         and explains(question.timetable, legs, answer.time) {
-      result is :attempted(attempt)
-        and explains(question.timetable, attempt.route.legs, answer.time)
+      result is some(route) and explains(question.timetable, route.legs, answer.time)
     }
   }
 
@@ -169,23 +189,20 @@ fn guess_journey(question: Question, answer: Answer) -> Trace {
     if is_chain(question.timetable, question.trip, answer.train, legs)
         and describes(answer, legs)
         and trains_meet(legs) {
-      result is :attempted(attempt) and describes(answer, attempt.route.legs)
+      result is some(route) and describes(answer, route.legs)
     }
   }
 
-  // If no chain accounts for her time, she's shown the best journey on her train.
-  claim if result is :attempted(attempt)
-      and not explains(question.timetable, attempt.route.legs, answer.time) {
+  // If no chain accounts for her time, the guess is the best journey on her train.
+  claim if result is some(route) and not explains(question.timetable, route.legs, answer.time) {
     every legs: List<Leg> {
       if is_journey(question.timetable, question.trip, legs) and legs[0].train == answer.train {
-        attempt.miss is none and is_as_early(attempt.route, legs)
+        is_journey(question.timetable, question.trip, route.legs) and is_as_early(route, legs)
       }
     }
   }
 
   (timetable, trip) = (question.timetable, question.trip)
-  if timetable.trains[answer.train].time_at(trip.from) is none { return :not_from_here }
-
   candidates = routes(timetable, trip, answer.train)
   prove every legs: List<Leg> {
     if is_chain(timetable, trip, answer.train, legs) {
@@ -196,44 +213,7 @@ fn guess_journey(question: Question, answer: Answer) -> Trace {
     prove lists(candidates, staying_aboard(legs))
   }
 
-  route = candidates.min_by(route => unlikeliness(timetable, trip, route, answer.time))
-    else return :dead_end
-  miss = first_miss(timetable, trip, route.legs)
-    else return :attempted(Attempt { route, miss: none, recovery: none, at_best: none })
-  recovery = fastest(timetable, Trip { ..trip, from: route.legs[miss.leg].from, ready: miss.ready })
-  at_best = if recovery is none { fastest_on(timetable, trip, answer.train) } else { none }
-  :attempted(Attempt { route, miss, recovery, at_best })
-}
-
-spec fn can_board(timetable: Timetable, trip: Trip, legs: [Leg], i: Int) -> Bool {
-  0 <= i < legs.size
-    and if i == 0 {
-      legs[0].departs >= trip.ready
-    } else {
-      connects(timetable, trip, legs[i - 1], legs[i])
-    }
-}
-
-pub fn first_miss(timetable: Timetable, trip: Trip, legs: [Leg]) -> Miss? {
-  // The train that's reported is the first that can't be caught, and none is overlooked.
-  claim if every i in 1..legs.size { legs[i - 1].to == legs[i].from } {
-    caught = result?.leg else legs.size
-    (every i in 0..caught { can_board(timetable, trip, legs, i) })
-      and not can_board(timetable, trip, legs, caught)
-  }
-
-  claim if result is some(miss) {
-    miss.leg < legs.size
-      and legs[miss.leg].departs < miss.ready
-      and miss.ready == on_platform(timetable, trip, legs, miss.leg)
-  }
-
-  for i, leg in legs {
-    ready = if i == 0 { trip.ready } else { trip.after(timetable, legs[i - 1]).ready }
-    if leg.departs < ready { return Miss { leg: i, ready } }
-  }
-
-  none
+  candidates.min_by(route => unlikeliness(timetable, trip, route, answer.time))
 }
 
 // Every chain of trains that starts with this one and covers the trip, whether or not they connect.

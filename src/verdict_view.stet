@@ -5,10 +5,10 @@ import ./clock { Minute, clock_time }
 import ./drill { Marked }
 import ./journey { Journey, Leg, luggage_minutes }
 import ./phrase_view { Phrase, fits_one_row, plain, show_phrases }
-import ./plan { Breakdown, Change, Stage }
+import ./plan { Breakdown, Change, Stage, WayOn, stages_of }
 import ./question { Answer, Question }
 import ./timetable { Station, Timetable, TrainId, letter }
-import ./tracing { Attempt, Miss, Trace }
+import ./tracing { Trace }
 
 const good = Style { color: :green, bold: true }
 const bad = Style { color: :red, bold: true }
@@ -21,10 +21,10 @@ pub fn show(question: Question, marked: Marked) {
       said = answer_phrases(question.timetable, "You said", answer, ",")
       show_phrases(headline("Right!", good) + said + [plain("and nothing gets there sooner.")])
       if question.trip.has_luggage { show_luggage_note() } else { ui.label("") }
-      show_legs(question, journey.legs, none)
+      show_legs(question, journey.legs)
       if answer.changes is not none and question.best.legs.size < journey.legs.size {
         ui.label("A simpler way", style: heading)
-        show_legs(question, question.best.legs, none)
+        show_legs(question, question.best.legs)
       }
     }
     :wrong(trace, slip) => {
@@ -35,9 +35,9 @@ pub fn show(question: Question, marked: Marked) {
 
       if question.trip.has_luggage { show_luggage_note() }
       show_trace(question, marked.answer, trace)
-      if not (trace is :attempted(attempt) and attempt.route == question.best) {
+      if trace != :arrived(question.best) {
         ui.label("The fastest way", style: heading)
-        show_legs(question, question.best.legs, none)
+        show_legs(question, question.best.legs)
       }
     }
   }
@@ -51,11 +51,6 @@ pub fn highlights(question: Question, marked: Marked) -> Map<(TrainId, Station),
     for station in [leg.from, leg.to] {
       styles[(leg.train, station)] = Style { ..good, reverse: true }
     }
-  }
-
-  if marked.verdict is :wrong(:attempted(attempt), _) and attempt.miss is some(miss) {
-    missed = attempt.route.legs[miss.leg]
-    styles[(missed.train, missed.from)] = Style { ..bad, reverse: true }
   }
 
   if marked.verdict is :wrong(:broke_down(found), _) {
@@ -111,7 +106,7 @@ fn change_phrases(timetable: Timetable, verb: Str, changes: [Change]) -> List<Ph
 
 fn show_trace(question: Question, answer: Answer, trace: Trace) {
   (timetable, trip, train) = (question.timetable, question.trip, letter(answer.train))
-  is_a_guess = answer.changes is none and trace is :attempted(guess) and guess.route.legs.size > 1
+  is_a_guess = answer.changes is none and has_changes(trace)
   ui.label(
     if is_a_guess { "Your way (the changes are a guess)" } else { "Your way" },
     style: heading,
@@ -119,17 +114,19 @@ fn show_trace(question: Question, answer: Answer, trace: Trace) {
   match trace {
     :not_from_here => show_no_stop(timetable, answer.train, trip.from)
     :dead_end => ui.label("  Nothing leads from {train} to {timetable.name(trip.to)}.", style: bad)
-    :attempted(attempt) => {
-      show_legs(question, attempt.route.legs, attempt.miss)
-      if attempt.at_best is some(journey) {
-        show_way_on(timetable, "At best", journey)
-      } else if attempt.miss is some(miss) {
-        show_advice(timetable, attempt.route.legs[miss.leg].from, attempt.recovery)
-      } else {
-        ui.label("  {shortfall(question, answer, attempt.route.arrival())}")
-      }
+    :arrived(hers) => {
+      show_legs(question, hers.legs)
+      ui.label("  {shortfall(question, answer, hers.arrival())}")
     }
     :broke_down(found) => show_breakdown(question, found)
+  }
+}
+
+fn has_changes(trace: Trace) -> Bool {
+  match trace {
+    :not_from_here | :dead_end => false
+    :arrived(hers) => hers.legs.size > 1
+    :broke_down(found) => not (found.ridden.is_empty() and found.unreached.is_empty())
   }
 }
 
@@ -142,10 +139,13 @@ fn shortfall(question: Question, answer: Answer, arrival: Minute) -> Text {
   "That works, but it's {arrival - question.best.arrival()} min slower than it need be."
 }
 
-fn show_advice(timetable: Timetable, left_at: Station, recovery: Journey?) {
+fn show_advice(timetable: Timetable, left_at: Station, way_on: WayOn) {
   station = timetable.name(left_at)
-  rest = recovery else return ui.label("  The traveler is stranded at {station}.")
-  show_way_on(timetable, "Left at {station}", rest)
+  match way_on {
+    :from_there(journey) => show_way_on(timetable, "Left at {station}", journey)
+    :at_best(journey) => show_way_on(timetable, "At best", journey)
+    :stranded => ui.label("  The traveler is stranded at {station}.")
+  }
 }
 
 // Such as "At best, the traveler takes E, changes at Thistle Jn to G, and arrives at 08:33."
@@ -161,7 +161,7 @@ fn show_way_on(timetable: Timetable, opening: Str, journey: Journey) {
 
 fn show_breakdown(question: Question, found: Breakdown) {
   (timetable, failed) = (question.timetable, found.failed)
-  show_legs(question, found.ridden, none)
+  show_legs(question, found.ridden)
   remark = match found.snag {
     :no_stop(station) => "NO STOP at {timetable.name(station)}"
     :missed(missed) => "MISSED: {boarding_note(question, found.ridden, missed.departs)}"
@@ -172,7 +172,7 @@ fn show_breakdown(question: Question, found: Breakdown) {
 
   match found.snag {
     :no_stop(station) => show_no_stop(timetable, failed.train, station)
-    :missed(missed) => show_advice(timetable, failed.from, missed.recovery)
+    :missed(missed) => show_advice(timetable, failed.from, missed.way_on)
   }
 }
 
@@ -180,17 +180,10 @@ fn show_no_stop(timetable: Timetable, train: TrainId, station: Station) {
   ui.label("  {letter(train)} doesn't stop at {timetable.name(station)}.", style: bad)
 }
 
-fn show_legs(question: Question, legs: [Leg], miss: Miss?) {
-  for i, leg in legs {
-    stage = Stage { train: leg.train, from: leg.from, to: leg.to }
-    note = boarding_note(question, legs[..i], leg.departs)
-    if miss is some(missed) and i > missed.leg {
-      show_unreached(question, stage)
-    } else if miss?.leg == i {
-      show_stage(question, stage, "MISSED: {note}", bad)
-    } else {
-      show_stage(question, stage, note, Style { color: :green })
-    }
+fn show_legs(question: Question, legs: [Leg]) {
+  for i, stage in stages_of(legs) {
+    note = boarding_note(question, legs[..i], legs[i].departs)
+    show_stage(question, stage, note, Style { color: :green })
   }
 }
 

@@ -243,11 +243,11 @@ fn ride_as_worded(verdict: Str, opening: Str, page: Timetable, trip: Trip) -> Jo
 test "a traveler who does just what the advice says arrives when it says" (seed: u64) {
   asked = drawn_question(seed, with_luggage: each(false, true))
   for given in likely_answers(asked) {
-    :attempted(attempt) = trace_answer(asked, given) else continue
-    miss = attempt.miss else continue
-    if attempt.recovery is none { continue }
+    :broke_down(found) = trace_answer(asked, given) else continue
+    :missed(missed) = found.snag else continue
+    if missed.way_on is not :from_there(_) { continue }
 
-    rest = Trip { ..asked.trip, from: attempt.route.legs[miss.leg].from, ready: miss.ready }
+    rest = Trip { ..asked.trip, from: found.failed.from, ready: missed.ready }
     opening = "Left at {asked.timetable.name(rest.from)}"
     _ = ride_as_worded(verdict_on(asked, given), opening, asked.timetable, rest)
   }

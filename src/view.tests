@@ -1,11 +1,11 @@
 // A Session runs the view with no terminal.
 import ./journey { Journey, Leg }
-import ./plan { Change }
+import ./plan { Breakdown, Change }
 import ./question { Answer, Mode, Question }
 import ./samples { all_changes, right_answer }
 import ./summary
 import ./timetable { station_count }
-import ./tracing { Miss, trace_answer }
+import ./tracing { guess_route, trace_answer }
 
 fn press(edit session: ui.Session, edit app: App, keys: Str) -> Text {
   session.send_keys(keys)
@@ -305,8 +305,8 @@ fn Guess.answer_to(self, asked: Question) -> Answer {
   Answer { train: @train % 8, time: clock_time(time else panic("it calls there")) }
 }
 
-// Expects a row for each leg, and the word MISSED on the one that's missed and on no other.
-fn expect_legs(rows: [Str], asked: Question, legs: [Leg], miss: Miss?) {
+// Expects a row for each leg, and the word MISSED only on the one at the position `missed`.
+fn expect_legs(rows: [Str], asked: Question, legs: [Leg], missed: Size?) {
   spacing = if asked.trip.has_luggage { " " } else { "  " }
   for i, leg in legs {
     row = rows[i]
@@ -314,9 +314,9 @@ fn expect_legs(rows: [Str], asked: Question, legs: [Leg], miss: Miss?) {
     (leaving, some(arriving)) = row.cut_text("→") else panic("{row} isn't a leg")
     expect leaving.contains("{clock_time(leg.departs)}")
     expect arriving.contains("{asked.timetable.name(leg.to).pad_end(10)} {clock_time(leg.arrives)}")
-    expect row.contains("MISSED") == (miss?.leg == i)
+    expect row.contains("MISSED") == (missed == i)
 
-    if miss is some(missed) and i > missed.leg {
+    if missed is some(at) and i > at {
       expect row.contains("never reached")
     } else if i == 0 {
       expect row.contains("ready at {clock_time(asked.trip.ready)}")
@@ -345,27 +345,34 @@ fn expect_the_trace(screen: Str, asked: Question, given: Answer) {
   expect screen.contains(
     "A right answer is {letter(right_answer(asked).train)}, {right_answer(asked).time}."
   )
-  :attempted(attempt) = trace_answer(asked, given) else {
+  route = guess_route(asked, given) else {
     expect not screen.contains("MISSED") and not screen.contains("a guess")
     return
   }
 
-  rows = rows_below(screen, "Your way")
-  expect_legs(rows, asked, attempt.route.legs, attempt.miss)
-  expect screen.count("MISSED") == if attempt.miss is none { 0 } else { 1 }
-  expect screen.contains("Your way (the changes are a guess)") == (attempt.route.legs.size > 1)
+  (rows, traced) = (rows_below(screen, "Your way"), trace_answer(asked, given))
+  missed_at: Size? = if traced is :broke_down(found) { found.ridden.size } else { none }
+  expect_legs(rows, asked, route.legs, missed_at)
+  expect screen.count("MISSED") == if missed_at is none { 0 } else { 1 }
+  expect screen.contains("Your way (the changes are a guess)") == (route.legs.size > 1)
 
-  miss = attempt.miss else return
-  station = asked.timetable.name(attempt.route.legs[miss.leg].from)
-  advice = if attempt.recovery is some(rest) {
-    "Left at {station}, the traveler {advice_in_words(asked, rest)}"
-  } else if attempt.at_best is some(best) {
-    "At best, the traveler {advice_in_words(asked, best)}"
-  } else {
-    "The traveler is stranded at {station}."
+  if traced is :broke_down(found) {
+    expect rows[route.legs.size..].join(" ").starts_with(ending_in_words(asked, found))
   }
+}
 
-  expect rows[attempt.route.legs.size..].join(" ").starts_with(advice)
+// What a verdict says below a journey that doesn't work.
+fn ending_in_words(asked: Question, found: Breakdown) -> Text {
+  left_at = asked.timetable.name(found.failed.from)
+  match found.snag {
+    :no_stop(station) =>
+      "{letter(found.failed.train)} doesn't stop at {asked.timetable.name(station)}."
+    :missed(missed) => match missed.way_on {
+      :from_there(rest) => "Left at {left_at}, the traveler {advice_in_words(asked, rest)}"
+      :at_best(best) => "At best, the traveler {advice_in_words(asked, best)}"
+      :stranded => "The traveler is stranded at {left_at}."
+    }
+  }
 }
 
 test "any answer is traced in full, and a miss is shown only for a wrong one" (
@@ -580,12 +587,11 @@ fn expect_the_whole_trace(verdict: Str, asked: Question, given: Answer) {
   expect not verdict.contains("a guess") and not verdict.contains("At best")
   rows = rows_below(verdict, "Your way")
   traced = trace_answer(asked, given)
-  is_the_best = traced is :attempted(attempt) and attempt.route.legs == best
-  if not is_the_best {
+  if traced != :arrived(asked.best) {
     expect_legs(rows_below(verdict, "The fastest way"), asked, best, none)
   }
 
-  if traced is :attempted(attempt) { return expect_legs(rows, asked, attempt.route.legs, none) }
+  if traced is :arrived(hers) { return expect_legs(rows, asked, hers.legs, none) }
 
   :broke_down(found) = traced else panic("it was guessed")
   expect_legs(rows, asked, found.ridden, none)
@@ -593,16 +599,7 @@ fn expect_the_whole_trace(verdict: Str, asked: Question, given: Answer) {
     == found.unreached.map(stage => "{letter(stage.train)}").join("")
   blamed = letter(found.failed.train)
   expect trains_marked(verdict, "MISSED") == if found.snag is :missed(_) { "{blamed}" } else { "" }
-  ending = match found.snag {
-    :no_stop(station) => "{blamed} doesn't stop at {asked.timetable.name(station)}."
-    :missed(missed) => if missed.recovery is some(rest) {
-      advice_in_words(asked, rest)
-    } else {
-      "stranded at {asked.timetable.name(found.failed.from)}."
-    }
-  }
-
-  expect prose.contains(ending)
+  expect prose.contains(ending_in_words(asked, found))
 }
 
 test "any whole journey can be read before Enter, and all of its verdict after" (
