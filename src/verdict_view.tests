@@ -7,32 +7,22 @@ import ./samples {
 import ./slip { diagnose }
 import ./tracing { trace_answer }
 
-fn marked_wrong(question: Question, given: Answer) -> Marked {
+// Marks an answer as the drill would.
+fn mark(question: Question, given: Answer) -> Marked {
+  if question.accept(given) is some(hers) { return Marked { answer: given, verdict: :right(hers) } }
   traced = trace_answer(question, given)
   Marked { answer: given, verdict: :wrong(traced, diagnose(question, given, traced)) }
 }
 
-fn shown(question: Question, train: Char, time: Int) -> Text {
-  rendered(question, marked_wrong(question, answer(train, time)))
-}
-
-fn shown_whole(question: Question, route: Str, time: Int) -> Text {
-  verdict_on(question, whole_answer(route, time))
-}
-
 fn verdict_on(question: Question, given: Answer) -> Text {
-  hers = question.accept(given) else return rendered(question, marked_wrong(question, given))
-  rendered(question, Marked { answer: given, verdict: :right(hers) })
-}
-
-fn rendered(question: Question, marked: Marked) -> Text {
+  marked = mark(question, given)
   var session = ui.Session.new((78, 20))
   frame = session.render((edit provider) => with ui.View = edit provider { show(question, marked) })
   frame.text().lines().map(line => "{line.trim_end()}").join("\n").trim_end()
 }
 
 test "a missed connection is shown beside the fastest way" {
-  expect shown(ask(morning(), 0, 7_30, 3), 'B', 8_17) == """
+  expect verdict_on(ask(morning(), 0, 7_30, 3), answer('B', 8_17)) == """
     Not quite. You said B, 08:17. A right answer is B, 08:19.
     More questions on changing time next. A change needs the full minutes.
     Your way (the changes are a guess)
@@ -46,35 +36,38 @@ test "a missed connection is shown beside the fastest way" {
 }
 
 test "a connection that's missed across midnight is counted in minutes" {
-  expect shown(ask(night(), 0, 23_30, 3), 'A', 24_06).contains("MISSED: left 4 min before")
+  expect verdict_on(ask(night(), 0, 23_30, 3), answer('A', 24_06))
+    .contains("MISSED: left 4 min before")
 }
 
 test "the legs after a miss are shown too, since they explain her time" {
   var page = morning()
   page.trains.push(samples.train(:local, [0, 0, 0, 8_21, 0, 8_29]))
-  screen = shown(ask(page, 0, 7_36, 5), 'B', 8_29)
+  screen = verdict_on(ask(page, 0, 7_36, 5), answer('B', 8_29))
   expect screen.contains("MISSED: has 4 min, needs 5")
     and screen.contains("08:29      never reached")
 }
 
 test "each other way of being wrong is explained" {
   asked = ask(morning(), 0, 7_30, 3)
-  expect shown(asked, 'A', 8_20).contains("That works, but it's 1 min slower")
-  expect shown(asked, 'B', 8_18).contains("That arrives at 08:19, not 08:18.")
-  expect shown(asked, 'C', 8_09).contains("C doesn't stop at Ash.")
-  expect shown(ask(morning(), 0, 7_36, 3), 'A', 8_20).contains("MISSED: ready at 07:36")
-  expect shown(ask(night(), 0, 23_30, 3), 'D', 24_06).contains("Nothing leads from D to Damson.")
+  expect verdict_on(asked, answer('A', 8_20)).contains("That works, but it's 1 min slower")
+  expect verdict_on(asked, answer('B', 8_18)).contains("That arrives at 08:19, not 08:18.")
+  expect verdict_on(asked, answer('C', 8_09)).contains("C doesn't stop at Ash.")
+  expect verdict_on(ask(morning(), 0, 7_36, 3), answer('A', 8_20))
+    .contains("MISSED: ready at 07:36")
+  expect verdict_on(ask(night(), 0, 23_30, 3), answer('D', 24_06))
+    .contains("Nothing leads from D to Damson.")
 }
 
 test "the timetable picks out the fastest way in green, and the missed train in red" {
   asked = ask(morning(), 0, 7_30, 3)
-  styles = highlights(asked, marked_wrong(asked, answer('B', 8_17)))
+  styles = highlights(asked, mark(asked, answer('B', 8_17)))
   expect styles.keys() == [(1, 0), (1, 2), (4, 2), (4, 3), (3, 2)]
   expect styles.values().map(style => style.color) == [:green, :green, :green, :green, :red]
 }
 
 test "her own change is shown to be missed, though another between those trains would work" {
-  screen = shown_whole(ask(side_by_side(), 0, 23_40, 5), "A3B", 24_25)
+  screen = verdict_on(ask(side_by_side(), 0, 23_40, 5), whole_answer("A3B", 24_25))
   expect screen.contains("""
     Your way
       A  Pimlow     23:40      → Oxcombe    00:08      ready at 23:40
@@ -85,7 +78,7 @@ test "her own change is shown to be missed, though another between those trains 
 
 test "a train that doesn't stop is named with the station, and picked out in red" {
   asked = ask(morning(), 0, 7_30, 3)
-  expect shown_whole(asked, "B1C2E", 8_19).contains("""
+  expect verdict_on(asked, whole_answer("B1C2E", 8_19)).contains("""
     More questions on reading the table next. Check where each train stops.
     Your way
       B  Ash        07:40      → Birch                 NO STOP at Birch
@@ -94,13 +87,13 @@ test "a train that doesn't stop is named with the station, and picked out in red
       B doesn't stop at Birch.
     """)
 
-  styles = highlights(asked, marked_wrong(asked, whole_answer("B1C2E", 8_19)))
+  styles = highlights(asked, mark(asked, whole_answer("B1C2E", 8_19)))
   expect styles.filter((_, style) => style.color == :red).keys() == [(1, 1)]
 }
 
 test "a needless change is right, and a simpler way is shown" {
   asked = ask(side_by_side(), 0, 23_40, 5)
-  expect shown_whole(asked, "A1B", 24_25) == """
+  expect verdict_on(asked, whole_answer("A1B", 24_25)) == """
     Right! You said A, change at Marl Cross to B, 00:25,
     and nothing gets there sooner.
 
@@ -109,8 +102,9 @@ test "a needless change is right, and a simpler way is shown" {
     A simpler way
       C  Pimlow     23:50      → Wend Quay  00:25      ready at 23:40
     """
-  expect shown_whole(asked, "A2B", 24_25).contains("needs 5\nA simpler way\n  C  Pimlow")
-  expect shown_whole(asked, "C", 24_25) == """
+  expect verdict_on(asked, whole_answer("A2B", 24_25))
+    .contains("needs 5\nA simpler way\n  C  Pimlow")
+  expect verdict_on(asked, whole_answer("C", 24_25)) == """
     Right! You said C, 00:25, and nothing gets there sooner.
 
       C  Pimlow     23:50      → Wend Quay  00:25      ready at 23:40
@@ -118,7 +112,7 @@ test "a needless change is right, and a simpler way is shown" {
 }
 
 test "the answers and the advice after a miss have their changes" {
-  expect shown_whole(ask(morning(), 0, 7_36, 3), "A2D", 8_17) == """
+  expect verdict_on(ask(morning(), 0, 7_36, 3), whole_answer("A2D", 8_17)) == """
     Not quite. You said A, change at Cedar to D, 08:17.
     A right answer is B, change at Cedar to E, 08:19.
     More questions on trains that have gone next. Check the boarding time.
@@ -134,10 +128,9 @@ test "the answers and the advice after a miss have their changes" {
 }
 
 test "if she isn't asked for changes, there's no simpler way, but the advice has its changes" {
-  (asked, given) = (ask(side_by_side(), 0, 23_40, 5), answer('A', 24_25))
-  hers = asked.accept(given) else panic("it's right")
-  expect not rendered(asked, Marked { answer: given, verdict: :right(hers) }).contains("simpler")
-  expect shown(ask(morning(), 0, 7_36, 3), 'A', 8_20)
+  right = verdict_on(ask(side_by_side(), 0, 23_40, 5), answer('A', 24_25))
+  expect right.starts_with("Right!") and not right.contains("simpler")
+  expect verdict_on(ask(morning(), 0, 7_36, 3), answer('A', 8_20))
     .contains("takes B, changes at Cedar to E,\n  and arrives at 08:19.")
 }
 
@@ -170,11 +163,11 @@ test "with luggage, that change is shown to be missed" {
 }
 
 test "with luggage, one change at Oxcombe works and another is missed" {
-  slow = shown_whole(laden_traveler(), "B3G", 8_39)
+  slow = verdict_on(laden_traveler(), whole_answer("B3G", 8_39))
   expect slow.contains("has 12 min, needs 10") and not slow.contains("MISSED")
   expect slow.contains("That works, but it's 8 min slower than it need be.")
 
-  missed = shown_whole(laden_traveler(), "B3A", 8_31)
+  missed = verdict_on(laden_traveler(), whole_answer("B3A", 8_31))
   expect missed.contains(
     "A Oxcombe    08:18(+11) → Wend Quay  08:31(+11) MISSED: has 8 min, needs 10"
   )

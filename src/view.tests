@@ -295,7 +295,7 @@ test "a single q, before any other key on any screen, only asks and then loses n
 
 // Each step picks a train, and a time that's printed for the destination or that some train is
 // really there, since those are the answers that people give.
-type Guess { train: u8, last_train: u8, adds_delay: Bool }
+type Guess { train: u8, last_train: u8, adds_delay: Bool, goes_on_by_space: Bool }
 type Guesses = List<Guess> where it.size <= 12
 
 fn Guess.answer_to(self, asked: Question) -> Answer {
@@ -336,29 +336,52 @@ fn rows_below(screen: Str, words: Str) -> List<Str> {
   copy rows[at + 1..]
 }
 
-// Expects the screen to show the trace that the claims are about, and the advice after a miss.
-fn expect_the_trace(screen: Str, asked: Question, given: Answer) {
+// Expects a verdict to show the trace that the claims are about, and the fastest way in full.
+fn expect_the_trace(verdict: Str, asked: Question, given: Answer) {
+  (best, is_typed) = (asked.best.legs, given.changes is not none)
+  expect not verdict.contains("…")
+  expect verdict.count(luggage_note) == if asked.trip.has_luggage { 1 } else { 0 }
+  expect verdict.contains("Right!") == (asked.accept(given) is not none)
   if asked.accept(given) is some(hers) {
-    return expect_legs(rows_below(screen, "Right!")[1..], asked, hers.legs, none)
-  }
-
-  expect screen.contains(
-    "A right answer is {letter(right_answer(asked).train)}, {right_answer(asked).time}."
-  )
-  route = guess_route(asked, given) else {
-    expect not screen.contains("MISSED") and not screen.contains("a guess")
+    expect_legs(rows_below(verdict, "sooner.")[1..], asked, hers.legs, none)
+    expect verdict.contains("A simpler way") == (is_typed and best.size < hers.legs.size)
+    expect not verdict.contains("MISSED")
     return
   }
 
-  (rows, traced) = (rows_below(screen, "Your way"), trace_answer(asked, given))
-  missed_at: Size? = if traced is :broke_down(found) { found.ridden.size } else { none }
-  expect_legs(rows, asked, route.legs, missed_at)
-  expect screen.count("MISSED") == if missed_at is none { 0 } else { 1 }
-  expect screen.contains("Your way (the changes are a guess)") == (route.legs.size > 1)
-
-  if traced is :broke_down(found) {
-    expect rows[route.legs.size..].join(" ").starts_with(ending_in_words(asked, found))
+  way = legs_in_words(asked, if is_typed { best } else { best[..1] })
+  expect prose(verdict).contains("A right answer is {way} {right_answer(asked).time}.")
+  expect_her_way(verdict, asked, given)
+  if trace_answer(asked, given) != :arrived(asked.best) {
+    expect_legs(rows_below(verdict, "The fastest way"), asked, best, none)
   }
+}
+
+// The same, for the part that traces a wrong answer.
+fn expect_her_way(verdict: Str, asked: Question, given: Answer) {
+  (rows, traced) = (rows_below(verdict, "Your way"), trace_answer(asked, given))
+  guessed = if given.changes is none { guess_route(asked, given) } else { none }
+  has_guessed_changes = guessed is some(route) and route.legs.size > 1
+  expect verdict.contains("a guess") == has_guessed_changes
+  expect verdict.contains("Your way (the changes are a guess)") == has_guessed_changes
+  if guessed is none { expect not verdict.contains("At best") }
+
+  :broke_down(found) = traced else {
+    expect not verdict.contains("MISSED")
+    if traced is :arrived(hers) { return expect_legs(rows, asked, hers.legs, none) }
+    expect given.changes is none and guessed is none
+    return
+  }
+
+  // A typed train may not stop where she says, so only a guessed route has legs all the way.
+  expect_legs(rows, asked, guessed?.legs else found.ridden, missed: found.ridden.size)
+  expect trains_marked(verdict, "MISSED")
+    == if found.snag is :missed(_) { "{letter(found.failed.train)}" } else { "" }
+  expect trains_marked(verdict, "never reached")
+    == found.unreached.map(stage => "{letter(stage.train)}").join("")
+
+  below_the_legs = rows[found.ridden.size + 1 + found.unreached.size..]
+  expect below_the_legs.join(" ").starts_with(ending_in_words(asked, found))
 }
 
 // What a verdict says below a journey that doesn't work.
@@ -379,24 +402,18 @@ test "any answer is traced in full, and a miss is shown only for a wrong one" (
   seed: u64,
   guesses: Guesses,
 ) {
-  var session = ui.Session.new((80, 24)), app = App.new(seed)
+  var session = ui.Session.new((80, 24)), app = App.new(seed, with_luggage: each(false, true))
   for guess in guesses {
     asked = app.drill.question
     given = guess.answer_to(asked)
 
-    screen = press(edit session, edit app, "{letter(given.train)}{given.time}\r")
-    expect screen.contains("Right!") == (asked.accept(given) is not none)
+    screen = press(edit session, edit app, keys_for(asked, given) + "\r")
     expect not screen.contains("…")
-      and not (screen.contains("Right!") and screen.contains("MISSED"))
     expect_the_trace(read_verdict(edit session, edit app, ""), asked, given)
-    expect_all_the_facts(press(edit session, edit app, " "), app)
-  }
-}
 
-// The screen after these keys, with --seed 7 --changes.
-fn with_changes(keys: Str) -> Text {
-  var app = App.new(7, :whole_journey)
-  screen_after(edit app, keys)
+    go_on = if guess.goes_on_by_space { " " } else { "\r" }
+    expect_all_the_facts(press(edit session, edit app, go_on), app)
+  }
 }
 
 fn trains_marked(screen: Str, remark: Str) -> Text {
@@ -404,45 +421,45 @@ fn trains_marked(screen: Str, remark: Str) -> Text {
 }
 
 test "with --changes, the first train alone is no longer enough" {
-  right = with_changes(each("bmd0827\r", "BMD0827\r"))
+  right = first_verdict(7, each("bmd0827", "BMD0827"), :whole_journey)
   expect right.contains("Right! You said B, change at Marl Cross to D, 08:27,")
   expect not right.contains("A simpler way")
 
-  wrong = with_changes("b0827\r")
+  wrong = first_verdict(7, "b0827", :whole_journey)
   expect wrong.contains("A right answer is B, change at Marl Cross to D, 08:27.")
   expect wrong.contains("B doesn't stop at Wend Quay.") and wrong.contains("on reading the table")
 }
 
 test "with --changes, a change that's too short is blamed" {
-  screen = with_changes("emd0827\r")
-  expect screen.contains("E  Pimlow     07:52      → Marl Cross 08:01")
-  expect trains_marked(screen, "MISSED: has 3 min, needs 7") == "D"
-  expect screen.contains("takes H and arrives at 08:53.") and screen.contains("on changing time")
+  verdict = first_verdict(7, "emd0827", :whole_journey)
+  expect verdict.contains("E  Pimlow     07:52      → Marl Cross 08:01")
+  expect trains_marked(verdict, "MISSED: has 3 min, needs 7") == "D"
+  expect verdict.contains("takes H and arrives at 08:53.") and verdict.contains("on changing time")
 }
 
 test "with --changes, two answers with the same first train and time are traced apart" {
-  missed = with_changes("bocng0839\r")
+  missed = first_verdict(7, "bocng0839", :whole_journey)
   expect missed.contains("B  Pimlow     07:50      → Oxcombe    08:10")
   expect trains_marked(missed, "MISSED: has 4 min, needs 7") == "C"
   expect trains_marked(missed, "never reached") == "G"
   expect missed.contains("takes A and arrives at 08:31.")
 
-  slow = with_changes("bog0839\r")
+  slow = first_verdict(7, "bog0839", :whole_journey)
   expect not slow.contains("MISSED") and slow.contains("That works, but it's 12 min slower")
 }
 
 test "with --changes, a printed time is still a slip on delays" {
-  screen = with_changes("a0820\r")
-  expect screen.contains("That arrives at 08:31, not 08:20.") and screen.contains("on delays")
+  verdict = first_verdict(7, "a0820", :whole_journey)
+  expect verdict.contains("That arrives at 08:31, not 08:20.") and verdict.contains("on delays")
 }
 
 test "with --changes, a train that doesn't stop is blamed unless it's missed first" {
-  skipped = with_changes("btd0827\r")
+  skipped = first_verdict(7, "btd0827", :whole_journey)
   expect skipped.contains("B  Pimlow     07:50      → Thistle Jn 08:04")
   expect skipped.contains("D doesn't stop at Thistle Jn.")
     and skipped.contains("on reading the table")
 
-  missed = with_changes("emdog0839\r")
+  missed = first_verdict(7, "emdog0839", :whole_journey)
   expect trains_marked(missed, "MISSED") == "D" and trains_marked(missed, "never reached") == "G"
   expect missed.contains("Left at Marl Cross") and missed.contains("on changing time")
   expect not missed.contains("at Oxcombe.") and not missed.contains("NO STOP")
@@ -472,7 +489,8 @@ test "without --changes, a station's initial is still just a letter that no trai
 }
 
 test "with --changes, the journey is spelled out as it's typed and taken back" {
-  screen = with_changes("bmd08\x7f\x7f\x7f")
+  var app = App.new(7, :whole_journey)
+  screen = screen_after(edit app, "bmd08\x7f\x7f\x7f")
   expect screen.contains("train  B , change at  Marl Cross  to  _ , and you'll arrive at  __:__")
   expect screen.contains("MTON change") and screen.contains("q quit")
 }
@@ -572,36 +590,6 @@ fn advice_in_words(asked: Question, journey: Journey) -> Text {
   "takes {way} and arrives at {clock_time(journey.arrival())}."
 }
 
-// Expects the verdict to show the trace that the claims are about, and the fastest way in full.
-fn expect_the_whole_trace(verdict: Str, asked: Question, given: Answer) {
-  (prose, best) = (verdict.replace("\n", " "), asked.best.legs)
-  if asked.accept(given) is some(hers) {
-    expect_legs(rows_below(verdict, "sooner.")[1..], asked, hers.legs, none)
-    expect verdict.contains("A simpler way") == (best.size < hers.legs.size)
-    return
-  }
-
-  expect prose.contains(
-    "A right answer is {legs_in_words(asked, best)} {right_answer(asked).time}."
-  )
-  expect not verdict.contains("a guess") and not verdict.contains("At best")
-  rows = rows_below(verdict, "Your way")
-  traced = trace_answer(asked, given)
-  if traced != :arrived(asked.best) {
-    expect_legs(rows_below(verdict, "The fastest way"), asked, best, none)
-  }
-
-  if traced is :arrived(hers) { return expect_legs(rows, asked, hers.legs, none) }
-
-  :broke_down(found) = traced else panic("it was guessed")
-  expect_legs(rows, asked, found.ridden, none)
-  expect trains_marked(verdict, "never reached")
-    == found.unreached.map(stage => "{letter(stage.train)}").join("")
-  blamed = letter(found.failed.train)
-  expect trains_marked(verdict, "MISSED") == if found.snag is :missed(_) { "{blamed}" } else { "" }
-  expect prose.contains(ending_in_words(asked, found))
-}
-
 test "any whole journey can be read before Enter, and all of its verdict after" (
   seed: u64,
   guesses: WholeGuesses,
@@ -624,18 +612,14 @@ test "any whole journey can be read before Enter, and all of its verdict after" 
     typing = press(edit session, edit app, keys_for(asked, given))
     expect_all_the_facts(typing, app)
     said = in_words(asked, train, changes)
-    expect typing.words()
-      .list()
-      .join(" ")
+    expect prose(typing)
       .replace(" ,", ",")
       .contains("Take train {said} and you'll arrive at {given.time}")
     expect not offers_to_scroll(typing)
 
     verdict = read_verdict(edit session, edit app, "\r")
-    expect verdict.replace("\n", " ").contains("You said {said} {given.time}")
-      and not verdict.contains("…")
-    expect_the_whole_trace(verdict, asked, given)
-    expect verdict.count(luggage_note) == if asked.trip.has_luggage { 1 } else { 0 }
+    expect prose(verdict).contains("You said {said} {given.time}")
+    expect_the_trace(verdict, asked, given)
     _ = press(edit session, edit app, "\r")
   }
 }
@@ -687,18 +671,6 @@ test "of seven travelers, the odd ones are said to have luggage, and only with -
 
   expect app.drill.right_count == 7
   expect if with_luggage { laden == [1, 3, 5, 7] } else { laden.is_empty() }
-}
-
-test "with --luggage, all of any answer's trace can be read" (seed: u64, guesses: Guesses) {
-  var session = ui.Session.new((80, 24)), app = App.new(seed, with_luggage: true)
-  for guess in guesses {
-    asked = app.drill.question
-    given = guess.answer_to(asked)
-    verdict = read_verdict(edit session, edit app, keys_for(asked, given) + "\r")
-    expect_the_trace(verdict, asked, given)
-    expect verdict.count(luggage_note) == if asked.trip.has_luggage { 1 } else { 0 }
-    expect_all_the_facts(press(edit session, edit app, "\r"), app)
-  }
 }
 
 test "the help with --luggage explains it, and scrolls" {
@@ -794,7 +766,7 @@ test "a newer slip is practiced before the luggage, which is still owed twice" {
   expect app.drill.owed.is_empty()
 }
 
-// The verdict on a seed's first traveler, with its rows joined.
+// All of the verdict on a seed's first traveler.
 fn first_verdict(
   seed: u64,
   keys: Str,
@@ -802,42 +774,44 @@ fn first_verdict(
   with_luggage: Bool = false,
 ) -> Text {
   var session = ui.Session.new((80, 24)), app = App.new(seed, mode, with_luggage)
-  read_verdict(edit session, edit app, "{keys}\r").replace("\n", " ")
+  read_verdict(edit session, edit app, "{keys}\r")
 }
 
+// The words on these rows, as one line.
+fn prose(rows: Str) -> Text { rows.words().list().join(" ") }
+
 test "the advice after a miss names its changes without --changes too" {
-  expect first_verdict(184, "c0822", with_luggage: true).contains(
+  expect prose(first_verdict(184, "c0822", with_luggage: true)).contains(
     "Left at Marl Cross, the traveler takes F, changes at Thistle Jn to G, and arrives at 08:32."
   )
-  expect first_verdict(35, "e0827").contains(
+  expect prose(first_verdict(35, "e0827")).contains(
     "Left at Pimlow, the traveler takes A, changes at Thistle Jn to E, and arrives at 08:27."
   )
 }
 
 test "a traveler isn't called stranded if the train that was typed can get her there" {
   verdict = first_verdict(7, "h0844")
-  expect verdict.contains("Your way (the changes are a guess) H  Pimlow")
+  expect verdict.contains("Your way (the changes are a guess)\nH  Pimlow")
   expect verdict.contains("E  Nether Sop") and verdict.count("MISSED") == 1
   expect verdict.contains("At best, the traveler takes H and arrives at 08:53.")
   expect verdict.contains("on delays") and not verdict.contains("stranded")
 
   changing = first_verdict(12, "e0830")
-  expect changing.contains(
-    "At best, the traveler takes E, changes at Thistle Jn to G, and arrives at 08:33."
-  )
+  expect prose(changing)
+    .contains("At best, the traveler takes E, changes at Thistle Jn to G, and arrives at 08:33.")
   expect not changing.contains("stranded")
 }
 
 test "a trace is headed as a guess only if it has changes that weren't typed" {
   guessed = first_verdict(7, "e0839")
-  expect guessed.contains("Your way (the changes are a guess) E  Pimlow")
+  expect guessed.contains("Your way (the changes are a guess)\nE  Pimlow")
   expect guessed.contains("Left at Marl Cross, the traveler takes H and arrives at 08:53.")
   expect guessed.contains("on changing time") and not guessed.contains("At best")
 
-  expect first_verdict(35, "e0827").contains("Your way E  Pimlow")
+  expect first_verdict(35, "e0827").contains("Your way\nE  Pimlow")
 
   typed = first_verdict(7, "hne0848", :whole_journey)
-  expect typed.contains("Your way H  Pimlow")
+  expect typed.contains("Your way\nH  Pimlow")
   expect typed.contains("The traveler is stranded at Nether Sop.") and not typed.contains("At best")
 }
 
