@@ -3,19 +3,13 @@ import ./journey { Journey, Leg }
 import ./plan { Breakdown, Change }
 import ./question { Answer, Mode, Question }
 import ./samples { all_changes, right_answer }
+import ./screens/trainee {
+  first_verdict, keys_for, line_with, offers_to_scroll, press, prose, read_verdict, right_keys,
+  rows_below, screen_after, trains_marked,
+}
 import ./summary
 import ./timetable { station_count }
 import ./tracing { guess_route, trace_answer }
-
-fn press(edit session: ui.Session, edit app: App, keys: Str) -> Text {
-  session.send_keys(keys)
-  session.render((edit provider) => with ui.View = edit provider { show(edit app) }).text()
-}
-
-fn screen_after(edit app: App, keys: Str, size: (Int, Int) = (80, 24)) -> Text {
-  var session = ui.Session.new(size)
-  press(edit session, edit app, keys)
-}
 
 test "the drill opens with the goats" {
   var app = App.new(1)
@@ -61,10 +55,6 @@ test "a window that's too small says so, and shows no half timetable" {
   expect screen.contains("at least 80 by 24") and not screen.contains("Pimlow")
 }
 
-fn line_with(screen: Str, words: Str) -> Text {
-  screen.lines().first_where(line => line.contains(words)) else panic("no line has {words}")
-}
-
 // What's under a train's letter in this row of the timetable.
 fn cell_in(row: Str, train: Size) -> Text {
   start = "│ Minutes late       ".size + 7 * train
@@ -76,6 +66,7 @@ fn minutes_in(time: Str) -> Int {
 }
 
 const luggage_note = "\"needs\" includes the 3 min"
+
 const luggage_warning = "has heavy luggage and needs 3 min more to change."
 
 // Reads the screen as a trainee would, and expects it to give the facts that she's marked against.
@@ -124,10 +115,6 @@ fn expect_the_notices(screen: Str, app: App) {
   }
 }
 
-fn right_keys(app: App) -> Text {
-  keys_for(app.drill.question, right_answer(app.drill.question, app.drill.mode)) + "\r"
-}
-
 test "through three shifts, the screen has all that's needed for each question" (seed: u64) {
   var app = App.new(seed, each(Mode.all), with_luggage: each(false, true))
   var screen = screen_after(edit app, "")
@@ -145,157 +132,15 @@ test "a timetable is marked as new for its first traveler only" {
   expect not screen_after(edit app, right_keys(app) + "\r").contains("NEW TIMETABLE")
 }
 
-test "the answer appears as it's typed, and can be corrected" {
-  var app = App.new(1)
-  expect screen_after(edit app, "b 81").contains("train  B  first, and you'll arrive at  08:1_")
-  expect screen_after(edit app, "C\x7f2").contains("train  C  first, and you'll arrive at  08:2_")
-}
-
-test "a first digit that's typed by mistake and taken back leaves the answer right" {
-  var app = App.new(7)
-  expect screen_after(edit app, "b{each("9", "1:\x7f")}\x7f0827\r").contains("Right!")
-}
-
-test "Backspace works where it sends Ctrl-H, and Enter where it sends Ctrl-J" {
-  var app = App.new(7)
-  expect screen_after(edit app, each("b0828\x087\r", "b0827\n")).contains("Right!")
-}
-
-type Typing = answer | digit | help | backspace | enter
-type Typings = List<Typing> where it.size <= 12
-
-fn bytes_of(typing: Typing, backspace: Str, enter: Str) -> Text {
-  match typing {
-    :answer => "b0827"
-    :digit => "1"
-    :help => "?"
-    :backspace => backspace
-    :enter => enter
-  }
-}
-
-test "every screen is the same, whichever bytes a terminal sends for a key" (typings: Typings) {
-  (backspace, enter) = each(("\x08", "\r"), ("\x7f", "\n"))
-  var usual = App.new(7), other = App.new(7)
-  for typing in typings {
-    expect screen_after(edit other, bytes_of(typing, backspace, enter))
-      == screen_after(edit usual, bytes_of(typing, "\x7f", "\r"))
-  }
-}
-
-test "an answer that can't be marked is explained, and isn't counted" {
-  var app = App.new(1)
-  expect screen_after(edit app, "\r").contains("Type the letter")
-  expect screen_after(edit app, "x").contains("No train has that letter")
-  expect screen_after(edit app, "a2405\r").contains("After 23:59 comes 00:00")
-  expect app.drill.answered_count() == 0
-}
-
 test "a slip is followed by a practice question" {
   var app = App.new(1)
   expect screen_after(edit app, "a0000\r ").contains("Practice on ")
 }
 
-test "help fits the screen, and the key that closes it does nothing else" {
-  var app = App.new(1)
-  expect screen_after(edit app, "b8?").contains("two of them are right.")
-  expect screen_after(edit app, "1").contains("train  B  first, and you'll arrive at  08:__")
-}
-
-test "nothing is answered while the window is too small to see it" {
-  var app = App.new(1)
-  _ = screen_after(edit app, "a0000\r", (40, 10))
-  expect app.drill.answered_count() == 0
-}
-
-fn asks_to_quit(screen: Str) -> Bool { screen.lines()[23].trim() == "Press q again to quit." }
-
-test "a q in the middle of an answer only asks for another, and the answer can be finished" {
-  var session = ui.Session.new((80, 24)), app = App.new(7)
-  asking = press(edit session, edit app, "b08q")
-  expect not session.has_quit() and asks_to_quit(asking)
-  expect asking.contains("train  B  first, and you'll arrive at  08:__")
-
-  marked = press(edit session, edit app, "2q7\r")
-  expect not session.has_quit() and not asks_to_quit(marked)
-  expect marked.contains("Right!") and marked.contains("Right 1 of 1")
-}
-
-test "a second q quits, at a question, a verdict or the help" {
-  var session = ui.Session.new((80, 24)), app = App.new(7)
-  _ = press(edit session, edit app, each("", "b0827\r", "?") + each("qq", "qQ", "Qq", "QQ"))
-  expect session.has_quit()
-}
-
-test "one q quits in a window that's too small" {
-  var session = ui.Session.new(each((79, 24), (80, 23))), app = App.new(7)
-  _ = press(edit session, edit app, each("q", "Q"))
-  expect session.has_quit()
-}
-
-test "a key that's pressed while the window is too small still comes between two q's" {
-  var session = ui.Session.new((80, 24)), app = App.new(7)
-  _ = press(edit session, edit app, "q")
-  session.resize((40, 10))
-  _ = press(edit session, edit app, "a")
-  session.resize((80, 24))
-  expect asks_to_quit(press(edit session, edit app, "q")) and not session.has_quit()
-}
-
-// Anything but a q that she might type, whether or not the drill has a use for it.
-table Stroke | bytes: Str {
-  train      | "a"
-  station    | "t"
-  digit      | "1"
-  answer     | "b0827\r"
-  journey    | "bmethognd0827\r"
-  enter      | "\r"
-  space      | " "
-  backspace  | "\x7f"
-  help       | "?"
-  arrow      | "\x1b[B"
-  tab        | "\t"
-  escape     | "\x1b"
-  f5         | "\x1b[15~"
-  keypad_5   | "\x1b[E"
-  ctrl_q     | "\x11"
-  redraw     | "\x0c"
-  paste      | "\x1b[200~q\x1b[201~"
-}
-
-test "any other key takes the message away, at a question, a verdict or the help" {
-  var session = ui.Session.new((80, 24)), app = App.new(7)
-  expect asks_to_quit(press(edit session, edit app, each("b08", "b0827\r", "?") + "q"))
-  expect not asks_to_quit(press(edit session, edit app, each(Stroke.all).bytes))
-  expect asks_to_quit(press(edit session, edit app, "q")) and not session.has_quit()
-}
-
-type Strokes = List<Stroke> where it.size <= 12
-
-test "a single q, before any other key on any screen, only asks and then loses nothing" (
-  seed: u64,
-  strokes: Strokes,
-) {
-  var careful = ui.Session.new((80, 24)), careful_app = App.new(seed, each(Mode.all))
-  var clumsy = ui.Session.new((80, 24)), clumsy_app = copy careful_app
-  var screen = press(edit careful, edit careful_app, "")
-  stray = each("q", "Q")
-  for stroke in strokes {
-    asking = press(edit clumsy, edit clumsy_app, stray)
-    expect not clumsy.has_quit() and asks_to_quit(asking)
-    expect asking.lines()[..23] == screen.lines()[..23]
-
-    screen = press(edit careful, edit careful_app, stroke.bytes)
-    expect press(edit clumsy, edit clumsy_app, stroke.bytes) == screen
-    expect not clumsy.has_quit() and clumsy_app.entry == careful_app.entry
-    expect clumsy_app.drill.owed == careful_app.drill.owed
-    expect clumsy_app.drill.slips == careful_app.drill.slips
-  }
-}
-
 // Each step picks a train, and a time that's printed for the destination or that some train is
 // really there, since those are the answers that people give.
 type Guess { train: u8, last_train: u8, adds_delay: Bool, goes_on_by_space: Bool }
+
 type Guesses = List<Guess> where it.size <= 12
 
 fn Guess.answer_to(self, asked: Question) -> Answer {
@@ -328,12 +173,6 @@ fn expect_legs(rows: [Str], asked: Question, legs: [Leg], missed: Size?) {
       expect row.contains(note) and row.contains("MISSED") == (gap < needed)
     }
   }
-}
-
-fn rows_below(screen: Str, words: Str) -> List<Str> {
-  rows = screen.lines()
-  at = rows.find_where(row => row.contains(words)) else panic("no line has {words}")
-  copy rows[at + 1..]
 }
 
 // Expects a verdict to show the trace that the claims are about, and the fastest way in full.
@@ -416,10 +255,6 @@ test "any answer is traced in full, and a miss is shown only for a wrong one" (
   }
 }
 
-fn trains_marked(screen: Str, remark: Str) -> Text {
-  screen.lines().filter(row => row.contains(remark)).map(row => "{row.trim()[..1]}").join("")
-}
-
 test "with --changes, the first train alone is no longer enough" {
   right = first_verdict(7, each("bmd0827", "BMD0827"), :whole_journey)
   expect right.contains("Right! You said B, change at Marl Cross to D, 08:27,")
@@ -465,36 +300,6 @@ test "with --changes, a train that doesn't stop is blamed unless it's missed fir
   expect not missed.contains("at Oxcombe.") and not missed.contains("NO STOP")
 }
 
-test "with --changes, a key that's refused gives a hint, and changes nothing" {
-  var app = App.new(7, :whole_journey)
-  for (accepted, refused, hint) in [
-    ("", "m", "Type the first train before a station."),
-    ("b", "w", "between the last boarding and the destination."),
-    ("om", "b", "That's the train that's being left."),
-    ("0827", "\r", "Type the letter of the train to change to."),
-    ("f", "x", "No train or station has that letter."),
-  ] {
-    _ = screen_after(edit app, accepted)
-    before = app.entry
-    expect screen_after(edit app, refused).contains(hint) and app.entry == before
-  }
-
-  expect screen_after(edit app, "d\r").contains("Right 1 of 1")
-}
-
-test "without --changes, a station's initial is still just a letter that no train has" {
-  var app = App.new(7)
-  expect screen_after(edit app, "bm").contains("No train has that letter.")
-  expect screen_after(edit app, "0827\r").contains("Right! You said B, 08:27, and nothing")
-}
-
-test "with --changes, the journey is spelled out as it's typed and taken back" {
-  var app = App.new(7, :whole_journey)
-  screen = screen_after(edit app, "bmd08\x7f\x7f\x7f")
-  expect screen.contains("train  B , change at  Marl Cross  to  _ , and you'll arrive at  __:__")
-  expect screen.contains("MTON change") and screen.contains("q quit")
-}
-
 test "four changes fit beside the question and a hint" {
   var app = App.new(7, :whole_journey, with_luggage: each(false, true))
   screen = screen_after(edit app, "bmethognd0827w")
@@ -502,32 +307,6 @@ test "four changes fit beside the question and a hint" {
   expect screen.contains("at  Oxcombe  to  G , at  Nether Sop  to  D , and you'll arrive at  08:27")
   expect screen.contains("between the last boarding and the destination.")
   expect_all_the_facts(screen, app)
-}
-
-const down = "\x1b[B"
-
-fn offers_to_scroll(screen: Str) -> Bool { screen.lines()[23].contains("Up/Down scroll") }
-
-// The rows below the timetable, without the scroll bar's column.
-fn verdict_rows(screen: Str) -> List<Text> {
-  screen.lines()[12..23]
-    .map(row => "{row.char_list().first_items(78).map(c => "{c}").join("").trim()}")
-}
-
-// Gives an answer, and reads all of its verdict with the Down key. Expects the bottom line to name
-// that key exactly when it's needed.
-fn read_verdict(edit session: ui.Session, edit app: App, keys: Str) -> Text {
-  var screen = press(edit session, edit app, keys), rows = verdict_rows(screen)
-  loop {
-    next = press(edit session, edit app, down)
-    if verdict_rows(next) == verdict_rows(screen) { break }
-    expect offers_to_scroll(screen)
-    rows.push(verdict_rows(next)[10])
-    screen = next
-  }
-
-  expect offers_to_scroll(screen) == (rows.size > 11)
-  rows.join("\n")
 }
 
 test "all of the verdict on four changes can be read" {
@@ -555,14 +334,8 @@ test "all of the verdict on four changes can be read" {
 
 // Its journey is one of all those that can be typed.
 type WholeGuess { train: u8, change_count: u8, journey: u16, minutes_late: Int where 0 <= it <= 1 }
-type WholeGuesses = List<WholeGuess> where it.size <= 6
 
-fn keys_for(asked: Question, given: Answer) -> Text {
-  changes = (given.changes else []).map(
-    change => "{asked.timetable.name(change.station)[..1]}{letter(change.train)}"
-  )
-  "{letter(given.train)}{changes.join("")}{given.time}"
-}
+type WholeGuesses = List<WholeGuess> where it.size <= 6
 
 // Such as "B, change at Marl Cross to D,".
 fn in_words(asked: Question, first: Size, changes: [Change], verb: Str = "change") -> Text {
@@ -624,23 +397,6 @@ test "any whole journey can be read before Enter, and all of its verdict after" 
   }
 }
 
-test "the help with --changes explains it, and scrolls" {
-  var session = ui.Session.new((80, 24)), app = App.new(7, :whole_journey)
-  before = press(edit session, edit app, each("bm", "bmethognd0827\r"))
-  top = press(edit session, edit app, "?")
-  expect top.contains("With --changes") and top.contains("bmd0827") and offers_to_scroll(top)
-  expect press(edit session, edit app, down.repeat(12)).contains("two of them are right.")
-  expect press(edit session, edit app, "\x1b[A".repeat(12)) == top
-  expect press(edit session, edit app, "d") == before
-  expect (press(edit session, edit app, down) != before) == offers_to_scroll(before)
-}
-
-test "the help without --changes doesn't scroll, so an arrow closes it" {
-  var app = App.new(7)
-  expect not offers_to_scroll(screen_after(edit app, "?"))
-  expect not screen_after(edit app, down).contains("How it works")
-}
-
 test "luggage changes neither the Change column nor how long a train waits" {
   var usual = App.new(7), laden = App.new(7, with_luggage: true)
   screen = screen_after(edit laden, "")
@@ -671,20 +427,6 @@ test "of seven travelers, the odd ones are said to have luggage, and only with -
 
   expect app.drill.right_count == 7
   expect if with_luggage { laden == [1, 3, 5, 7] } else { laden.is_empty() }
-}
-
-test "the help with --luggage explains it, and scrolls" {
-  var session = ui.Session.new((80, 24)), app = App.new(7, each(Mode.all), with_luggage: true)
-  before = press(edit session, edit app, "b08")
-  top = press(edit session, edit app, "?")
-  expect top.contains("With --luggage") and top.contains("3 minutes") and offers_to_scroll(top)
-  expect press(edit session, edit app, down.repeat(16)).contains("two of them are right.")
-  expect press(edit session, edit app, "\r") == before
-}
-
-test "the help without --luggage doesn't mention it" {
-  var app = App.new(7, each(Mode.all))
-  expect not screen_after(edit app, "?").contains("luggage")
 }
 
 test "a long verdict names the keys that scroll it without --changes too" {
@@ -765,20 +507,6 @@ test "a newer slip is practiced before the luggage, which is still owed twice" {
     == ["reading the table", "reading the table", "heavy luggage", "nothing", "heavy luggage"]
   expect app.drill.owed.is_empty()
 }
-
-// All of the verdict on a seed's first traveler.
-fn first_verdict(
-  seed: u64,
-  keys: Str,
-  mode: Mode = :first_train,
-  with_luggage: Bool = false,
-) -> Text {
-  var session = ui.Session.new((80, 24)), app = App.new(seed, mode, with_luggage)
-  read_verdict(edit session, edit app, "{keys}\r")
-}
-
-// The words on these rows, as one line.
-fn prose(rows: Str) -> Text { rows.words().list().join(" ") }
 
 test "the advice after a miss names its changes without --changes too" {
   expect prose(first_verdict(184, "c0822", with_luggage: true)).contains(
@@ -861,33 +589,6 @@ test "a mishap's notices are marked as new for one traveler, and stay for the ne
   expect second[0] == mishap and second[1..] == knock_ons
 }
 
-test "a full stop does for a colon" {
-  var app = App.new(7)
-  expect screen_after(edit app, "b8.27\r").contains("Right!")
-
-  // An hour below 3 is the only one that needs either.
-  expect screen_after(edit app, "\r0{each(".", ":")}05").contains("arrive at  00:05")
-}
-
-test "typing at a verdict changes nothing, and Space calls the next traveler" {
-  var app = App.new(7)
-  verdict = screen_after(edit app, "b8.27\r")
-  for key in ["a", "1", "x", "\x7f"] { expect screen_after(edit app, key) == verdict }
-
-  next = screen_after(edit app, " ")
-  expect next.contains("Queue 3") and next.contains("train  _  first, and you'll arrive at  __:__")
-  expect not next.contains("No train has that letter")
-}
-
-test "a time that's unfinished, or has 60 minutes, is explained and isn't counted" {
-  var app = App.new(7)
-  expect screen_after(edit app, "b08\r").contains("Type all four digits of the time.")
-
-  screen = screen_after(edit app, "60\r")
-  expect screen.contains("Minutes stop at 59. Carry the rest into the hour.")
-  expect screen.contains("Right 0 of 0")
-}
-
 // Each call that stands out in the timetable, such as "D at Marl Cross", with its color.
 fn picked_out(edit app: App, keys: Str) -> List<(Text, tui.Color)> {
   var session = ui.Session.new((80, 24)), calls = List<(Text, tui.Color)>()
@@ -918,15 +619,4 @@ test "a missed call is picked out in red, even if it's on the fastest way" {
     ("D at Marl Cross", :red),
     ("D at Wend Quay", :green),
   ]
-}
-
-test "End or Page Down shows the end of a long help, and Home or Page Up brings back its top" {
-  var session = ui.Session.new((80, 24)), app = App.new(7, :whole_journey, with_luggage: true)
-  (end, page_down, home, page_up) = ("\x1b[F", "\x1b[6~", "\x1b[H", "\x1b[5~")
-  top = press(edit session, edit app, "?")
-  expect top.contains("How it works") and not top.contains("two of them are right.")
-
-  bottom = press(edit session, edit app, each(end, page_down))
-  expect bottom.contains("How it works") and bottom.contains("two of them are right.")
-  expect press(edit session, edit app, each(home, page_up)) == top
 }
