@@ -3,19 +3,13 @@ import ./journey { Journey, Leg }
 import ./plan { Breakdown, Change }
 import ./question { Answer, Mode, Question }
 import ./samples { all_changes, right_answer }
+import ./screens/desk { expect_all_the_facts }
 import ./screens/trainee {
-  first_verdict, keys_for, line_with, offers_to_scroll, press, prose, read_verdict, right_keys,
-  rows_below, screen_after, trains_marked,
+  first_verdict, keys_for, offers_to_scroll, press, prose, read_verdict, right_keys, rows_below,
+  screen_after, trains_marked,
 }
-import ./summary
 import ./timetable { station_count }
 import ./tracing { guess_route, trace_answer }
-
-test "the drill opens with the goats" {
-  var app = App.new(1)
-  screen = screen_after(edit app, "")
-  expect screen.contains("is 11 min late from Pimlow: goats on the line.")
-}
 
 test "--seed 7 opens with B on time, and traces the README's wrong answer as shown" {
   var app = App.new(7)
@@ -40,107 +34,11 @@ test "--seed 7 opens with B on time, and traces the README's wrong answer as sho
   for line in shown.lines() { expect screen.contains(line) }
 }
 
-test "without --changes, --seed 7 keeps its travelers through three shifts" {
-  var app = App.new(7)
-  for keys in "b0827 a0831 b0820 a0836 h0853 a0013 b0025 b0017 b0001 a0013 b1630 b1633".words() {
-    _ = screen_after(edit app, "{keys}\r\r")
-  }
-
-  expect app.drill.right_count == 12
-}
-
-test "a window that's too small says so, and shows no half timetable" {
-  var app = App.new(1)
-  screen = screen_after(edit app, "", each((79, 24), (80, 23)))
-  expect screen.contains("at least 80 by 24") and not screen.contains("Pimlow")
-}
-
-// What's under a train's letter in this row of the timetable.
-fn cell_in(row: Str, train: Size) -> Text {
-  start = "│ Minutes late       ".size + 7 * train
-  row[start..start + 7].trim()
-}
-
-fn minutes_in(time: Str) -> Int {
-  (time[0..2].to_int() else panic("no hour")) * 60 + (time[3..5].to_int() else panic("no minute"))
-}
-
 const luggage_note = "\"needs\" includes the 3 min"
-
-const luggage_warning = "has heavy luggage and needs 3 min more to change."
-
-// Reads the screen as a trainee would, and expects it to give the facts that she's marked against.
-fn expect_all_the_facts(screen: Str, app: App) {
-  (timetable, trip) = (app.drill.question.timetable, app.drill.question.trip)
-  expect screen.contains("at {timetable.name(trip.from)} from {clock_time(trip.ready)}.")
-  expect screen.contains("be at {timetable.name(trip.to)}?") and not screen.contains("…")
-  expect screen.contains(luggage_warning) == trip.has_luggage
-  expect_the_notices(screen, app)
-
-  for station in 0..station_count {
-    row = line_with(screen, "│ {timetable.name(station)}")
-    expect row.contains(" {timetable.stops[station].minutes_to_change} min")
-    for id, train in timetable.trains {
-      printed = cell_in(row, id)
-      really = train.time_at(station) else {
-        expect printed == "" or printed == "|"
-        continue
-      }
-
-      late = if printed.ends_with("*") {
-        cell_in(line_with(screen, "Minutes late"), id).to_int() else panic("no delay is shown")
-      } else {
-        0
-      }
-
-      expect (minutes_in(printed) + late) % 1440 == really % 1440
-    }
-  }
-}
-
-// Expects each notice to be on the screen, with its own train, minutes, station and reason.
-fn expect_the_notices(screen: Str, app: App) {
-  (timetable, notices) = (app.drill.question.timetable, app.drill.shift.notices)
-  expect screen.count(" min late from ") == notices.size
-  for notice in notices {
-    delay = timetable.trains[notice.train].delay else panic("a train with a notice is late")
-    reason = match notice.cause {
-      :mishap(mishap) => "{mishap.story}"
-      :waiting_for(feeder) => "held for passengers off {letter(feeder)}"
-      :stuck_behind(ahead) => "stuck behind {letter(ahead)}"
-    }
-
-    late = "{delay.minutes} min late from {timetable.name(delay.from)}"
-    expect screen.contains(" {letter(notice.train)} is {late}: {reason}.")
-  }
-}
-
-test "through three shifts, the screen has all that's needed for each question" (seed: u64) {
-  var app = App.new(seed, each(Mode.all), with_luggage: each(false, true))
-  var screen = screen_after(edit app, "")
-  for _ in 0..11 {
-    expect_all_the_facts(screen, app)
-    screen = screen_after(edit app, right_keys(app) + "\r")
-  }
-
-  expect screen.contains("Right 11 of 11")
-}
-
-test "a timetable is marked as new for its first traveler only" {
-  var app = App.new(1)
-  expect screen_after(edit app, "").contains("NEW TIMETABLE")
-  expect not screen_after(edit app, right_keys(app) + "\r").contains("NEW TIMETABLE")
-}
-
-test "a slip is followed by a practice question" {
-  var app = App.new(1)
-  expect screen_after(edit app, "a0000\r ").contains("Practice on ")
-}
 
 // Each step picks a train, and a time that's printed for the destination or that some train is
 // really there, since those are the answers that people give.
 type Guess { train: u8, last_train: u8, adds_delay: Bool, goes_on_by_space: Bool }
-
 type Guesses = List<Guess> where it.size <= 12
 
 fn Guess.answer_to(self, asked: Question) -> Answer {
@@ -300,15 +198,6 @@ test "with --changes, a train that doesn't stop is blamed unless it's missed fir
   expect not missed.contains("at Oxcombe.") and not missed.contains("NO STOP")
 }
 
-test "four changes fit beside the question and a hint" {
-  var app = App.new(7, :whole_journey, with_luggage: each(false, true))
-  screen = screen_after(edit app, "bmethognd0827w")
-  expect screen.contains("Take train  B , change at  Marl Cross  to  E , at  Thistle Jn  to  H ,")
-  expect screen.contains("at  Oxcombe  to  G , at  Nether Sop  to  D , and you'll arrive at  08:27")
-  expect screen.contains("between the last boarding and the destination.")
-  expect_all_the_facts(screen, app)
-}
-
 test "all of the verdict on four changes can be read" {
   var session = ui.Session.new((80, 24)), app = App.new(7, :whole_journey)
   expect read_verdict(edit session, edit app, "bmethognd0827\r") == """
@@ -334,7 +223,6 @@ test "all of the verdict on four changes can be read" {
 
 // Its journey is one of all those that can be typed.
 type WholeGuess { train: u8, change_count: u8, journey: u16, minutes_late: Int where 0 <= it <= 1 }
-
 type WholeGuesses = List<WholeGuess> where it.size <= 6
 
 // Such as "B, change at Marl Cross to D,".
@@ -397,16 +285,6 @@ test "any whole journey can be read before Enter, and all of its verdict after" 
   }
 }
 
-test "luggage changes neither the Change column nor how long a train waits" {
-  var usual = App.new(7), laden = App.new(7, with_luggage: true)
-  screen = screen_after(edit laden, "")
-  expect screen.contains("Pimlow from 07:50") and screen.contains(luggage_warning)
-  expect line_with(screen, "│ Marl Cross").contains(" 7 min")
-  expect screen.contains("E is 4 min late from Oxcombe")
-  expect screen.lines()[..18] == screen_after(edit usual, "").lines()[..18]
-  expect screen_after(edit laden, "a0831\r").contains("Right!")
-}
-
 test "a miss that needs 10 minutes stays on one row, with a scroll bar or without" {
   var session = ui.Session.new((80, 24)), app = App.new(7, :whole_journey, with_luggage: true)
   (keys, minutes) = each(("bmd0827\r", 8), ("bmethognd0827\r", 5))
@@ -443,71 +321,6 @@ test "a long verdict names the keys that scroll it without --changes too" {
   )
 }
 
-test "without --luggage, --seed 7 --changes keeps its travelers through three shifts" {
-  var app = App.new(7, :whole_journey)
-  answers = """
-    bmd0827 aoe0836 bmd0824 h0830 b0815
-    bmdoe0003 ctfng0019 bmdoe0009 atfng0023 atf0005
-    ctf1627 ctfng1644
-    """
-  for keys in answers.words() { _ = screen_after(edit app, "{keys}\r\r") }
-
-  expect app.drill.right_count == 12
-}
-
-test "luggage that's forgotten is a slip of its own" {
-  (mode, keys) = each((Mode.first_train, "d0825\r"), (Mode.whole_journey, "dtg0825\r"))
-  var app = App.new(47, mode, with_luggage: true)
-  screen = screen_after(edit app, keys)
-  expect trains_marked(screen, "MISSED: has 6 min, needs 7") == "G"
-  expect screen.contains("More questions on heavy luggage next. Add 3 minutes at every change.")
-}
-
-test "a miss is put down to luggage only if the station's own minutes are there" {
-  (seed, keys, train, place, note, topic) = each(
-    (41, "a0832\r", "F", "Thistle Jn", "has 6 min, needs 9", "heavy luggage"),
-    (7, "e0839\r", "D", "Marl Cross", "has 3 min, needs 10", "changing time"),
-  )
-  var app = App.new(u64(seed), with_luggage: true)
-  screen = screen_after(edit app, keys)
-  expect line_with(screen, "MISSED: {note}").trim().starts_with("{train} {place}")
-  expect screen.contains("More questions on {topic} next.")
-}
-
-// Answers rightly, and returns what the screen said that each traveler was practice on.
-fn practice_shown(edit app: App, travelers: Size) -> List<Text> {
-  var topics = List<Text>()
-  for _ in 0..travelers {
-    (_, rest) = screen_after(edit app, "").cut_text("Practice on ")
-    topics.push(rest.map(words => "{words.cut('.').0}") else "nothing")
-    _ = screen_after(edit app, right_keys(app) + "\r")
-  }
-
-  topics
-}
-
-test "luggage is practiced on the next two travelers who have it" {
-  (mode, keys) = each((Mode.first_train, "d0825\r\r"), (Mode.whole_journey, "dtg0825\r\r"))
-  var app = App.new(47, mode, with_luggage: true)
-  _ = screen_after(edit app, keys)
-  expect practice_shown(edit app, 6)
-    == ["nothing", "heavy luggage", "nothing", "heavy luggage", "nothing", "nothing"]
-  expect summary.lines(app.drill)[1..]
-    == ["  1 slip on heavy luggage. Add 3 minutes at every change."]
-}
-
-test "a newer slip is practiced before the luggage, which is still owed twice" {
-  var app = App.new(47, with_luggage: true)
-  _ = screen_after(edit app, "d0825\r\r")
-  asked = app.drill.question
-  elsewhere = asked.timetable.trains.find_where(train => train.printed[asked.trip.from] is none)
-    else panic("every train stops there")
-  _ = screen_after(edit app, "{letter(elsewhere)}0825\r\r")
-  expect practice_shown(edit app, 5)
-    == ["reading the table", "reading the table", "heavy luggage", "nothing", "heavy luggage"]
-  expect app.drill.owed.is_empty()
-}
-
 test "the advice after a miss names its changes without --changes too" {
   expect prose(first_verdict(184, "c0822", with_luggage: true)).contains(
     "Left at Marl Cross, the traveler takes F, changes at Thistle Jn to G, and arrives at 08:32."
@@ -541,52 +354,6 @@ test "a trace is headed as a guess only if it has changes that weren't typed" {
   typed = first_verdict(7, "hne0848", :whole_journey)
   expect typed.contains("Your way\nH  Pimlow")
   expect typed.contains("The traveler is stranded at Nether Sop.") and not typed.contains("At best")
-}
-
-// She means to change twice, with just the stations' own minutes. One shorter change fits too.
-test "forgotten luggage is named as changing time if the guessed change is too short for anyone" {
-  guessed = first_verdict(4189, "b0841", with_luggage: true)
-  expect guessed.contains("MISSED: has 2 min, needs 7") and guessed.contains("on changing time")
-
-  typed = first_verdict(4189, "bmcod0841", :whole_journey, with_luggage: true)
-  expect typed.contains("MISSED: has 3 min, needs 5") and typed.contains("on heavy luggage")
-}
-
-test "the title bar has the shift and its queue, and a traveler away from the desk calls it" {
-  var app = App.new(7)
-  var screen = screen_after(edit app, "")
-  expect screen.lines()[0].contains("Morning 07:37")
-  for (queue, arrival, station, keys) in [
-    (4, "steps up", "Pimlow", "b0827"),
-    (3, "steps up", "Pimlow", "a0831"),
-    (2, "steps up", "Pimlow", "b0820"),
-    (1, "steps up", "Pimlow", "a0836"),
-    (0, "calls the desk", "Marl Cross", "h0853"),
-  ] {
-    expect screen.lines()[0].contains("Queue {queue} ")
-    expect screen.contains(" {arrival}:") and screen.contains("I can board at {station} from")
-    screen = screen_after(edit app, "{keys}\r\r")
-  }
-
-  expect screen.lines()[0].contains("Night 23:28") and screen.lines()[0].contains("Queue 4 ")
-}
-
-fn notices_on(screen: Str) -> List<Text> {
-  screen.lines().filter(row => row.contains(" min late from ")).map(row => "{row.trim()}")
-}
-
-test "a mishap's notices are marked as new for one traveler, and stay for the next" {
-  var app = App.new(7)
-  mishap = "Express A is 11 min late from Pimlow: goats on the line."
-  knock_ons: List<Text> = [
-    "└─ Stopper E is 4 min late from Oxcombe: held for passengers off A.",
-    "└─ Local F is 6 min late from Oxcombe: stuck behind E.",
-  ]
-  first = notices_on(screen_after(edit app, ""))
-  expect first[0] == "NEW {mishap}" and first[1..] == knock_ons
-
-  second = notices_on(screen_after(edit app, "b0827\r\r"))
-  expect second[0] == mishap and second[1..] == knock_ons
 }
 
 // Each call that stands out in the timetable, such as "D at Marl Cross", with its color.

@@ -60,7 +60,7 @@ pub fn first_verdict(
 pub fn offers_to_scroll(screen: Str) -> Bool { screen.lines()[23].contains("Up/Down scroll") }
 
 // The rows below the timetable, without the scroll bar's column.
-pub fn verdict_rows(screen: Str) -> List<Text> {
+fn verdict_rows(screen: Str) -> List<Text> {
   screen.lines()[12..23]
     .map(row => "{row.char_list().first_items(78).map(c => "{c}").join("").trim()}")
 }

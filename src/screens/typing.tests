@@ -3,7 +3,6 @@ import ../app { App }
 import ./trainee { screen_after }
 
 type Typing = answer | digit | help | backspace | enter
-
 type Typings = List<Typing> where it.size <= 12
 
 fn bytes_of(typing: Typing, backspace: Str, enter: Str) -> Text {
