@@ -50,7 +50,7 @@ test "a train in front isn't held up" {
   expect knock_ons(9, [train(:local, [8_59, 9_09, 9_19, 9_29, 0, 0])]) == []
 }
 
-fn with_changes(take page: Timetable, minutes: [Size; station_count]) -> Timetable {
+fn with_changing_times(take page: Timetable, minutes: [Size; station_count]) -> Timetable {
   for station, change in minutes { page.stops[station].minutes_to_change = change }
   page
 }
@@ -68,7 +68,7 @@ test "a local that's ahead all the way keeps its times, and a connection still w
   ])
 
   // B has no notice. E waits for A, and F, which left Birch after E, catches up with it.
-  expect held_up(with_changes(page, [3, 7, 7, 7, 7, 2]), 11, 0)
+  expect held_up(with_changing_times(page, [3, 7, 7, 7, 7, 2]), 11, 0)
     == [late(4, 4, 3, :waiting_for(0)), late(5, 6, 3, :stuck_behind(4))]
 }
 
@@ -83,7 +83,7 @@ test "a local that's in front isn't made late, and so holds up no other train" {
     train(:local, [0, 0, 8_15, 8_22, 8_28, 8_38]),
     train(:local, [8_03, 8_12, 8_18, 8_25, 8_31, 8_41]),
   ])
-  expect held_up(with_changes(page, [7, 4, 7, 3, 5, 4]), 11, 0) == []
+  expect held_up(with_changing_times(page, [7, 4, 7, 3, 5, 4]), 11, 0) == []
 }
 
 // An express from Ash to Cedar, and a local that's printed to leave three minutes after it.
@@ -159,7 +159,7 @@ test "an express that's in before a stopper is due keeps its times, and those be
   ])
 
   // B and G are printed at the last station before A. F and H are printed after it.
-  expect held_up(with_changes(page, [2, 7, 2, 6, 6, 3]), 13, 5, now: at(23_34))
+  expect held_up(with_changing_times(page, [2, 7, 2, 6, 6, 3]), 13, 5, now: at(23_34))
     == [late(5, 13, 5, :stuck_behind(0)), late(7, 3, 5, :stuck_behind(5))]
 }
 

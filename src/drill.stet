@@ -1,9 +1,11 @@
 // The whole drill: asking, marking, and choosing what to practice next.
 import random { Rng }
+import ./diagnosis { diagnose }
 import ./journey { Journey, is_earliest }
+import ./practice { matters_in }
 import ./question { Answer, Mode, Question, describes }
 import ./shift { Period, Shift }
-import ./slip { Slip, diagnose, matters_in }
+import ./slip { Slip }
 import ./tracing { Trace, trace_answer }
 
 // After a slip, this many questions that invite it have to be answered correctly.

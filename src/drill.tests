@@ -2,8 +2,8 @@ import codec
 import sha256
 import ./clock { clock_time }
 import ./journey { Trip, fastest, fastest_on }
+import ./practice { invites }
 import ./samples { answer_for, right_answer }
-import ./slip { invites }
 import ./timetable { Timetable }
 import ./tracing { guess_route }
 

@@ -54,6 +54,14 @@ pub fn night() -> Timetable {
   ])
 }
 
+// The stopper leaves first, and the express overtakes it.
+pub fn race(delay: Delay?) -> Timetable {
+  timetable_of([
+    train(:stopper, [9_00, 9_10, 9_20, 9_30, 9_40, 9_50]),
+    train(:express, [9_05, 0, 0, 0, 0, 9_30], delay),
+  ])
+}
+
 // A and B run side by side across midnight, and C arrives with B.
 pub fn side_by_side() -> Timetable {
   valley_timetable([

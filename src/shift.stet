@@ -3,9 +3,10 @@ import random { Rng }
 import ./clock { Minute }
 import ./delays { Notice, agrees_with, blames_a_later_train, can_strike, has_run_its_course }
 import ./journey { Trip }
+import ./practice { invites, matters_in }
 import ./question { Mode, Question }
 import ./railway
-import ./slip { Slip, invites, matters_in }
+import ./slip { Slip }
 import ./timetable { Station, Timetable, station_count }
 
 pub table Period | title: Str  | opens: Minute | next: Period {

@@ -1,10 +1,10 @@
+import ./diagnosis { diagnose }
 import ./drill { Drill }
 import ./journey { Trip, fastest_on }
 import ./plan { follow, stages }
 import ./samples {
   a_minute_apart, answer, ask, morning, night, right_answer, side_by_side, whole_answer,
 }
-import ./slip { diagnose }
 import ./tracing { trace_answer }
 
 // Marks an answer as the drill would.

@@ -1,5 +1,5 @@
 import ./samples {
-  a_minute_apart, answer, ask, at, morning, night, timetable_of, train, whole_answer,
+  a_minute_apart, answer, ask, at, morning, night, race, timetable_of, train, whole_answer,
 }
 import ./timetable { Delay }
 import ./tracing { trace_answer }
@@ -11,16 +11,6 @@ fn slip_in(question: Question, letter: Char, time: Int) -> Slip {
 fn slip_of(question: Question, given: Answer) -> Slip {
   expect question.accept(given) is none
   diagnose(question, given, trace_answer(question, given))
-}
-
-fn invited(question: Question) -> List<Slip> { Slip.all.filter(slip => invites(question, slip)) }
-
-// The stopper leaves first, and the express overtakes it.
-fn race(delay: Delay?) -> Timetable {
-  timetable_of([
-    train(:stopper, [9_00, 9_10, 9_20, 9_30, 9_40, 9_50]),
-    train(:express, [9_05, 0, 0, 0, 0, 9_30], delay),
-  ])
 }
 
 test "a delay that's left out, or added wrongly" {
@@ -109,17 +99,6 @@ test "a printed time makes a miss a slip on delays, whether or not she gives her
   expect slip_of(asked, whole_answer("B1D", 8_17)) == :misreading
 }
 
-test "a question invites just the slips that would matter in it" {
-  expect invited(ask(race(none), 0, 8_50, 4)) == []
-  expect invited(ask(race(none), 0, 8_50, 5)) == [:slower]
-  expect invited(ask(race(Delay { minutes: 3, from: 5 }), 0, 9_01, 5)) == [:delay]
-  expect invited(ask(morning(), 0, 7_30, 3)) == [:delay, :short_change, :close_call, :slower]
-
-  // C has just gone, and the next train is the express, which doesn't stop at Damson.
-  expect invited(ask(morning(), 2, 8_03, 3)) == [:departed, :misreading]
-  expect invited(ask(night(), 0, 23_30, 3)) == [:close_call, :midnight, :misreading]
-}
-
 // A is in at 23:55, and the station's own changing time is 5 minutes.
 test "a miss is a slip on luggage from the station's own minutes up, and on changing time below" {
   (leaves, slip) = each((23_59, Slip.short_change), (24_00, Slip.luggage), (24_02, Slip.luggage))
@@ -136,24 +115,8 @@ test "a printed time is still a slip on delays, though the luggage was forgotten
   expect slip_of(asked, each(answer('A', 24_20), whole_answer("A1B", 24_20))) == :delay
 }
 
-test "luggage doesn't matter if the train that it makes her miss arrives no sooner" {
-  var page = a_minute_apart()
-  page.trains[1].printed[5] = at(24_25)
-  expect not invites(ask(page, 0, 23_40, 5, has_luggage: true), :luggage)
-}
-
-test "a connection is short or tight by the time that the traveler needs" {
+test "a connection that's tight only with luggage can be passed up too" {
   var page = a_minute_apart()
   page.trains.push(train(:local, [0, 24_04, 0, 0, 0, 24_30]))
-  expect invited(ask(page, 0, 23_40, 5)) == [:midnight, :misreading]
-
-  laden = ask(page, 0, 23_40, 5, has_luggage: true)
-  expect invited(laden) == [:short_change, :close_call, :midnight, :misreading, :luggage]
-  expect slip_in(laden, 'A', 24_30) == :close_call
-}
-
-test "a trainee who allows no time to change allows none for luggage either" {
-  var page = a_minute_apart()
-  page.trains[1].printed[1] = at(23_55)
-  expect invites(ask(page, 0, 23_40, 5, has_luggage: true), :short_change)
+  expect slip_in(ask(page, 0, 23_40, 5, has_luggage: true), 'A', 24_30) == :close_call
 }
