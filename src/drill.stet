@@ -4,7 +4,7 @@ import ./diagnosis { diagnose }
 import ./journey { Journey, is_earliest }
 import ./practice { matters_in }
 import ./question { Answer, Mode, Question, describes }
-import ./shift { Period, Shift }
+import ./shift { Period, Shift, Wanted, is_as_wanted }
 import ./slip { Slip }
 import ./tracing { Trace, trace_answer }
 
@@ -87,7 +87,10 @@ pub fn Drill.new(seed: u64, mode: Mode = :first_train, with_luggage: Bool = fals
   claim result.with_luggage == with_luggage and traveler_number(result) == 1
 
   var rng = random.new(seed)
-  (shift, question) = open_shift(edit rng, mode, :with_goats, :delay, has_luggage: with_luggage)
+
+  // The drill opens with the goats, so delays should matter to the first traveler.
+  wanted = Wanted { slip: :delay, has_luggage: with_luggage }
+  (shift, question) = open_shift(edit rng, mode, :with_goats, wanted)
   Drill { rng, mode, with_luggage, shift, question }
 }
 
@@ -151,53 +154,55 @@ pub fn Drill.call_next(edit self) {
   }
 
   if @marked is none { return }
-  has_luggage = @with_luggage and @answered_count() % 2 == 0
-  wanted = @owed.last_where(slip => slip.applies(has_luggage))
-  var shift = copy @shift
-  if shift.next_question(edit @rng, wanted, has_luggage) is some(question) {
-    (@shift, @question, @practicing, @marked) = (shift, question, wanted, none)
-    return
+  wanted = @wanted_next()
+  var current = copy @shift
+  (shift, question) = if current.next_question(edit @rng, wanted) is some(found) {
+    (current, found)
+  } else {
+    open_shift(edit @rng, @mode, opening_after(@shift.period, wanted), wanted)
   }
 
-  (opened, question) =
-    open_shift(edit @rng, @mode, opening_after(@shift.period, wanted), wanted, has_luggage)
-  (@shift, @question, @practicing, @marked) = (opened, question, wanted, none)
+  (@shift, @question, @practicing, @marked) = (shift, question, wanted.slip, none)
+}
+
+// The next traveler is practice for the newest slip that she can be.
+fn Drill.wanted_next(self) -> Wanted {
+  has_luggage = @with_luggage and @answered_count() % 2 == 0
+  Wanted { slip: @owed.last_where(slip => slip.applies(has_luggage)), has_luggage }
 }
 
 type Opening = with_goats | during(Period)
 
-fn opening_after(period: Period, wanted: Slip?) -> Opening {
-  :during(if wanted == :midnight { :night } else { period.next })
+fn opening_after(period: Period, wanted: Wanted) -> Opening {
+  :during(if wanted.slip == :midnight { :night } else { period.next })
 }
 
-// Returns a new shift and its first question, which invites `wanted`.
+// Returns a new shift and its first question, which is as wanted.
 fn open_shift(
   edit rng: Rng,
   mode: Mode,
   opening: Opening,
-  wanted: Slip?,
-  has_luggage: Bool,
+  wanted: Wanted,
   tries: Size = shifts_to_try,
 ) -> (Shift, Question) {
-  if search(edit rng, mode, opening, wanted, has_luggage, tries) is some(found) { return found }
+  if find_suitable_shift(edit rng, mode, opening, wanted, tries) is some(found) { return found }
 
   var reserve = random.new(reserve_seed)
-  search(edit reserve, mode, opening, wanted, has_luggage, shifts_to_try)
+  find_suitable_shift(edit reserve, mode, opening, wanted, shifts_to_try)
     else panic("the reserve seed finds a question")
 }
 
-fn search(
+// Invents up to `tries` shifts, and returns the first that has the question that's wanted, along
+// with that question.
+fn find_suitable_shift(
   edit rng: Rng,
   mode: Mode,
   opening: Opening,
-  wanted: Slip?,
-  has_luggage: Bool,
+  wanted: Wanted,
   tries: Size,
 ) -> (Shift, Question)? {
   claim if result is some((shift, question)) {
-    question.timetable == shift.timetable
-      and question.trip.has_luggage == has_luggage
-      and if wanted is some(slip) { matters_in(question, slip) }
+    question.timetable == shift.timetable and is_as_wanted(question, wanted)
   }
 
   for _ in 0..tries {
@@ -206,7 +211,7 @@ fn search(
       :during(period) => Shift.open(edit rng, mode, period)
     }
 
-    question = shift.next_question(edit rng, wanted, has_luggage) else continue
+    question = shift.next_question(edit rng, wanted) else continue
     return (shift, question)
   }
 

@@ -86,25 +86,20 @@ test "when no random shift has the question that's wanted, the reserve has" {
   }
 
   for period in Period.all {
-    for wanted in wants {
+    for practice in wants {
+      wanted = Wanted { slip: practice, has_luggage }
       (shift, question) =
-        open_shift(edit rng, mode, opening_after(period, wanted), wanted, has_luggage, tries: 0)
-      expect shift.period == if wanted == :midnight { :night } else { period.next }
-      if wanted is some(slip) { expect invites(question, slip) }
+        open_shift(edit rng, mode, opening_after(period, wanted), wanted, tries: 0)
+      expect shift.period == if practice == :midnight { :night } else { period.next }
+      if practice is some(slip) { expect invites(question, slip) }
     }
   }
 }
 
 test "the reserve has a first question too, with the goats" {
   var rng = random.new(1)
-  (shift, question) = open_shift(
-    edit rng,
-    each(Mode.all),
-    :with_goats,
-    :delay,
-    has_luggage: each(false, true),
-    tries: 0,
-  )
+  wanted = Wanted { slip: :delay, has_luggage: each(false, true) }
+  (shift, question) = open_shift(edit rng, each(Mode.all), :with_goats, wanted, tries: 0)
   expect shift.notices[0].cause == :mishap(:goats) and invites(question, :delay)
 }
 

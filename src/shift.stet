@@ -33,6 +33,18 @@ const chance_of_hard_trip = 0.6
 // A question that isn't practice invites one of these. Adding one would change every seed's drill.
 const everyday_slips: List<Slip> = Slip.all.filter(slip => slip is not :luggage)
 
+// What the next question should be.
+pub data Wanted {
+  // The slip that has to matter in it. If this is none, any everyday slip will do.
+  slip: Slip?,
+  has_luggage: Bool,
+}
+
+pub spec fn is_as_wanted(question: Question, wanted: Wanted) -> Bool {
+  question.trip.has_luggage == wanted.has_luggage
+    and if wanted.slip is some(slip) { matters_in(question, slip) }
+}
+
 pub type Shift {
   mode: Mode,
   pub readonly period: Period,
@@ -84,29 +96,22 @@ pub fn Shift.travelers_seen(self) -> Size { @arrivals.size }
 
 pub fn Shift.travelers_waiting(self) -> Int { queue_length - @arrivals.size }
 
-// Moves on to the next traveler, whose question invites `wanted`, or else some slip or other.
-// Returns none if the queue is empty, or if this timetable has no such question.
-pub fn Shift.next_question(
-  edit self,
-  edit rng: Rng,
-  wanted: Slip?,
-  has_luggage: Bool,
-) -> Question? {
+// Moves on to the next traveler. Returns none if the queue is empty, or if this timetable has no
+// question like the one that's wanted.
+pub fn Shift.next_question(edit self, edit rng: Rng, wanted: Wanted) -> Question? {
   claim if result is some(question) {
-    question.timetable == @timetable and question.trip.has_luggage == has_luggage
+    question.timetable == @timetable and is_as_wanted(question, wanted)
   }
 
-  claim if result is some(question) and wanted is some(slip) { matters_in(question, slip) }
-
   if @travelers_waiting() <= 0 { return none }
-  if @arrivals.is_empty() { return @find_question(edit rng, wanted, has_luggage) }
+  if @arrivals.is_empty() { return @find_question(edit rng, wanted) }
 
   @now += rng.between(1, 3)
   @has_news = false
   for attempt in 0..mishaps_to_try {
     var trial = copy self
     if attempt > 0 or rng.chance(0.4) { trial.add_mishap(edit rng) }
-    question = trial.find_question(edit rng, wanted, has_luggage) else continue
+    question = trial.find_question(edit rng, wanted) else continue
     self = trial
     return question
   }
@@ -126,31 +131,24 @@ fn Shift.report(edit self, mishap: Notice) {
   @has_news = true
 }
 
-fn Shift.find_question(edit self, edit rng: Rng, wanted: Slip?, has_luggage: Bool) -> Question? {
-  if @mode is :whole_journey and wanted is none and rng.chance(chance_of_hard_trip) {
-    if @try_trips(edit rng, wanted, has_luggage, min_changes: 2) is some(question) {
-      return question
-    }
+fn Shift.find_question(edit self, edit rng: Rng, wanted: Wanted) -> Question? {
+  if @mode is :whole_journey and wanted.slip is none and rng.chance(chance_of_hard_trip) {
+    if @try_trips(edit rng, wanted, min_changes: 2) is some(question) { return question }
   }
 
-  @try_trips(edit rng, wanted, has_luggage, min_changes: 0)
+  @try_trips(edit rng, wanted, min_changes: 0)
 }
 
-fn Shift.try_trips(
-  edit self,
-  edit rng: Rng,
-  wanted: Slip?,
-  has_luggage: Bool,
-  min_changes: Size,
-) -> Question? {
+fn Shift.try_trips(edit self, edit rng: Rng, wanted: Wanted, min_changes: Size) -> Question? {
   for _ in 0..trips_to_try {
-    question = Question.of(@timetable, random_trip(edit rng, @now, has_luggage)) else continue
-    arrival = (question.trip.to, question.best.arrival())
+    trip = random_trip(edit rng, @now, wanted.has_luggage)
+    question = Question.of(@timetable, trip) else continue
+    arrival = (trip.to, question.best.arrival())
     if @arrivals.has(arrival) or question.best.legs.size - 1 < min_changes { continue }
 
     // It's a drill about connections, so most trips that don't need one are passed over.
     if question.best.legs.size == 1 and rng.chance(0.9) { continue }
-    slip = wanted else everyday_slips[rng.below(everyday_slips.size)]
+    slip = wanted.slip else everyday_slips[rng.below(everyday_slips.size)]
     if not invites(question, slip) { continue }
 
     @arrivals.push(arrival)

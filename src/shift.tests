@@ -13,7 +13,7 @@ test "a shift has up to five travelers, none of whom wants to leave in the past"
 ) {
   var rng = random.new(seed)
   var shift = Shift.open(edit rng, each(Mode.all), period), answers = Set<(Station, Minute)>()
-  while shift.next_question(edit rng, none, has_luggage) is some(question) {
+  while shift.next_question(edit rng, Wanted { slip: none, has_luggage }) is some(question) {
     expect question.timetable == shift.timetable and question.trip.ready > shift.now
     answers.add((question.trip.to, question.best.arrival()))
   }
@@ -31,7 +31,7 @@ test "half of night shifts have a question for each slip, or two in five for a t
   var rng = random.new(1), found = 0
   for _ in 0..200 {
     var shift = Shift.open(edit rng, mode, :night)
-    if shift.next_question(edit rng, slip, has_luggage) is not none { found += 1 }
+    if shift.next_question(edit rng, Wanted { slip, has_luggage }) is not none { found += 1 }
   }
 
   expect found >= if slip is :close_call { 80 } else { 100 }
