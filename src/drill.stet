@@ -98,7 +98,7 @@ pub fn Drill.answered_count(self) -> Size { @right_count + @slips.size }
 
 // Only the first answer to a question counts.
 pub fn Drill.submit(edit self, answer: Answer) {
-  require @question.can_mark(answer), (answer.changes is none) == (@mode is :first_train)
+  require @question.can_mark(answer), answer.mode == @mode
   claim terminates
   claim if old @marked is not none { identical(self, old self) }
   claim if old @marked is none {

@@ -123,7 +123,7 @@ test "a trainee who ignores changing times is told so, and caught out again" {
     for edit stop in hasty.stops { stop.minutes_to_change = 0 }
     hers = fastest(hasty, Trip { ..drill.question.trip, has_luggage: false })
       else panic("a shorter change loses no journey")
-    drill.submit(Answer { train: hers.legs[0].train, time: clock_time(hers.arrival()) })
+    drill.submit(answer_for(hers))
     expect drill.marked?.verdict is some(:wrong(:broke_down(found), named))
       and found.snag is :missed(_)
       and named

@@ -110,9 +110,5 @@ pub fn Entry.answer(self) -> Answer {
   [a, b, c, d] = @digits() else fail Problem.no_time
   hour = Hour.of(a * 10 + b) else fail Problem.no_such_hour
   minute = MinuteOfHour.of(c * 10 + d) else fail Problem.no_such_minute
-  Answer {
-    train,
-    changes: if @mode is :whole_journey { @changes } else { none },
-    time: ClockTime { hour, minute },
-  }
+  Answer { mode: @mode, train, changes: @changes, time: ClockTime { hour, minute } }
 }

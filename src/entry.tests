@@ -117,8 +117,12 @@ test "every journey on eight trains can be typed, even one that goes back to an 
         entry.choose(change.train)
       }
 
-      expect entry.answer()
-        == Answer { train: first, changes, time: ClockTime { hour: 0, minute: 5 } }
+      expect entry.answer() == Answer {
+        mode: :whole_journey,
+        train: first,
+        changes,
+        time: ClockTime { hour: 0, minute: 5 },
+      }
     }
   }
 }

@@ -7,15 +7,16 @@ import ./timetable { Timetable, TrainId }
 // How much of the journey the trainee is asked for.
 pub type Mode = first_train | whole_journey
 
-// The first train to take, and the time of arrival at the end of the trip. `changes` is none if she
-// isn't asked for them, and empty if she says to stay on that train.
-pub data Answer { train: TrainId, changes: List<Change>? = none, time: ClockTime }
+// The first train to take, any changes that she's asked for, and the time of arrival at the end of
+// the trip.
+pub data Answer { mode: Mode, train: TrainId, changes: List<Change> = [], time: ClockTime }
+  where mode is :whole_journey or changes.is_empty()
 
 pub spec fn describes(answer: Answer, legs: [Leg]) -> Bool {
   legs.size > 0
     and legs[0].train == answer.train
     and shows(answer.time, legs[legs.size - 1].arrives)
-    and if answer.changes is some(changes) { makes_changes(legs, changes) }
+    and if answer.mode is :whole_journey { makes_changes(legs, answer.changes) }
 }
 
 pub spec fn makes_changes(legs: [Leg], changes: [Change]) -> Bool {
@@ -48,8 +49,8 @@ pub fn Question.of(timetable: Timetable, trip: Trip) -> Question? {
 
 // Whether the answer's trains exist, and its changes come in order between the ends of the trip.
 pub fn Question.can_mark(self, answer: Answer) -> Bool {
-  changes = answer.changes else return answer.train < @timetable.trains.size
-  covers(@timetable, @trip, stages(@trip, answer.train, changes))
+  if answer.mode is :first_train { return answer.train < @timetable.trains.size }
+  covers(@timetable, @trip, stages(@trip, answer.train, answer.changes))
 }
 
 // Returns the journey that the answer describes, if the answer is right.
@@ -88,7 +89,8 @@ pub fn Question.accept(self, answer: Answer) -> Journey? {
 
 // The journey that she gave, if it works. If she gave only a train, it's the best on that train.
 fn Question.journey_for(self, answer: Answer) -> Journey? {
-  changes = answer.changes else return fastest_on(@timetable, @trip, answer.train)
-  :arrived(hers) = follow(@timetable, @trip, stages(@trip, answer.train, changes)) else return none
+  if answer.mode is :first_train { return fastest_on(@timetable, @trip, answer.train) }
+  plan = stages(@trip, answer.train, answer.changes)
+  :arrived(hers) = follow(@timetable, @trip, plan) else return none
   hers
 }

@@ -110,7 +110,8 @@ test "marking agrees with a minute-by-minute model" (seed: u32) {
   for first, arrival in arrivals {
     for minute in 1425..1480 {
       time = ClockTime { hour: minute / 60 % 24, minute: minute % 60 }
-      is_accepted = asked.accept(Answer { train: first, time }) is not none
+      given = Answer { mode: :first_train, train: first, time }
+      is_accepted = asked.accept(given) is not none
       expect is_accepted == (arrival == minute and earliest == minute)
     }
   }
@@ -149,7 +150,8 @@ test "marking agrees with the model on every whole journey" (seed: u32) {
       arrival = told_arrival(page, trip, first, changes)
       for minute in [earliest, earliest + 1, arrival else (earliest - 60)] {
         time = ClockTime { hour: minute / 60 % 24, minute: minute % 60 }
-        is_accepted = asked.accept(Answer { train: first, changes, time }) is not none
+        given = Answer { mode: :whole_journey, train: first, changes, time }
+        is_accepted = asked.accept(given) is not none
         expect is_accepted == (arrival == minute and earliest == minute)
       }
     }

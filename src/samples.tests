@@ -100,7 +100,7 @@ pub fn ask(
 }
 
 pub fn answer(letter: Char, time: Int) -> Answer {
-  Answer { train: Int(letter) - Int('A'), time: clock_time(at(time)) }
+  Answer { mode: :first_train, train: Int(letter) - Int('A'), time: clock_time(at(time)) }
 }
 
 // The changes in a route such as B2E, which takes B and changes at station 2 to E.
@@ -109,7 +109,7 @@ pub fn changes_in(route: Str) -> List<Change> {
 }
 
 pub fn whole_answer(route: Str, time: Int) -> Answer {
-  Answer { ..answer(Char(route[0]), time), changes: changes_in(route) }
+  Answer { ..answer(Char(route[0]), time), mode: :whole_journey, changes: changes_in(route) }
 }
 
 // Every list of changes between these stations, among this many trains, for a traveler who's
@@ -136,8 +136,9 @@ pub fn all_changes(
 pub fn answer_for(journey: Journey, mode: Mode = :first_train) -> Answer {
   changes = journey.legs[1..].map(leg => Change { station: leg.from, train: leg.train })
   Answer {
+    mode,
     train: journey.legs[0].train,
-    changes: if mode is :whole_journey { changes } else { none },
+    changes: if mode is :whole_journey { changes } else { [] },
     time: clock_time(journey.arrival()),
   }
 }

@@ -55,15 +55,15 @@ pub fn trace_answer(question: Question, answer: Answer) -> Trace {
   require question.can_mark(answer)
 
   // If she gave her changes, nothing is guessed.
-  claim if answer.changes is some(changes) {
+  claim if answer.mode is :whole_journey {
     match result {
       :arrived(hers) => is_journey(question.timetable, question.trip, hers.legs)
         and hers.legs[0].train == answer.train
-        and makes_changes(hers.legs, changes)
+        and makes_changes(hers.legs, answer.changes)
       :broke_down(found) => is_first_snag(
         question.timetable,
         question.trip,
-        stages(question.trip, answer.train, changes),
+        stages(question.trip, answer.train, answer.changes),
         found,
       ) and if found.snag is :missed(missed) { missed.way_on is not :at_best(_) }
       :not_from_here | :dead_end => false
@@ -72,8 +72,9 @@ pub fn trace_answer(question: Question, answer: Answer) -> Trace {
     result == trace_guess(question, answer)
   }
 
-  changes = answer.changes else return trace_guess(question, answer)
-  match follow(question.timetable, question.trip, stages(question.trip, answer.train, changes)) {
+  if answer.mode is :first_train { return trace_guess(question, answer) }
+  plan = stages(question.trip, answer.train, answer.changes)
+  match follow(question.timetable, question.trip, plan) {
     :arrived(hers) => :arrived(hers)
     :broke_down(found) => :broke_down(found)
   }
@@ -81,7 +82,7 @@ pub fn trace_answer(question: Question, answer: Answer) -> Trace {
 
 // Traces an answer that has only the first train and the time.
 fn trace_guess(question: Question, answer: Answer) -> Trace {
-  require answer.train < question.timetable.trains.size, answer.changes is none
+  require answer.train < question.timetable.trains.size, answer.mode is :first_train
   claim if guess_route(question, answer) is some(route) {
     is_what_happens(result, question.timetable, question.trip, route)
   } else {
@@ -157,7 +158,7 @@ fn with_last_resort(
 
 // The chain of trains that she most likely had in mind, or none if her train starts none.
 pub fn guess_route(question: Question, answer: Answer) -> Journey? {
-  require answer.train < question.timetable.trains.size, answer.changes is none
+  require answer.train < question.timetable.trains.size, answer.mode is :first_train
   claim if result is some(route) {
     is_chain(question.timetable, question.trip, answer.train, route.legs)
   }

@@ -80,7 +80,8 @@ test "a trace is a real chain of trains, and it's missed only if time is short" 
 ) {
   asked = Drill.new(seed).question
   (page, trip) = (asked.timetable, asked.trip)
-  given = Answer { train: train % 8, time: clock_time(asked.best.arrival() - 10 + minutes % 30) }
+  time = clock_time(asked.best.arrival() - 10 + minutes % 30)
+  given = Answer { mode: :first_train, train: train % 8, time }
   route = guess_route(asked, given) else return
   expect route.legs[0].train == given.train and route.last_leg().to == trip.to
 

@@ -6,7 +6,7 @@ import ./drill { Marked }
 import ./journey { Journey, Leg, luggage_minutes }
 import ./phrase_view { Phrase, fits_one_row, plain, show_phrases }
 import ./plan { Breakdown, Change, Stage, WayOn, stages_of }
-import ./question { Answer, Question }
+import ./question { Answer, Mode, Question }
 import ./timetable { Station, Timetable, TrainId, letter }
 import ./tracing { Trace }
 
@@ -22,7 +22,7 @@ pub fn show(question: Question, marked: Marked) {
       show_phrases(headline("Right!", good) + said + [plain("and nothing gets there sooner.")])
       if question.trip.has_luggage { show_luggage_note() } else { ui.label("") }
       show_legs(question, journey.legs)
-      if answer.changes is not none and question.best.legs.size < journey.legs.size {
+      if answer.mode is :whole_journey and question.best.legs.size < journey.legs.size {
         ui.label("A simpler way", style: heading)
         show_legs(question, question.best.legs)
       }
@@ -70,18 +70,18 @@ fn show_luggage_note() {
 
 fn show_correction(question: Question, answer: Answer) {
   said = headline("Not quite.", bad) + answer_phrases(question.timetable, "You said", answer, ".")
-  right =
-    answer_phrases(question.timetable, "A right answer is", told_like(answer, question.best), ".")
+  best = as_answer(question.best, answer.mode)
+  right = answer_phrases(question.timetable, "A right answer is", best, ".")
   if fits_one_row(said + right) { return show_phrases(said + right) }
   show_phrases(said)
   show_phrases(right)
 }
 
-// The journey as an answer, which has its changes if hers does.
-fn told_like(hers: Answer, journey: Journey) -> Answer {
+fn as_answer(journey: Journey, mode: Mode) -> Answer {
   Answer {
+    mode,
     train: journey.legs[0].train,
-    changes: if hers.changes is none { none } else { changes_of(journey) },
+    changes: if mode is :whole_journey { changes_of(journey) } else { [] },
     time: clock_time(journey.arrival()),
   }
 }
@@ -93,7 +93,7 @@ fn changes_of(journey: Journey) -> List<Change> {
 // Such as "You said B, change at Marl Cross to D, 08:27."
 fn answer_phrases(timetable: Timetable, opening: Str, answer: Answer, ending: Str) -> List<Phrase> {
   var phrases: List<Phrase> = [plain("{opening} {letter(answer.train)},")]
-  if answer.changes is some(changes) { phrases += change_phrases(timetable, "change", changes) }
+  phrases += change_phrases(timetable, "change", answer.changes)
   phrases + [plain("{answer.time}{ending}")]
 }
 
@@ -106,7 +106,7 @@ fn change_phrases(timetable: Timetable, verb: Str, changes: [Change]) -> List<Ph
 
 fn show_trace(question: Question, answer: Answer, trace: Trace) {
   (timetable, trip, train) = (question.timetable, question.trip, letter(answer.train))
-  is_a_guess = answer.changes is none and has_changes(trace)
+  is_a_guess = answer.mode is :first_train and has_changes(trace)
   ui.label(
     if is_a_guess { "Your way (the changes are a guess)" } else { "Your way" },
     style: heading,

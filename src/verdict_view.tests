@@ -205,7 +205,8 @@ fn likely_answers(asked: Question) -> List<Answer> {
   var answers = List<Answer>()
   for train in 0..asked.timetable.trains.size {
     for last in asked.timetable.trains {
-      answers.push(Answer { train, time: clock_time(last.time_at(asked.trip.to) else continue) })
+      time = clock_time(last.time_at(asked.trip.to) else continue)
+      answers.push(Answer { mode: :first_train, train, time })
     }
   }
 

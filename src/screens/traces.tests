@@ -25,7 +25,11 @@ fn Guess.answer_to(self, asked: Question) -> Answer {
   arriving = asked.timetable.trains.filter(train => train.printed[asked.trip.to] is not none)
   last = arriving[@last_train % arriving.size]
   time = if @adds_delay { last.time_at(asked.trip.to) } else { last.printed[asked.trip.to] }
-  Answer { train: @train % 8, time: clock_time(time else panic("it calls there")) }
+  Answer {
+    mode: :first_train,
+    train: @train % 8,
+    time: clock_time(time else panic("it calls there")),
+  }
 }
 
 // Its journey is one of all those that can be typed.
@@ -34,7 +38,7 @@ type WholeGuesses = List<WholeGuess> where it.size <= 6
 
 // Expects a verdict to show the trace that the claims are about, and the fastest way in full.
 fn expect_the_trace(verdict: Str, asked: Question, given: Answer) {
-  (best, is_typed) = (asked.best.legs, given.changes is not none)
+  (best, is_typed) = (asked.best.legs, given.mode is :whole_journey)
   expect not verdict.contains("…")
   expect verdict.count(luggage_note) == if asked.trip.has_luggage { 1 } else { 0 }
   expect verdict.contains("Right!") == (asked.accept(given) is not none)
@@ -56,7 +60,7 @@ fn expect_the_trace(verdict: Str, asked: Question, given: Answer) {
 // The same, for the part that traces a wrong answer.
 fn expect_her_way(verdict: Str, asked: Question, given: Answer) {
   (rows, traced) = (rows_below(verdict, "Your way"), trace_answer(asked, given))
-  guessed = if given.changes is none { guess_route(asked, given) } else { none }
+  guessed = if given.mode is :first_train { guess_route(asked, given) } else { none }
   has_guessed_changes = guessed is some(route) and route.legs.size > 1
   expect verdict.contains("a guess") == has_guessed_changes
   expect verdict.contains("Your way (the changes are a guess)") == has_guessed_changes
@@ -65,7 +69,7 @@ fn expect_her_way(verdict: Str, asked: Question, given: Answer) {
   :broke_down(found) = traced else {
     expect not verdict.contains("MISSED")
     if traced is :arrived(hers) { return expect_legs(rows, asked, hers.legs, none) }
-    expect given.changes is none and guessed is none
+    expect given.mode is :first_train and guessed is none
     return
   }
 
@@ -180,7 +184,8 @@ test "any whole journey can be read before Enter, and all of its verdict after" 
     choices =
       all_changes(8, train, asked.trip.from, asked.trip.to).filter(list => list.size == count)
     changes = choices[guess.journey % choices.size]
-    given = Answer { train, changes, time: clock_time(asked.best.arrival() + guess.minutes_late) }
+    time = clock_time(asked.best.arrival() + guess.minutes_late)
+    given = Answer { mode: :whole_journey, train, changes, time }
 
     typing = press(edit session, edit app, keys_for(asked, given))
     expect_all_the_facts(typing, app)

@@ -20,9 +20,8 @@ pub fn screen_after(edit app: App, keys: Str, size: (Int, Int) = (80, 24)) -> Te
 }
 
 pub fn keys_for(asked: Question, given: Answer) -> Text {
-  changes = (given.changes else []).map(
-    change => "{asked.timetable.name(change.station)[..1]}{letter(change.train)}"
-  )
+  changes =
+    given.changes.map(change => "{asked.timetable.name(change.station)[..1]}{letter(change.train)}")
   "{letter(given.train)}{changes.join("")}{given.time}"
 }
 
