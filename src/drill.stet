@@ -149,9 +149,7 @@ pub fn Drill.submit(edit self, answer: Answer) {
 // others are opened until one has.
 pub fn Drill.call_next(edit self) {
   claim terminates
-  claim if old @marked is not none and (old @owed).last() is some(slip) {
-    matters_in(@question, slip) or (slip is :luggage and not @question.trip.has_luggage)
-  }
+  claim @marked is none and @owed == old @owed
 
   if @marked is none { return }
   wanted = @wanted_next()

@@ -66,18 +66,12 @@ pub fn Question.accept(self, answer: Answer) -> Journey? {
     is_earliest(@timetable, @trip, hers.legs) and describes(answer, hers.legs)
   }
 
-  // A traveler who follows an accepted answer is never left on a platform.
+  // A traveler who follows an accepted answer is never left on a platform, even with luggage.
   claim if result is some(hers) {
     every i in 1..hers.legs.size {
-      hers.legs[i - 1].arrives + @timetable.stops[hers.legs[i].from].minutes_to_change
-        <= hers.legs[i].departs
-    }
-  }
-
-  // Nor is one who's slowed down by her luggage.
-  claim if result is some(hers) and @trip.has_luggage {
-    every i in 1..hers.legs.size {
-      hers.legs[i - 1].arrives + @timetable.stops[hers.legs[i].from].minutes_to_change + 3
+      hers.legs[i - 1].arrives
+          + @timetable.stops[hers.legs[i].from].minutes_to_change
+          + (if @trip.has_luggage { 3 } else { 0 })
         <= hers.legs[i].departs
     }
   }
