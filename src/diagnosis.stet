@@ -1,12 +1,12 @@
 // Names the slip that explains a wrong answer.
 import ./clock { ClockTime, clock_time, is_same_day }
-import ./journey { Journey, Leg, Trip, fastest_on }
+import ./journey { Journey, Leg, Trip, fastest_on, printed_arrival, printed_departure }
 import ./plan { Breakdown, MissedTrain }
 import ./question { Answer, Question, describes }
 import ./readings { arrival, seems_to_work, with_a_minute_to_spare, without_delays }
 import ./slip { Slip }
 import ./timetable { Station, Timetable, Train }
-import ./tracing { Trace, printed_arrival, printed_departure }
+import ./tracing { Trace }
 
 // Whether a trainee who makes this slip would see any way to arrive so soon on that first train.
 spec fn could_have_planned(question: Question, route: Journey, slip: Slip) -> Bool {

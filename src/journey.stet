@@ -2,7 +2,8 @@
 import ./clock { Minute }
 import ./timetable { Station, Timetable, TrainId, calls_at, station_count }
 
-// Heavy luggage adds this to every change.
+// Heavy luggage adds this to every change. The option's comment in main.stet gives it by hand,
+// since that becomes --help.
 pub const luggage_minutes = 3
 
 // What a traveler wants. She can board any train that leaves at `ready` or later.
@@ -77,6 +78,15 @@ pub fn ride(timetable: Timetable, train: TrainId, from: Station, to: Station) ->
   departs = try timetable.trains[train].time_at(from)
   arrives = try timetable.trains[train].time_at(to)
   Leg { train, from, departs, to, arrives }
+}
+
+// When the leg is printed to arrive, with no delay added.
+pub fn printed_arrival(timetable: Timetable, leg: Leg) -> Minute {
+  leg.arrives - timetable.trains[leg.train].minutes_late(leg.to)
+}
+
+pub fn printed_departure(timetable: Timetable, leg: Leg) -> Minute {
+  leg.departs - timetable.trains[leg.train].minutes_late(leg.from)
 }
 
 // How long this traveler takes to change platforms at a station.

@@ -1,4 +1,5 @@
 // The sorts of slip that a trainee can make.
+import ./journey { luggage_minutes }
 
 pub table Slip | topic: Str              | advice: Str {
   delay        | "delays"                | "Add the delay to every time with a *."
@@ -8,7 +9,7 @@ pub table Slip | topic: Str              | advice: Str {
   slower       | "the fastest way"       | "Look for a later train, or a change."
   midnight     | "midnight"              | "After 23:59 comes 00:00, which is later."
   misreading   | "reading the table"     | "Check where each train stops."
-  luggage      | "heavy luggage"         | "Add 3 minutes at every change."
+  luggage      | "heavy luggage"         | "Add {luggage_minutes} minutes at every change."
 }
 
 // Whether there's any question on this slip for such a traveler.

@@ -4,7 +4,7 @@ part proofs/tracing
 import ./clock { ClockTime, Minute, clock_time, shows }
 import ./journey {
   Journey, Leg, Trip, fastest_on, full_changing_time, is_as_early, is_as_good, is_journey, is_ride,
-  ride,
+  printed_arrival, ride,
 }
 import ./plan { Breakdown, MissedTrain, follow, is_first_snag, stages, stages_of }
 import ./question { Answer, Question, describes, makes_changes }
@@ -323,12 +323,4 @@ fn minutes_short(timetable: Timetable, trip: Trip, route: Journey) -> Int {
 // This is negative if the connection is missed.
 fn minutes_to_spare(timetable: Timetable, trip: Trip, before: Leg, after: Leg) -> Int {
   after.departs - before.arrives - trip.minutes_to_change(timetable, before.to)
-}
-
-pub fn printed_arrival(timetable: Timetable, leg: Leg) -> Minute {
-  leg.arrives - timetable.trains[leg.train].minutes_late(leg.to)
-}
-
-pub fn printed_departure(timetable: Timetable, leg: Leg) -> Minute {
-  leg.departs - timetable.trains[leg.train].minutes_late(leg.from)
 }

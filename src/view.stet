@@ -106,7 +106,7 @@ const general_help = """
   """
 
 const luggage_help = """
-  With --luggage, every other traveler has heavy luggage. At every change, she needs 3 minutes more. Add them to the minutes in the Change column. No train waits any longer for her.
+  With --luggage, every other traveler has heavy luggage. At every change, she needs {luggage_minutes} minutes more. Add them to the minutes in the Change column. No train waits any longer for her.
   """
 
 fn help_text(drill: Drill) -> Text {
