@@ -5,7 +5,7 @@ import ./journey { Trip, fastest, fastest_on }
 import ./practice { invites }
 import ./samples { answer_for, right_answer }
 import ./timetable { Timetable }
-import ./tracing { guess_route }
+import ./tracing { guessed_route }
 
 fn Drill.answer_correctly(edit self) {
   @submit(right_answer(@question, @mode))
@@ -287,7 +287,7 @@ test "after forgetting the luggage, practice lasts until it has mattered in two 
 
       // Without --changes, the slip goes by the route that's guessed, which may not be hers.
       traced = if drill.mode is :first_train {
-        guess_route(drill.question, given) else panic("her train starts a route")
+        guessed_route(drill.question, given) else panic("her train starts a route")
       } else {
         hers
       }

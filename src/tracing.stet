@@ -157,7 +157,7 @@ fn with_last_resort(
 }
 
 // The chain of trains that she most likely had in mind, or none if her train starts none.
-pub fn guess_route(question: Question, answer: Answer) -> Journey? {
+fn guess_route(question: Question, answer: Answer) -> Journey? {
   require answer.train < question.timetable.trains.size, answer.mode is :first_train
   claim if result is some(route) {
     is_chain(question.timetable, question.trip, answer.train, route.legs)

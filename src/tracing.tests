@@ -2,6 +2,9 @@ import ./drill { Drill }
 import ./samples { answer, ask, at, morning, night, side_by_side }
 import ./timetable { Delay, letter }
 
+// For other modules' tests, which compare a verdict with the route behind it.
+pub fn guessed_route(question: Question, given: Answer) -> Journey? { guess_route(question, given) }
+
 fn trains(route: Journey) -> Text { route.legs.map(leg => "{letter(leg.train)}").join("") }
 
 // The journey that's traced, for an answer with no miss.

@@ -7,7 +7,7 @@ import ../plan { Breakdown, Change }
 import ../question { Answer, Question }
 import ../samples { all_changes, right_answer }
 import ../timetable { letter }
-import ../tracing { guess_route, trace_answer }
+import ../tracing { guessed_route, trace_answer }
 import ./desk { expect_all_the_facts }
 import ./trainee {
   keys_for, offers_to_scroll, press, prose, read_verdict, right_keys, rows_below, screen_after,
@@ -60,7 +60,7 @@ fn expect_the_trace(verdict: Str, asked: Question, given: Answer) {
 // The same, for the part that traces a wrong answer.
 fn expect_her_way(verdict: Str, asked: Question, given: Answer) {
   (rows, traced) = (rows_below(verdict, "Your way"), trace_answer(asked, given))
-  guessed = if given.mode is :first_train { guess_route(asked, given) } else { none }
+  guessed = if given.mode is :first_train { guessed_route(asked, given) } else { none }
   has_guessed_changes = guessed is some(route) and route.legs.size > 1
   expect verdict.contains("a guess") == has_guessed_changes
   expect verdict.contains("Your way (the changes are a guess)") == has_guessed_changes
