@@ -73,7 +73,8 @@ traveler is ready for its first train, and has her full changing time at every c
 - An answer is marked right exactly when it gives the first train and the arrival time of a journey
   that works and arrives earliest. With `--changes`, it has to give that journey's changes too.
 - Every traveler can get there, and no journey beats the one that's given as the fastest, or arrives
-  as soon with fewer changes. Every other traveler has luggage with `--luggage`, and none has without.
+  as soon with fewer changes.
+- With `--luggage`, the first, third, fifth traveler and so on have luggage, and nobody else ever has.
 - With `--changes`, the journey that's traced is yours. It's faulted exactly when it doesn't work, for
   the first thing in it that goes wrong.
 - Without it, the guessed route goes by real trains, and fits your time if any route does. Its first
@@ -82,8 +83,10 @@ traveler is ready for its first train, and has her full changing time at every c
   stranded only if there's none, and never by a guess if your train starts a journey that works.
 - A slip is owed two questions. While a traveler can be practice for a slip that's owed, the newest
   such slip matters in her question. Only a right answer where a slip matters pays off one of the two.
-- Every notice gives its train's real delay, and a train that's said to be stuck or held really is.
-  A mishap holds every train that it should, within the limits above, and changes nothing else.
+- Every notice gives its train's real delay. A train that's said to be stuck is behind the one that's
+  named, and one that's said to be held for passengers was a printed connection from it.
+- Within the limits above, a mishap holds every train that catches up with its late ones or should wait
+  for the last of them, and changes nothing in the table without a notice.
 - Starting the drill, marking an answer and finding the next question never loop forever.
 
 The proofs stop short of the keys and the screen, and none of them rules out a crash. The drill looks
@@ -96,8 +99,8 @@ no such question, it looks again with a fixed seed, and would panic if that had 
   them with what's proved.
 - So are inventing timetables, choosing mishaps, the order in which trains are held, naming the slip,
   and most of the choice among routes that fit your answer.
-- A test runs every case that the fixed seed can be asked for, and others pin the travelers of 20
-  seeds.
+- A test runs every case that the fixed seed can be asked for, and another pins the travelers of 20
+  seeds without `--luggage`.
 
 That you're shown the notices of every mishap is neither proved nor tested.
 
